@@ -1,0 +1,64 @@
+// Loads CSV sheets into a project.
+import csv
+import ./name { Name }
+import ./project { Project, Refusal }
+import ./records { Mix, PourCount, StartingGain }
+import ./strength { Reading }
+
+pub type Kind = mixes
+
+// What's wrong with a sheet, with one problem for each bad row.
+pub data BadSheet { problems: List<Text> }
+
+data MixRow is csv.Csv {
+  mix: Name,
+  min_result: Reading,
+  min_average: Reading,
+  average_of: PourCount,
+  starting_gain: StartingGain,
+}
+
+// Returns the number of rows. After a failure the project holds the good rows, and mustn't be
+// saved.
+pub fn load(edit project: Project, kind: Kind, text: Str) -> Int {
+  match kind {
+    :mixes => each_row<MixRow>(text, row => {
+      MixRow { mix, min_result, min_average, average_of, starting_gain } = row
+      project.add_mix(mix, Mix { min_result, min_average, average_of, starting_gain })
+    })
+  }
+}
+
+// Carries on past a bad row, so that the user can mend them all at once.
+fn each_row<Row: csv.Csv + Owned>(text: Str, add: fn(Row) fails Refusal) -> Int {
+  options = csv.RecordOptions { trim_cells: true }
+  var problems = List<Text>(), count = 0
+  {
+    var reader = open(text, csv.column_names<Row>())
+    while reader.next() {
+      count += 1
+      add(reader.decode<Row>(options)) catch e {
+        problems.push(match e {
+          csv.RecordError(error) => "line {reader.line}: {error.column}: {error.message}"
+          Refusal(refusal) => "line {reader.line}: {refusal.reason}"
+        })
+      }
+    }
+  } catch csv.ParseError(error) {
+    problems.push("line {error.line}: {error.kind.message()}")
+  }
+
+  if not problems.is_empty() { fail BadSheet { problems } }
+  count
+}
+
+fn open(text: Str, columns: [Text]) -> csv.Reader {
+  var reader = csv.named_reader(text, ',')
+  reader.rename_columns(column => column.trim().lower_ascii())
+  missing = columns.filter(column => not reader.names.has(column))
+  if not missing.is_empty() {
+    fail BadSheet { problems: ["the first line lacks these columns: {missing.join(", ")}"] }
+  }
+
+  reader
+}
