@@ -2,40 +2,54 @@
 import cli
 import io
 import printf
+import system
+import time
+import zone
 import ./listings
+import ./report
 import ./sheets
 import ./store
 
 // Follows concrete pours through their strength tests.
 data Options {
   project: cli.File?,  // the project's file, if it isn't concrete.json
+  today: time.Date?,   // the date to work from, if it isn't today's
   command: Command,
 }
 
 type Command =
-  | load(Load)  // record the rows of a CSV sheet
-  | mixes       // list each mix's limits and gain
+  | load(Load)      // record the rows of a CSV sheet
+  | report(Report)  // list what needs attention
+  | mixes           // list each mix's limits and gain
 
 data Load { kind: sheets.Kind, sheet: cli.File }
 
+data Report {
+  days: Size = 7,  // how many days ahead to list samples
+}
+
 Options is cli.Cli { command as "COMMAND" }
 Load is cli.Cli { kind as "KIND", sheet as "FILE" }
+Report is cli.Cli
 
 // Returns the text to print.
 fn run(options: Options) -> Text {
   path: Path = options.project?.path() else "concrete.json"
+  today = options.today else zone.local(system.time_zone()).to_local(Clock.now()).date
   match options.command {
-    :load(request) => load(path, request)
+    :load(request) => load(path, request, today)
+    :report(request) => report.daily(store.read(path), today, request.days)
     :mixes => listings.mixes(store.read(path))
   }
 }
 
-fn load(path: Path, request: Load) -> Text {
+fn load(path: Path, request: Load, today: time.Date) -> Text {
   text = io.read_text(request.sheet.path())
   var rows = 0
 
-  store.change(path, may_create: true, (edit project) => {
-    rows = sheets.load(edit project, request.kind, text)
+  // A project begins with its mixes. For any other sheet, a missing file means a wrong folder.
+  store.change(path, may_create: request.kind is :mixes, (edit project) => {
+    rows = sheets.load(edit project, request.kind, text, today)
   })
 
   "Loaded {rows.with_noun("row", "rows")}.\n"
@@ -61,6 +75,7 @@ fn main() -> u8 {
       store.Unusable(:missing) =>
         complain(cannot_run, ["there's no project file. Load mixes to start one, or use --project"])
       store.Unusable(:damaged(why)) => complain(cannot_run, ["can't use the project file: {why}"])
+      zone.UnknownZone(error) => complain(cannot_run, ["{error}. Use --today"])
       io.Error(error) => complain(cannot_run, ["{error}"])
     }
   }

@@ -1,13 +1,15 @@
 // These tests run the real main on a simulated machine.
 import server/scenarios {
-  CommandResult, check_all_or_nothing, read_file, run_command, start_command, write_file,
+  CommandResult, check_all_or_nothing, check_concurrent, read_file, run_command, start_command,
+  write_file,
 }
 
 const mix_columns: Str = "mix,min_result,min_average,average_of,starting_gain"
+const pour_columns: Str = "pour,mix,date,samples_7,samples_28"
 
 fn load_sheet(kind: Str, lines: [Str]) -> CommandResult {
   write_file("sheet.csv", lines.join("\n"))
-  run_command("load {kind} sheet.csv")
+  run_command("load {kind} sheet.csv --today 2027-06-01")
 }
 
 fn with_empty_folder(scene: fn()) { scenarios.run(main, autostart: false, scene) }
@@ -100,5 +102,77 @@ test "a reader that goes away ends the tool with 141" with scenarios {
     process = start_command("mixes")
     process.close_output()
     expect process.wait_for_exit(1m) == 141
+  })
+}
+
+test "samples are listed from a week before they're due, and stay listed" with scenarios {
+  with_mix(() => {
+    rows = [
+      pour_columns,
+      "P2,C30,2027-03-22,2A 2B,2C",
+      "P1,C30,2027-03-01,1A,1C",
+      "P3,C30,2027-03-29,3A,3C",
+    ]
+    expect load_sheet("pours", rows) == CommandResult { stdout: "Loaded 3 rows.\n" }
+    expect run_command("report --today 2027-03-29").stdout.ends_with("""
+      Samples due for testing:
+        Due         When             Sample  Test    Pour
+        2027-03-08  21 days overdue  1A      7-day   P1
+        2027-03-29  today            2A      7-day   P2
+        2027-03-29  today            2B      7-day   P2
+        2027-03-29  today            1C      28-day  P1
+        2027-04-05  in 7 days        3A      7-day   P3
+
+      """)
+    expect not run_command("report --today 2027-03-29 --days 6").stdout.contains("3A")
+    expect run_command("report --today 2027-02-28").stdout.ends_with("testing: none\n")
+  })
+}
+
+test "a pour needs a known mix, a past date and samples of its own" with scenarios {
+  with_mix(() => {
+    expect load_sheet("pours", [
+      pour_columns,
+      "P1,C30,2027-06-01,1A,1C",
+      "p1,C30,2027-03-01,1A,1C",
+      "P2,C35,2027-03-01,2A,2C",
+      "P3,C30,2027-06-02,3A,3C",
+      "P4,C30,2027-03-01,4A,",
+      "P5,C30,2027-03-01,5A,5a",
+      "P6,C30,2027-03-01,6A,1A",
+      "P7,C30,2027-03-01,7A,7C;7D",
+    ])
+      == refusal([
+        "line 3: pour P1 is already recorded with other details",
+        "line 4: there's no mix C35",
+        "line 5: pour P3 is dated after today",
+        "line 6: pour P4 has no 28-day sample",
+        "line 7: sample 5A is listed twice",
+        "line 8: sample 1A was taken from pour P1",
+        "line 9: samples must be separated by spaces alone",
+        "nothing was loaded",
+      ])
+  })
+}
+
+test "a pour at the end of the calendar is refused" with scenarios {
+  with_mix(() => {
+    write_file("late.csv", "{pour_columns}\nP1,C30,9999-12-30,1A,1C")
+    expect run_command("load pours late.csv --today 9999-12-31").exit_code == 1
+  })
+}
+
+test "only mixes start a project" with scenarios {
+  with_empty_folder(() => {
+    expect load_sheet("pours", [pour_columns]).exit_code == 2
+    expect read_file("concrete.json") is none
+  })
+}
+
+test "two inspectors who load at once act as if they took turns" with scenarios {
+  with_mix(() => {
+    write_file("a.csv", "{pour_columns}\nP1,C30,2027-03-01,1A,1C")
+    write_file("b.csv", "{pour_columns}\nP2,C30,2027-03-02,2A,{each("2C", "1C")}")
+    check_concurrent("load pours a.csv --today 2027-06-01", "load pours b.csv --today 2027-06-01")
   })
 }

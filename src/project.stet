@@ -1,9 +1,14 @@
 // All that has been recorded about a site. Only this module can change it.
 import json { Json }
+import time
 import ./name { Name }
-import ./records { Mix }
+import ./records { Mix, Pour }
 
-pub type Project { pub readonly mixes: Map<Name, Mix> = Map() }
+pub type Project {
+  pub readonly mixes: Map<Name, Mix> = Map(),
+  pub readonly pours: Map<Name, Pour> = Map(),
+  pub readonly sampled_from: Map<Name, Name> = Map(),  // each sample's pour
+}
 
 pub Project is Json { is_saved = true }
 
@@ -18,4 +23,29 @@ pub fn Project.add_mix(edit self, name: Name, mix: Mix) {
   }
 
   @mixes[name] = mix
+}
+
+pub fn Project.add_pour(edit self, name: Name, pour: Pour, today: time.Date) {
+  if @pours.get(name) is some(known) {
+    if known == pour { return }
+    fail Refusal { reason: "pour {name} is already recorded with other details" }
+  }
+
+  if not @mixes.has(pour.mix) { fail Refusal { reason: "there's no mix {pour.mix}" } }
+  if pour.date > today { fail Refusal { reason: "pour {name} is dated after today" } }
+  @check_samples(name, pour)
+
+  for sample in pour.all_samples() { @sampled_from[sample] = name }
+  @pours[name] = pour
+}
+
+fn Project.check_samples(self, name: Name, pour: Pour) {
+  if pour.final_samples.is_empty() { fail Refusal { reason: "pour {name} has no 28-day sample" } }
+  var seen = Set<Name>()
+  for sample in pour.all_samples() {
+    if not seen.add(sample) { fail Refusal { reason: "sample {sample} is listed twice" } }
+    if @sampled_from.get(sample) is some(other) and other != name {
+      fail Refusal { reason: "sample {sample} was taken from pour {other}" }
+    }
+  }
 }

@@ -1,4 +1,6 @@
 // The facts that inspectors, labs and engineers record.
+import time
+import ./name { Name }
 import ./strength { Gain, Reading }
 
 pub type PourCount = Int where it >= 1
@@ -10,4 +12,35 @@ pub data Mix {
   min_average: Reading,         // for each running average
   average_of: PourCount,        // how many consecutive pours a running average covers
   starting_gain: StartingGain,  // the gain to expect until the mix has results to learn from
+}
+
+// When a sample is crushed.
+pub table Age | days: Int {
+  early       | 7
+  final       | 28
+}
+
+// The calendar ends with the year 9999, and has to have room for the tests.
+pub type PourDate = time.Date where it.year < 9999
+
+pub data Pour {
+  mix: Name,
+  date: PourDate,
+  time: time.TimeOfDay?,
+  location: Text,
+  early_samples: List<Name>,
+  final_samples: List<Name>,
+}
+
+pub fn Pour.samples(self, age: Age) -> [Name] {
+  match age {
+    :early => @early_samples
+    :final => @final_samples
+  }
+}
+
+pub fn Pour.all_samples(self) -> List<Name> { @early_samples + @final_samples }
+
+pub fn Pour.test_date(self, age: Age) -> time.Date {
+  @date.plus_days(age.days) else panic("a PourDate leaves room for its tests")
 }

@@ -1,11 +1,12 @@
 // Loads CSV sheets into a project.
 import csv
+import time
 import ./name { Name }
 import ./project { Project, Refusal }
-import ./records { Mix, PourCount, StartingGain }
+import ./records { Mix, Pour, PourCount, PourDate, StartingGain }
 import ./strength { Reading }
 
-pub type Kind = mixes
+pub type Kind = mixes | pours
 
 // What's wrong with a sheet, with one problem for each bad row.
 pub data BadSheet { problems: List<Text> }
@@ -18,20 +19,50 @@ data MixRow is csv.Csv {
   starting_gain: StartingGain,
 }
 
+data PourRow is csv.Csv {
+  pour: Name,
+  mix: Name,
+  date: PourDate,
+  time: time.TimeOfDay?,
+  location: Text?,
+  samples_7: Text,
+  samples_28: Text,
+}
+
+const optional_columns: [Str] = ["time", "location"]
+
 // Returns the number of rows. After a failure the project holds the good rows, and mustn't be
 // saved.
-pub fn load(edit project: Project, kind: Kind, text: Str) -> Int {
+pub fn load(edit project: Project, kind: Kind, text: Str, today: time.Date) -> Int {
   match kind {
     :mixes => each_row<MixRow>(text, row => {
       MixRow { mix, min_result, min_average, average_of, starting_gain } = row
       project.add_mix(mix, Mix { min_result, min_average, average_of, starting_gain })
     })
+    :pours => each_row<PourRow>(text, row => project.add_pour(row.pour, row.details(), today))
   }
+}
+
+fn PourRow.details(self) -> Pour {
+  Pour {
+    mix: @mix,
+    date: @date,
+    time: @time,
+    location: @location else "",
+    early_samples: sample_names(@samples_7),
+    final_samples: sample_names(@samples_28),
+  }
+}
+
+fn sample_names(cell: Str) -> List<Name> {
+  cell.words().map(word => {
+    Name.read(word) else fail Refusal { reason: "samples must be separated by spaces alone" }
+  })
 }
 
 // Carries on past a bad row, so that the user can mend them all at once.
 fn each_row<Row: csv.Csv + Owned>(text: Str, add: fn(Row) fails Refusal) -> Int {
-  options = csv.RecordOptions { trim_cells: true }
+  options = csv.RecordOptions { trim_cells: true, allow_missing: optional_columns }
   var problems = List<Text>(), count = 0
   {
     var reader = open(text, csv.column_names<Row>())
@@ -55,7 +86,8 @@ fn each_row<Row: csv.Csv + Owned>(text: Str, add: fn(Row) fails Refusal) -> Int 
 fn open(text: Str, columns: [Text]) -> csv.Reader {
   var reader = csv.named_reader(text, ',')
   reader.rename_columns(column => column.trim().lower_ascii())
-  missing = columns.filter(column => not reader.names.has(column))
+  missing =
+    columns.filter(column => not reader.names.has(column) and not optional_columns.has(column))
   if not missing.is_empty() {
     fail BadSheet { problems: ["the first line lacks these columns: {missing.join(", ")}"] }
   }
