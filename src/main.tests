@@ -6,6 +6,7 @@ import server/scenarios {
 
 const mix_columns: Str = "mix,min_result,min_average,average_of,starting_gain"
 const pour_columns: Str = "pour,mix,date,samples_7,samples_28"
+const result_columns: Str = "sample,tested,strength"
 
 fn load_sheet(kind: Str, lines: [Str]) -> CommandResult {
   write_file("sheet.csv", lines.join("\n"))
@@ -18,6 +19,19 @@ fn with_mix(scene: fn()) {
   with_empty_folder(() => {
     expect load_sheet("mixes", [mix_columns, "C30,26.5,30,3,1.4"])
       == CommandResult { stdout: "Loaded 1 row.\n" }
+    scene()
+  })
+}
+
+// P1, P2 and P3 were poured on March 1, 2 and 3, and have one sample for each test.
+fn with_pours(scene: fn()) {
+  with_mix(() => {
+    expect load_sheet("pours", [
+      pour_columns,
+      "P1,C30,2027-03-01,1A,1C",
+      "P2,C30,2027-03-02,2A,2C",
+      "P3,C30,2027-03-03,3A,3C",
+    ]).exit_code == 0
     scene()
   })
 }
@@ -174,5 +188,46 @@ test "two inspectors who load at once act as if they took turns" with scenarios 
     write_file("a.csv", "{pour_columns}\nP1,C30,2027-03-01,1A,1C")
     write_file("b.csv", "{pour_columns}\nP2,C30,2027-03-02,2A,{each("2C", "1C")}")
     check_concurrent("load pours a.csv --today 2027-06-01", "load pours b.csv --today 2027-06-01")
+  })
+}
+
+test "a sample with a result is no longer due" with scenarios {
+  with_pours(() => {
+    expect load_sheet("results", [result_columns, "1a,2027-03-08,24"]).exit_code == 0
+    report = run_command("report --today 2027-03-08").stdout
+    expect report.contains("2A") and not report.contains("1A")
+  })
+}
+
+test "results that can't be right are refused" with scenarios {
+  with_pours(() => {
+    expect load_sheet("results", [
+      result_columns,
+      "1A,2027-03-08,24",
+      "1A,2027-03-08,25",
+      "9A,2027-03-08,24",
+      "2A,2027-02-09,24",
+      "2A,2027-09-03,24",
+      "2A,2027-03-09,-1",
+    ])
+      == refusal([
+        "line 3: sample 1A already has a result, 24.00 on 2027-03-08",
+        "line 4: there's no sample 9A",
+        "line 5: the test of 2A has to be after its pour, on 2027-03-02",
+        "line 6: the test of 2A is dated after today",
+        "line 7: strength: must be 0 to 100000",
+        "nothing was loaded",
+      ])
+  })
+}
+
+test "of two different results that arrive at once, one is refused" with scenarios {
+  with_pours(() => {
+    write_file("a.csv", "{result_columns}\n1C,2027-03-29,25")
+    write_file("b.csv", "{result_columns}\n1C,2027-03-29,35")
+    check_concurrent(
+      "load results a.csv --today 2027-06-01",
+      "load results b.csv --today 2027-06-01",
+    )
   })
 }

@@ -2,13 +2,18 @@
 import json { Json }
 import time
 import ./name { Name }
-import ./records { Mix, Pour }
+import ./records { LabResult, Mix, Pour }
 
 pub type Project {
   pub readonly mixes: Map<Name, Mix> = Map(),
   pub readonly pours: Map<Name, Pour> = Map(),
   pub readonly sampled_from: Map<Name, Name> = Map(),  // each sample's pour
+  pub readonly results: Map<Name, LabResult> = Map(),
 }
+  // **One result.** Once a sample has a result, nothing changes or removes it.
+  claim every method {
+    every sample, recorded in old @results { @results.get(sample) == recorded }
+  }
 
 pub Project is Json { is_saved = true }
 
@@ -49,3 +54,32 @@ fn Project.check_samples(self, name: Name, pour: Pour) {
     }
   }
 }
+
+// A result that's already recorded may be given again, since labs resend their sheets.
+pub fn Project.add_result(edit self, sample: Name, lab: LabResult, today: time.Date) {
+  claim if succeeds { @results.get(sample) == lab }
+
+  pour = @pours[@pour_of(sample)]
+  if @results.get(sample) is some(known) {
+    if known == lab { return }
+    fail Refusal {
+      reason: "sample {sample} already has a result, {known.strength} on {known.tested}",
+    }
+  }
+
+  if lab.tested > today {
+    fail Refusal { reason: "the test of {sample} is dated after today" }
+  }
+
+  if lab.tested <= pour.date {
+    fail Refusal { reason: "the test of {sample} has to be after its pour, on {pour.date}" }
+  }
+
+  @results[sample] = lab
+}
+
+fn Project.pour_of(self, sample: Name) -> Name {
+  @sampled_from.get(sample) else fail Refusal { reason: "there's no sample {sample}" }
+}
+
+pub fn Project.is_awaited(self, sample: Name) -> Bool { not @results.has(sample) }

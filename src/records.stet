@@ -44,3 +44,5 @@ pub fn Pour.all_samples(self) -> List<Name> { @early_samples + @final_samples }
 pub fn Pour.test_date(self, age: Age) -> time.Date {
   @date.plus_days(age.days) else panic("a PourDate leaves room for its tests")
 }
+
+pub data LabResult { tested: time.Date, strength: Reading }

@@ -13,7 +13,9 @@ pub fn due_samples(project: Project, today: time.Date, days_ahead: Int) -> List<
     for age in Age.all {
       date = pour.test_date(age)
       if time.days_between(today, date) > days_ahead { continue }
-      for sample in pour.samples(age) { due.push(DueSample { date, sample, pour: name, age }) }
+      for sample in pour.samples(age) {
+        if project.is_awaited(sample) { due.push(DueSample { date, sample, pour: name, age }) }
+      }
     }
   }
 

@@ -3,10 +3,10 @@ import csv
 import time
 import ./name { Name }
 import ./project { Project, Refusal }
-import ./records { Mix, Pour, PourCount, PourDate, StartingGain }
+import ./records { LabResult, Mix, Pour, PourCount, PourDate, StartingGain }
 import ./strength { Reading }
 
-pub type Kind = mixes | pours
+pub type Kind = mixes | pours | results
 
 // What's wrong with a sheet, with one problem for each bad row.
 pub data BadSheet { problems: List<Text> }
@@ -29,6 +29,8 @@ data PourRow is csv.Csv {
   samples_28: Text,
 }
 
+data ResultRow is csv.Csv { sample: Name, tested: time.Date, strength: Reading }
+
 const optional_columns: [Str] = ["time", "location"]
 
 // Returns the number of rows. After a failure the project holds the good rows, and mustn't be
@@ -40,6 +42,10 @@ pub fn load(edit project: Project, kind: Kind, text: Str, today: time.Date) -> I
       project.add_mix(mix, Mix { min_result, min_average, average_of, starting_gain })
     })
     :pours => each_row<PourRow>(text, row => project.add_pour(row.pour, row.details(), today))
+    :results => each_row<ResultRow>(text, row => {
+      ResultRow { sample, tested, strength } = row
+      project.add_result(sample, LabResult { tested, strength }, today)
+    })
   }
 }
 
