@@ -2,13 +2,15 @@
 import json { Json }
 import time
 import ./name { Name }
-import ./records { LabResult, Mix, Pour }
+import ./records { Age, Event, Failure, LabResult, Mix, Pour }
+import ./strength { Strength, mean }
 
 pub type Project {
   pub readonly mixes: Map<Name, Mix> = Map(),
   pub readonly pours: Map<Name, Pour> = Map(),
   pub readonly sampled_from: Map<Name, Name> = Map(),  // each sample's pour
   pub readonly results: Map<Name, LabResult> = Map(),
+  pub readonly history: Map<Name, List<Event>> = Map(),  // each pour's events, oldest first
 }
   // **One result.** Once a sample has a result, nothing changes or removes it.
   claim every method {
@@ -83,3 +85,26 @@ fn Project.pour_of(self, sample: Name) -> Name {
 }
 
 pub fn Project.is_awaited(self, sample: Name) -> Bool { not @results.has(sample) }
+
+pub fn Project.awaits_final(self, pour: Pour) -> Bool {
+  pour.final_samples.any(sample => @is_awaited(sample))
+}
+
+// The mean of the results that count, of those that have arrived.
+pub fn Project.strength(self, pour: Pour, age: Age) -> Strength? {
+  mean(pour.samples(age).filter_map(sample => @counted_result(pour, age, sample)))
+}
+
+fn Project.counted_result(self, pour: Pour, age: Age, sample: Name) -> Strength? {
+  lab = try @results.get(sample)
+  if pour.is_on_time(age, lab) { lab.strength } else { none }
+}
+
+pub fn Project.events(self, pour: Name) -> [Event] { @history.get(pour) else [] }
+
+pub fn Project.is_flagged(self, pour: Name) -> Bool { not @events(pour).is_empty() }
+
+// Does nothing if the pour already has this failure.
+pub fn Project.add_failure(edit self, pour: Name, failure: Failure) {
+  @history.get_or_insert(pour, []).push_unique(:failed(failure))
+}

@@ -1,7 +1,7 @@
 // The facts that inspectors, labs and engineers record.
 import time
 import ./name { Name }
-import ./strength { Gain, Reading }
+import ./strength { Gain, Reading, Strength }
 
 pub type PourCount = Int where it >= 1
 pub type StartingGain = Gain where 1 <= it <= 10
@@ -14,10 +14,10 @@ pub data Mix {
   starting_gain: StartingGain,  // the gain to expect until the mix has results to learn from
 }
 
-// When a sample is crushed.
-pub table Age | days: Int {
-  early       | 7
-  final       | 28
+// When a sample is crushed, and by how many days the lab may miss that.
+pub table Age | days: Int | tolerance: Int {
+  early       | 7         | 1
+  final       | 28        | 2
 }
 
 // The calendar ends with the year 9999, and has to have room for the tests.
@@ -46,3 +46,17 @@ pub fn Pour.test_date(self, age: Age) -> time.Date {
 }
 
 pub data LabResult { tested: time.Date, strength: Reading }
+
+pub fn Pour.is_on_time(self, age: Age, lab: LabResult) -> Bool {
+  (time.days_between(@date, lab.tested) - age.days).abs() <= age.tolerance
+}
+
+// The average strength of the consecutive pours from `first` to `last`.
+pub data Average { first: Name, last: Name, strength: Strength }
+
+pub type Failure =
+  | low_result(sample: Name, strength: Strength)
+  | low_average(Average)
+  | no_usable_result
+
+pub type Event = failed(Failure)

@@ -1,5 +1,6 @@
 // Builds projects for the tests.
 import time
+import ./failures
 import ./name { Name }
 import ./project { Project }
 import ./records { LabResult, Mix, Pour }
@@ -41,4 +42,13 @@ pub fn crush(edit site: Project, sample: Name, strength: Reading, days_late: Int
   due = pour.test_date(if pour.early_samples.has(sample) { :early } else { :final })
   tested = due.plus_days(days_late) else panic("the day is in the calendar")
   site.add_result(sample, LabResult { tested, strength }, today)
+  failures.record(edit site)
+}
+
+// Gives both 28-day samples of each pour the same result.
+pub fn finish(edit site: Project, strengths: [(Str, Reading)]) {
+  for (pour, strength) in strengths {
+    crush(edit site, Name("{pour}C"), strength)
+    crush(edit site, Name("{pour}D"), strength)
+  }
 }

@@ -1,6 +1,7 @@
 // Keeps a project in one JSON file.
 import io
 import json
+import ./failures
 import ./project { Project }
 
 pub type Unusable = missing | damaged(Text)
@@ -16,6 +17,7 @@ pub fn change<E>(path: Path, may_create: Bool, apply: fn(edit Project) fails E) 
     if contents is none and not may_create { fail Unusable.missing }
     var project = if contents is some(saved) { decode(saved) } else { Project.new() }
     apply(edit project)
+    failures.record(edit project)
     "{json.pretty(json.encode(project))}\n".into_bytes()
   })
 }

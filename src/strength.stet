@@ -8,3 +8,13 @@ pub type Reading = Strength where 0 <= it <= 100_000
 
 // The strength at 28 days, divided by the strength at 7 days.
 pub type Gain = Decimal(3)
+
+// Rounds down, so that rounding never lifts a pour over a limit.
+pub fn mean(strengths: [Strength]) -> Strength? {
+  if strengths.is_empty() { return none }
+  total = strengths.sum(strength => i128(strength.units))
+  Strength.units(Int(total / strengths.size))
+}
+
+expect mean([30, 30, 29.99]) == 29.99
+expect mean([]) is none
