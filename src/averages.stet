@@ -49,3 +49,13 @@ pub fn shortfalls(series: [Entry], length: PourCount, limit: Strength) -> List<(
 
   found
 }
+
+// Returns the average of each run of `length` that has one, under the name of its last pour.
+pub fn by_last_pour(series: [Entry], length: PourCount) -> Map<Name, Strength> {
+  var running = Map<Name, Strength>()
+  for end in length..=series.size {
+    if average(series[end - length..end]) is some(found) { running[found.last] = found.strength }
+  }
+
+  running
+}

@@ -1,6 +1,9 @@
 // Lists what's recorded, for people to read.
 import unicode
+import ./acceptance
+import ./averages
 import ./project { Project }
+import ./strength { Strength }
 
 pub fn mixes(project: Project) -> Text {
   var rows: List<List<Text>> = [["Mix", "Min result", "Min average", "Gain"]]
@@ -15,3 +18,28 @@ pub fn mixes(project: Project) -> Text {
 
   unicode.format_table(rows, [])
 }
+
+// Lists each mix's pours in the order of pouring, with the running average that ends at each.
+pub fn pours(project: Project) -> Text {
+  statuses = acceptance.statuses(project)
+  var rows: List<List<Text>> = [["Pour", "Mix", "Poured", "7-day", "28-day", "Average", "Status"]]
+  for mix_name, mix in project.mixes {
+    running = averages.by_last_pour(averages.measured_series(project, mix_name), mix.average_of)
+    for name in averages.in_pouring_order(project, mix_name) {
+      pour = project.pours[name]
+      rows.push([
+        "{name}",
+        "{mix_name}",
+        "{pour.date}",
+        cell(project.strength(pour, :early)),
+        cell(project.strength(pour, :final)),
+        cell(running.get(name)),
+        statuses[name].label,
+      ])
+    }
+  }
+
+  unicode.format_table(rows, [:left, :left, :left, :right, :right, :right])
+}
+
+fn cell(strength: Strength?) -> Text { strength?.text() else "-" }

@@ -20,6 +20,7 @@ data Options {
 type Command =
   | load(Load)      // record the rows of a CSV sheet
   | report(Report)  // list what needs attention
+  | pours           // list each pour's strengths and status
   | mixes           // list each mix's limits and gain
 
 data Load { kind: sheets.Kind, sheet: cli.File }
@@ -39,6 +40,7 @@ fn run(options: Options) -> Text {
   match options.command {
     :load(request) => load(path, request, today)
     :report(request) => report.daily(store.read(path), today, request.days)
+    :pours => listings.pours(store.read(path))
     :mixes => listings.mixes(store.read(path))
   }
 }

@@ -231,3 +231,35 @@ test "of two different results that arrive at once, one is refused" with scenari
     )
   })
 }
+
+test "failures are reported with their reasons, and every pour has a status" with scenarios {
+  with_pours(() => {
+    expect load_sheet("results", [
+      result_columns,
+      "3C,2027-03-31,26",
+      "1C,2027-03-29,33",
+      "1A,2027-03-08,24",
+    ]).exit_code == 0
+    expect run_command("pours").stdout == """
+      Pour  Mix  Poured      7-day  28-day  Average  Status
+      P1    C30  2027-03-01  24.00   33.00        -  accepted
+      P2    C30  2027-03-02      -       -        -  awaiting results
+      P3    C30  2027-03-03      -   26.00        -  FAILED
+
+      """
+
+    expect load_sheet("results", [result_columns, "2C,2027-03-30,30"]).exit_code == 0
+    expect run_command("pours").stdout.contains("26.00    29.66  FAILED")
+    expect run_command("report").stdout.contains("""
+      Failed pours:
+        P1 (C30, poured 2027-03-01)
+          the average from P1 to P3 is 29.66, under 30.00
+        P2 (C30, poured 2027-03-02)
+          the average from P1 to P3 is 29.66, under 30.00
+        P3 (C30, poured 2027-03-03)
+          sample 3C gave 26.00, under 26.50
+          the average from P1 to P3 is 29.66, under 30.00
+
+      """)
+  })
+}

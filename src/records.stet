@@ -60,3 +60,23 @@ pub type Failure =
   | no_usable_result
 
 pub type Event = failed(Failure)
+
+fn Failure.describe(self, mix: Mix) -> Text {
+  match self {
+    :low_result(sample, strength) => "sample {sample} gave {strength}, under {mix.min_result}"
+    :low_average(average) => "the average from {average.first} to {average.last} is {average.strength}, under {mix.min_average}"
+    :no_usable_result => "no 28-day sample gave a result that counts"
+  }
+}
+
+pub fn Pour.describe(self) -> Text {
+  at = if @time is some(time) { " {time.hour.zero_pad(2)}:{time.minute.zero_pad(2)}" } else { "" }
+  facts = "{@mix}, poured {@date}{at}"
+  if @location.is_empty() { facts } else { "{@location}, {facts}" }
+}
+
+pub fn Event.describe(self, mix: Mix) -> Text {
+  match self {
+    :failed(failure) => failure.describe(mix)
+  }
+}

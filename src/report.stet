@@ -1,12 +1,27 @@
 // The daily report: what needs someone's attention.
 import time
-import ./layout
+import ./layout { Item }
 import ./project { Project }
 import ./schedule
 
 pub fn daily(project: Project, today: time.Date, days_ahead: Int) -> Text {
-  sections: List<Text> = ["Report for {today}\n", due_samples(project, today, days_ahead)]
+  sections: List<Text> = [
+    "Report for {today}\n",
+    failed_pours(project),
+    due_samples(project, today, days_ahead),
+  ]
   sections.join("\n")
+}
+
+fn failed_pours(project: Project) -> Text {
+  var items = List<Item>()
+  for name, pour in project.pours {
+    if not project.is_flagged(name) { continue }
+    details = project.events(name).map(event => event.describe(project.mixes[pour.mix]))
+    items.push(Item { heading: "{name} ({pour.describe()})", details })
+  }
+
+  layout.item_section("Failed pours", items)
 }
 
 fn due_samples(project: Project, today: time.Date, days_ahead: Int) -> Text {

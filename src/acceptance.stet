@@ -1,0 +1,49 @@
+// Says where each pour stands on its own tests. No forecast or 7-day result is read here.
+import ./averages { Entry }
+import ./failures
+import ./name { Name }
+import ./project { Project }
+import ./records { Mix }
+
+pub table Status   | label: Str {
+  testing          | "awaiting results"
+  awaiting_average | "awaiting its running average"
+  accepted         | "accepted"
+  failed           | "FAILED"
+}
+
+pub fn statuses(project: Project) -> Map<Name, Status> {
+  var passing = Set<Name>()
+  for name, mix in project.mixes {
+    series = averages.measured_series(project, name)
+    for at, entry in series {
+      if meets_average(series, at, mix) { passing.add(entry.pour) }
+    }
+  }
+
+  Map.of(project.pours.keys(), name => (name, status(project, name, passing.has(name))))
+}
+
+fn status(project: Project, name: Name, has_average: Bool) -> Status {
+  pour = project.pours[name]
+  if project.is_flagged(name) or not failures.own_failures(project, pour).is_empty() {
+    :failed
+  } else if project.awaits_final(pour) {
+    :testing
+  } else if has_average {
+    :accepted
+  } else {
+    :awaiting_average
+  }
+}
+
+// A pour is judged by the running average that ends with it. The first pours of a mix have none,
+// so for them the average of the pours so far will do, or else the mix's first full one.
+fn meets_average(series: [Entry], at: Size, mix: Mix) -> Bool {
+  passes(series[..at + 1].last_items(mix.average_of), mix)
+    or (at < mix.average_of <= series.size and passes(series[..mix.average_of], mix))
+}
+
+fn passes(run: [Entry], mix: Mix) -> Bool {
+  averages.average(run) is some(average) and average.strength >= mix.min_average
+}
