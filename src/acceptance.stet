@@ -10,6 +10,8 @@ pub table Status   | label: Str {
   awaiting_average | "awaiting its running average"
   accepted         | "accepted"
   failed           | "FAILED"
+  rejected         | "REJECTED by an engineer"
+  released         | "released by an engineer"
 }
 
 pub fn statuses(project: Project) -> Map<Name, Status> {
@@ -26,7 +28,15 @@ pub fn statuses(project: Project) -> Map<Name, Status> {
 
 fn status(project: Project, name: Name, has_average: Bool) -> Status {
   pour = project.pours[name]
-  if project.is_flagged(name) or not failures.own_failures(project, pour).is_empty() {
+  if project.events(name).last() is some(event) {
+    return match event {
+      :failed(_) => :failed
+      :decided(:rejected, _) => :rejected
+      :decided(:accepted | :repaired, _) => :released
+    }
+  }
+
+  if not failures.own_failures(project, pour).is_empty() {
     :failed
   } else if project.awaits_final(pour) {
     :testing

@@ -6,6 +6,9 @@ import system
 import time
 import zone
 import ./listings
+import ./name { Name }
+import ./project { Refusal }
+import ./records { Filled, Signature, Verdict }
 import ./report
 import ./sheets
 import ./store
@@ -18,10 +21,12 @@ data Options {
 }
 
 type Command =
-  | load(Load)      // record the rows of a CSV sheet
-  | report(Report)  // list what needs attention
-  | pours           // list each pour's strengths and status
-  | mixes           // list each mix's limits and gain
+  | load(Load)                // record the rows of a CSV sheet
+  | report(Report)            // list what needs attention
+  | decide(Decide)            // record an engineer's decision on some pours
+  | void(sample: Name, Void)  // discount a sample that was lost, damaged or misreported
+  | pours                     // list each pour's strengths and status
+  | mixes                     // list each mix's limits and gain
 
 data Load { kind: sheets.Kind, sheet: cli.File }
 
@@ -29,9 +34,29 @@ data Report {
   days: Size = 7,  // how many days ahead to list samples
 }
 
+data Decide {
+  verdict: Verdict,
+  pours: Names,
+  engineer: Filled,  // who decided
+  reason: Filled,    // on what grounds
+}
+
+data Void {
+  by: Filled,      // who voids it
+  reason: Filled,  // what happened to it
+}
+
+type Names = List<Name> where it.size > 0
+
 Options is cli.Cli { command as "COMMAND" }
 Load is cli.Cli { kind as "KIND", sheet as "FILE" }
 Report is cli.Cli
+
+Decide is cli.Cli {
+  verdict as "VERDICT", pours as "POUR", engineer as "--engineer NAME"
+}
+
+Void is cli.Cli { by as "--by NAME" }
 
 // Returns the text to print.
 fn run(options: Options) -> Text {
@@ -40,6 +65,12 @@ fn run(options: Options) -> Text {
   match options.command {
     :load(request) => load(path, request, today)
     :report(request) => report.daily(store.read(path), today, request.days)
+    :decide(request) => decide(path, request, today)
+    :void(sample, request) => {
+      signature = Signature { by: request.by, reason: request.reason, date: today }
+      store.change(path, (edit project) => project.void(sample, signature))
+      "Voided {sample}.\n"
+    }
     :pours => listings.pours(store.read(path))
     :mixes => listings.mixes(store.read(path))
   }
@@ -55,6 +86,25 @@ fn load(path: Path, request: Load, today: time.Date) -> Text {
   })
 
   "Loaded {rows.with_noun("row", "rows")}.\n"
+}
+
+// Prints the failures that each decision covers, in case one arrived after the engineer last
+// looked.
+fn decide(path: Path, request: Decide, today: time.Date) -> Text {
+  signature = Signature { by: request.engineer, reason: request.reason, date: today }
+  var output = ""
+  store.change(path, (edit project) => {
+    output = ""
+    for name in Set.of(request.pours) {
+      covered = copy project.undecided(name)
+      project.decide(name, request.verdict, signature)
+      mix = project.mixes[project.pours[name].mix]
+      output += "Recorded {name} as {request.verdict.name}.\n"
+      for event in covered { output += "  This covers: {event.describe(mix)}\n" }
+    }
+  })
+
+  output
 }
 
 const refused: u8 = 1
@@ -74,6 +124,7 @@ fn main() -> u8 {
   output = run(options) catch e {
     return match e {
       sheets.BadSheet(sheet) => complain(refused, sheet.problems + ["nothing was loaded"])
+      Refusal(refusal) => complain(refused, [refusal.reason, "nothing was recorded"])
       store.Unusable(:missing) =>
         complain(cannot_run, ["there's no project file. Load mixes to start one, or use --project"])
       store.Unusable(:damaged(why)) => complain(cannot_run, ["can't use the project file: {why}"])

@@ -263,3 +263,32 @@ test "failures are reported with their reasons, and every pour has a status" wit
       """)
   })
 }
+
+test "a decision is recorded for all of its pours or none, and says what it covers" with scenarios {
+  with_pours(() => {
+    expect load_sheet("results", [result_columns, "1C,2027-03-29,20"]).exit_code == 0
+    expect run_command("decide accepted P1 P2 --engineer Ada --reason cores")
+      == refusal(["pour P2 isn't flagged, and still awaits 28-day results", "nothing was recorded"])
+    expect run_command("decide accepted P9 --engineer Ada --reason cores").exit_code == 1
+    expect run_command("decide accepted P1 --engineer ' ' --reason cores").exit_code == 2
+    expect run_command("decide accepted P1 --engineer Ada").exit_code == 2
+
+    expect run_command("decide rejected p1 --engineer Ada --reason weak --today 2027-04-01").stdout
+      == "Recorded P1 as rejected.\n  This covers: sample 1C gave 20.00, under 26.50\n"
+    expect run_command("report").stdout.contains("    rejected by Ada on 2027-04-01: weak\n")
+    expect run_command("decide repaired P1 --engineer Ada --reason jacketed").exit_code == 0
+    expect run_command("report").stdout.contains("Failed pours: none")
+  })
+}
+
+test "a voided sample is no longer due" with scenarios {
+  with_pours(() => {
+    command = "void 1A --by Bo --reason dropped --today 2027-03-08"
+    expect run_command(command) == CommandResult { stdout: "Voided 1A.\n" }
+    expect not run_command("report --today 2027-03-08").stdout.contains("1A")
+    expect run_command(command) == refusal([
+      "sample 1A was already voided by Bo on 2027-03-08: dropped",
+      "nothing was recorded",
+    ])
+  })
+}

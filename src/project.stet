@@ -2,7 +2,7 @@
 import json { Json }
 import time
 import ./name { Name }
-import ./records { Age, Event, Failure, LabResult, Mix, Pour }
+import ./records { Age, Event, Failure, LabResult, Mix, Pour, Signature, Verdict }
 import ./strength { Strength, mean }
 
 pub type Project {
@@ -10,11 +10,19 @@ pub type Project {
   pub readonly pours: Map<Name, Pour> = Map(),
   pub readonly sampled_from: Map<Name, Name> = Map(),  // each sample's pour
   pub readonly results: Map<Name, LabResult> = Map(),
+  pub readonly voided: Map<Name, Signature> = Map(),  // samples that were lost or can't be trusted
   pub readonly history: Map<Name, List<Event>> = Map(),  // each pour's events, oldest first
 }
   // **One result.** Once a sample has a result, nothing changes or removes it.
   claim every method {
     every sample, recorded in old @results { @results.get(sample) == recorded }
+  }
+
+  // **Flags stay.** Nothing but an engineer's decision takes the flag off a pour.
+  claim every method except [decide] {
+    every pour: Name {
+      if (old self).is_flagged(pour) { @is_flagged(pour) }
+    }
   }
 
 pub Project is Json { is_saved = true }
@@ -84,7 +92,20 @@ fn Project.pour_of(self, sample: Name) -> Name {
   @sampled_from.get(sample) else fail Refusal { reason: "there's no sample {sample}" }
 }
 
-pub fn Project.is_awaited(self, sample: Name) -> Bool { not @results.has(sample) }
+// A voided sample isn't waited for, and its result doesn't count toward any strength. The result
+// stays on record, and so does any failure that it caused.
+pub fn Project.void(edit self, sample: Name, signature: Signature) {
+  _ = @pour_of(sample)
+  if @voided.get(sample) is some(earlier) {
+    fail Refusal { reason: "sample {sample} was already voided {earlier.describe()}" }
+  }
+
+  @voided[sample] = signature
+}
+
+pub fn Project.is_awaited(self, sample: Name) -> Bool {
+  not @results.has(sample) and not @voided.has(sample)
+}
 
 pub fn Project.awaits_final(self, pour: Pour) -> Bool {
   pour.final_samples.any(sample => @is_awaited(sample))
@@ -97,14 +118,51 @@ pub fn Project.strength(self, pour: Pour, age: Age) -> Strength? {
 
 fn Project.counted_result(self, pour: Pour, age: Age, sample: Name) -> Strength? {
   lab = try @results.get(sample)
-  if pour.is_on_time(age, lab) { lab.strength } else { none }
+  if pour.is_on_time(age, lab) and not @voided.has(sample) { lab.strength } else { none }
 }
 
 pub fn Project.events(self, pour: Name) -> [Event] { @history.get(pour) else [] }
 
-pub fn Project.is_flagged(self, pour: Name) -> Bool { not @events(pour).is_empty() }
+pub fn Project.is_flagged(self, pour: Name) -> Bool {
+  @events(pour).last() is some(event) and event.leaves_flag()
+}
 
-// Does nothing if the pour already has this failure.
+// Does nothing if the pour has had this failure before, so a decision isn't undone by what it
+// has already covered.
 pub fn Project.add_failure(edit self, pour: Name, failure: Failure) {
+  // A failure that no engineer has seen flags its pour, whatever was decided before.
+  claim if not (old self).events(pour).has(:failed(failure)) { @is_flagged(pour) }
+
   @history.get_or_insert(pour, []).push_unique(:failed(failure))
+}
+
+// An engineer may reject a pour at any time, but can't accept one in advance of its results unless
+// it's flagged.
+pub fn Project.decide(edit self, name: Name, verdict: Verdict, signature: Signature) {
+  claim every other: Name {
+    other == name or @is_flagged(other) == (old self).is_flagged(other)
+  }
+
+  claim if fails { identical(self, old self) }
+  claim if succeeds {
+    @events(name) == (old self).events(name) + [:decided(verdict, signature)]
+  }
+
+  claim if succeeds {
+    @is_flagged(name) == (verdict != :accepted and verdict != :repaired)
+  }
+
+  pour = @pours.get(name) else fail Refusal { reason: "there's no pour {name}" }
+  if verdict != :rejected and not @is_flagged(name) and @awaits_final(pour) {
+    fail Refusal { reason: "pour {name} isn't flagged, and still awaits 28-day results" }
+  }
+
+  @history.get_or_insert(name, []).push(:decided(verdict, signature))
+}
+
+// The failures that a decision made now would cover.
+pub fn Project.undecided(self, pour: Name) -> [Event] {
+  events = @events(pour)
+  decision = events.find_last_where(event => event is :decided(_, _)) else return events
+  events[decision + 1..]
 }

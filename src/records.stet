@@ -1,5 +1,6 @@
 // The facts that inspectors, labs and engineers record.
 import time
+import unicode
 import ./name { Name }
 import ./strength { Gain, Reading, Strength }
 
@@ -59,7 +60,22 @@ pub type Failure =
   | low_average(Average)
   | no_usable_result
 
-pub type Event = failed(Failure)
+pub type Filled = Text where not unicode.trim(it).is_empty(), "can't be blank"
+
+// Who answers for something, and why they did it.
+pub data Signature { by: Filled, reason: Filled, date: time.Date }
+
+pub type Verdict = accepted | repaired | rejected
+
+pub type Event = failed(Failure) | decided(Verdict, Signature)
+
+// Whether a pour is flagged when this is the last thing that happened to it.
+pub fn Event.leaves_flag(self) -> Bool {
+  match self {
+    :failed(_) | :decided(:rejected, _) => true
+    :decided(:accepted | :repaired, _) => false
+  }
+}
 
 fn Failure.describe(self, mix: Mix) -> Text {
   match self {
@@ -78,5 +94,8 @@ pub fn Pour.describe(self) -> Text {
 pub fn Event.describe(self, mix: Mix) -> Text {
   match self {
     :failed(failure) => failure.describe(mix)
+    :decided(verdict, signature) => "{verdict.name} {signature.describe()}"
   }
 }
+
+pub fn Signature.describe(self) -> Text { "by {@by} on {@date}: {@reason}" }

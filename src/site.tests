@@ -3,7 +3,7 @@ import time
 import ./failures
 import ./name { Name }
 import ./project { Project }
-import ./records { LabResult, Mix, Pour }
+import ./records { LabResult, Mix, Pour, Signature }
 import ./strength { Reading }
 
 pub fn day(number: Int) -> time.Date {
@@ -12,6 +12,7 @@ pub fn day(number: Int) -> time.Date {
 
 pub const today: time.Date = day(365)
 pub const c30: Mix = Mix { min_result: 26.5, min_average: 30, average_of: 3, starting_gain: 1.4 }
+pub const signed: Signature = Signature { by: "Ada", reason: "cores", date: today }
 
 // A pour of C30 whose 7-day samples end in A and B, and whose 28-day samples end in C and D.
 pub fn pour_on(name: Str, poured: Int) -> Pour {

@@ -12,7 +12,7 @@ pub fn read(path: Path) -> Project {
 
 // Every command that saves goes through here. Other runs wait their turn, and nothing is saved if
 // `apply` fails.
-pub fn change<E>(path: Path, may_create: Bool, apply: fn(edit Project) fails E) {
+pub fn change<E>(path: Path, may_create: Bool = false, apply: fn(edit Project) fails E) {
   io.update(path, contents => {
     if contents is none and not may_create { fail Unusable.missing }
     var project = if contents is some(saved) { decode(saved) } else { Project.new() }
