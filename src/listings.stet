@@ -4,6 +4,7 @@ import ./acceptance
 import ./averages
 import ./project { Project }
 import ./strength { Strength }
+import ./structure
 
 pub fn mixes(project: Project) -> Text {
   var rows: List<List<Text>> = [["Mix", "Min result", "Min average", "Gain"]]
@@ -22,6 +23,7 @@ pub fn mixes(project: Project) -> Text {
 // Lists each mix's pours in the order of pouring, with the running average that ends at each.
 pub fn pours(project: Project) -> Text {
   statuses = acceptance.statuses(project)
+  held = structure.held(project)
   var rows: List<List<Text>> = [["Pour", "Mix", "Poured", "7-day", "28-day", "Average", "Status"]]
   for mix_name, mix in project.mixes {
     running = averages.by_last_pour(averages.measured_series(project, mix_name), mix.average_of)
@@ -34,12 +36,16 @@ pub fn pours(project: Project) -> Text {
         cell(project.strength(pour, :early)),
         cell(project.strength(pour, :final)),
         cell(running.get(name)),
-        statuses[name].label,
+        status_text(statuses[name], held.has(name)),
       ])
     }
   }
 
   unicode.format_table(rows, [:left, :left, :left, :right, :right, :right])
+}
+
+fn status_text(status: acceptance.Status, is_held: Bool) -> Text {
+  if is_held { "HELD by a failed pour below; itself {status.label}" } else { status.label }
 }
 
 fn cell(strength: Strength?) -> Text { strength?.text() else "-" }

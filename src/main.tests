@@ -292,3 +292,24 @@ test "a voided sample is no longer due" with scenarios {
     ])
   })
 }
+
+test "supports need known names, and can't go round in a circle" with scenarios {
+  with_pours(() => {
+    expect load_sheet("supports", ["support,carries", "P1,P2", "P1,ROOF"])
+      == refusal(["line 3: there's no pour or work ROOF", "nothing was loaded"])
+    expect load_sheet("supports", ["support,carries", "P1,P1"])
+      == refusal(["the supports go round in a circle: P1", "nothing was loaded"])
+    expect load_sheet("supports", ["support,carries", "P1,P2", "P2,P3"]).exit_code == 0
+    expect load_sheet("supports", ["support,carries", "P3,P1"]).exit_code == 1
+  })
+}
+
+test "a pour that passed is held while it rests on one that failed" with scenarios {
+  with_pours(() => {
+    expect load_sheet("work", ["work,planned", "PROPS,2027-03-02"]).exit_code == 0
+    expect load_sheet("supports", ["support,carries", "P3,PROPS", "PROPS,P1"]).exit_code == 0
+    expect load_sheet("results", [result_columns, "1C,2027-03-29,40", "3C,2027-03-31,20"]).exit_code
+      == 0
+    expect run_command("pours").stdout.contains("HELD by a failed pour below; itself accepted")
+  })
+}

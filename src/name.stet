@@ -20,5 +20,7 @@ pub Name is FromText {
 // Separators are refused so that a list of names can't be mistaken for one name.
 fn is_forbidden(c: Char) -> Bool { c is ',' | ';' or c.is_space() or c.is_unsafe_to_print() }
 
+pub fn list_of(names: [Name]) -> Text { names.map(name => name.text()).join(", ") }
+
 expect Name.read("l3-Slab") == Name("L3-SLAB")
 expect ["", "a b", "a,b", "a;b", "a\u{1b}"].all(text => Name.read(text) is none)

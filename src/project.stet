@@ -2,7 +2,7 @@
 import json { Json }
 import time
 import ./name { Name }
-import ./records { Age, Event, Failure, LabResult, Mix, Pour, Signature, Verdict }
+import ./records { Age, Event, Failure, LabResult, Mix, Pour, Signature, Verdict, Work }
 import ./strength { Strength, mean }
 
 pub type Project {
@@ -12,6 +12,8 @@ pub type Project {
   pub readonly results: Map<Name, LabResult> = Map(),
   pub readonly voided: Map<Name, Signature> = Map(),  // samples that were lost or can't be trusted
   pub readonly history: Map<Name, List<Event>> = Map(),  // each pour's events, oldest first
+  pub readonly work: Map<Name, Work> = Map(),
+  pub readonly carries: Map<Name, List<Name>> = Map(),  // what rests directly on each name
 }
   // **One result.** Once a sample has a result, nothing changes or removes it.
   claim every method {
@@ -166,3 +168,29 @@ pub fn Project.undecided(self, pour: Name) -> [Event] {
   decision = events.find_last_where(event => event is :decided(_, _)) else return events
   events[decision + 1..]
 }
+
+// Plans change, so this replaces any earlier plan for the same work.
+pub fn Project.set_work(edit self, name: Name, work: Work) { @work[name] = work }
+
+// Work stays upcoming after its planned date. It ends when it's marked as done, or when a pour of
+// the same name is loaded.
+pub fn Project.is_upcoming(self, name: Name) -> Bool {
+  @work.get(name) is some(work) and not work.is_done and not @pours.has(name)
+}
+
+// Both names have to be known, since a misspelled one would stop a flag from spreading.
+pub fn Project.add_support(edit self, support: Name, above: Name) {
+  claim if succeeds { @carried_by(support).has(above) }
+
+  @check_known(support)
+  @check_known(above)
+  @carries.get_or_insert(support, []).push_unique(above)
+}
+
+fn Project.check_known(self, name: Name) {
+  if not @pours.has(name) and not @work.has(name) {
+    fail Refusal { reason: "there's no pour or work {name}" }
+  }
+}
+
+pub fn Project.carried_by(self, support: Name) -> [Name] { @carries.get(support) else [] }

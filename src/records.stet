@@ -46,6 +46,9 @@ pub fn Pour.test_date(self, age: Age) -> time.Date {
   @date.plus_days(age.days) else panic("a PourDate leaves room for its tests")
 }
 
+// Something that's planned, such as striking formwork or a later pour.
+pub data Work { planned: time.Date, description: Text, is_done: Bool }
+
 pub data LabResult { tested: time.Date, strength: Reading }
 
 pub fn Pour.is_on_time(self, age: Age, lab: LabResult) -> Bool {

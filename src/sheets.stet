@@ -1,12 +1,13 @@
 // Loads CSV sheets into a project.
 import csv
 import time
-import ./name { Name }
+import ./name { Name, list_of }
 import ./project { Project, Refusal }
-import ./records { LabResult, Mix, Pour, PourCount, PourDate, StartingGain }
+import ./records { LabResult, Mix, Pour, PourCount, PourDate, StartingGain, Work }
 import ./strength { Reading }
+import ./structure
 
-pub type Kind = mixes | pours | results
+pub type Kind = mixes | pours | results | work | supports
 
 // What's wrong with a sheet, with one problem for each bad row.
 pub data BadSheet { problems: List<Text> }
@@ -31,7 +32,12 @@ data PourRow is csv.Csv {
 
 data ResultRow is csv.Csv { sample: Name, tested: time.Date, strength: Reading }
 
-const optional_columns: [Str] = ["time", "location"]
+data WorkRow is csv.Csv { work: Name, planned: time.Date, description: Text?, done: Answer? }
+data SupportRow is csv.Csv { support: Name, carries: Name }
+
+type Answer = yes | no
+
+const optional_columns: [Str] = ["time", "location", "description", "done"]
 
 // Returns the number of rows. After a failure the project holds the good rows, and mustn't be
 // saved.
@@ -46,7 +52,22 @@ pub fn load(edit project: Project, kind: Kind, text: Str, today: time.Date) -> I
       ResultRow { sample, tested, strength } = row
       project.add_result(sample, LabResult { tested, strength }, today)
     })
+    :work => each_row<WorkRow>(text, row => project.set_work(row.work, row.details()))
+    :supports => load_supports(edit project, text)
   }
+}
+
+fn load_supports(edit project: Project, text: Str) -> Int {
+  count = each_row<SupportRow>(text, row => project.add_support(row.support, row.carries))
+  if structure.find_circle(project) is some(circle) {
+    fail BadSheet { problems: ["the supports go round in a circle: {list_of(circle)}"] }
+  }
+
+  count
+}
+
+fn WorkRow.details(self) -> Work {
+  Work { planned: @planned, description: @description else "", is_done: @done == :yes }
 }
 
 fn PourRow.details(self) -> Pour {
@@ -76,7 +97,8 @@ fn each_row<Row: csv.Csv + Owned>(text: Str, add: fn(Row) fails Refusal) -> Int 
       count += 1
       add(reader.decode<Row>(options)) catch e {
         problems.push(match e {
-          csv.RecordError(error) => "line {reader.line}: {error.column}: {error.message}"
+          csv.RecordError(error) =>
+            "line {reader.line}: {error.column}: {error.message}{hint(error)}"
           Refusal(refusal) => "line {reader.line}: {refusal.reason}"
         })
       }
@@ -87,6 +109,10 @@ fn each_row<Row: csv.Csv + Owned>(text: Str, add: fn(Row) fails Refusal) -> Int 
 
   if not problems.is_empty() { fail BadSheet { problems } }
   count
+}
+
+fn hint(error: csv.RecordError) -> Text {
+  if error.hint.is_empty() { "" } else { " ({error.hint})" }
 }
 
 fn open(text: Str, columns: [Text]) -> csv.Reader {

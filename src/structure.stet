@@ -1,0 +1,73 @@
+// Follows what supports what.
+import graph
+import ./name { Name }
+import ./project { Project }
+
+// Returns all that rests on any of `bases`, directly or through other pours and work.
+pub fn resting_on(project: Project, bases: [Name]) -> Set<Name> {
+  claim every base in bases {
+    every above in project.carried_by(base) { result.has(above) }
+  }
+
+  claim every below in result {
+    every above in project.carried_by(below) { result.has(above) }
+  }
+
+  graph.reachable(
+    bases.flat_map(base => copy project.carried_by(base)),
+    below => copy project.carried_by(below),
+  )
+}
+
+pub fn flagged_pours(project: Project) -> List<Name> {
+  project.pours.keys().filter(name => project.is_flagged(name))
+}
+
+// Returns the pours and work that are flagged because of what they rest on.
+pub fn held(project: Project) -> Set<Name> {
+  // **Flags spread.** What rests on a flagged pour is held, and so is what rests on that.
+  claim every pour, _ in project.pours {
+    if project.is_flagged(pour) {
+      every above in project.carried_by(pour) { result.has(above) }
+    }
+  }
+
+  claim every below in result {
+    every above in project.carried_by(below) { result.has(above) }
+  }
+
+  resting_on(project, flagged_pours(project))
+}
+
+// For all that rests on any of `bases`, returns the first `limit` of them that it rests on. The
+// limit keeps the work linear in a tall building with many failures.
+pub fn bases_below(project: Project, bases: [Name], limit: Size) -> Map<Name, List<Name>> {
+  var below = Map<Name, List<Name>>()
+  for base in bases {
+    // Once a name has its fill of bases, so has all that rests on it.
+    reached = graph.reachable([base], name => {
+      project.carried_by(name).filter(above => (below.get(above)?.size else 0) < limit)
+    })
+
+    for name in reached {
+      if name != base { below.get_or_insert(name, []).push(base) }
+    }
+  }
+
+  below
+}
+
+// Returns some names that each support the next, and the last the first, if there are any.
+pub fn find_circle(project: Project) -> List<Name>? {
+  var names = Set<Name>(), links = List<(Name, Name)>()
+  for support, carried in project.carries {
+    names.add(support)
+    for above in carried {
+      names.add(above)
+      links.push((support, above))
+    }
+  }
+
+  :cycle(circle) = graph.dependency_order(names.keys(), links) else return none
+  circle
+}

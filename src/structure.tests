@@ -1,0 +1,48 @@
+import ./records { Work }
+import ./site { crush, day, finish, pour_on, signed, site_with, today }
+
+// P1 and P2 carry P3, which carries the planned DECK, which carries the planned ROOF.
+fn tower() -> Project {
+  var site = site_with(4)
+  for name in ["DECK", "ROOF"] {
+    site.set_work(Name(name), Work { planned: day(50), description: "", is_done: false })
+  }
+
+  for (support, above) in [("P1", "P3"), ("P2", "P3"), ("P3", "DECK"), ("DECK", "ROOF")] {
+    site.add_support(Name(support), Name(above))
+  }
+
+  site
+}
+
+test "all that a failed pour supports is held until every failure below it is decided" {
+  var site = tower()
+  finish(edit site, [("P1", 26), ("P2", 26), ("P3", 50)])
+  expect held(site).keys() == ["P3", "DECK", "ROOF"]
+  site.decide("P3", :accepted, signed)
+  site.decide("P1", :accepted, signed)
+  expect held(site).keys() == ["P3", "DECK", "ROOF"]
+  site.decide("P2", :repaired, signed)
+  expect held(site).is_empty()
+}
+
+test "what's linked after a failure is held too" {
+  var site = tower()
+  crush(edit site, "P1C", 20)
+  site.add_support("P3", "P4")
+  expect held(site).has("P4")
+}
+
+test "planned work keeps its links when it's poured" {
+  var site = tower()
+  site.add_pour("DECK", pour_on("DECK", 50), today)
+  crush(edit site, "DECKC", 20)
+  expect not site.is_upcoming("DECK") and held(site).keys() == ["ROOF"]
+}
+
+test "the bases below a name are cut off at the limit" {
+  bases: List<Name> = ["P1", "P2", "P3"]
+  expect bases_below(tower(), bases, 3)["ROOF"] == bases
+  expect bases_below(tower(), bases, 2)["ROOF"] == bases[..2]
+  expect bases_below(tower(), bases, 3)["P3"] == bases[..2]
+}
