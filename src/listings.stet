@@ -2,18 +2,21 @@
 import unicode
 import ./acceptance
 import ./averages
+import ./gain
 import ./project { Project }
 import ./strength { Strength }
 import ./structure
 
 pub fn mixes(project: Project) -> Text {
-  var rows: List<List<Text>> = [["Mix", "Min result", "Min average", "Gain"]]
+  var rows: List<List<Text>> = [["Mix", "Min result", "Min average", "Gain", "Learned from"]]
   for name, mix in project.mixes {
+    usual = gain.usual(project, name)
     rows.push([
       "{name}",
       "{mix.min_result}",
       "{mix.min_average} over {mix.average_of.with_noun("pour", "pours")}",
-      "{mix.starting_gain}",
+      "{usual.gain}",
+      usual.source(),
     ])
   }
 

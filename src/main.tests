@@ -43,8 +43,8 @@ fn refusal(messages: [Str]) -> CommandResult {
 test "mixes are kept between runs" with scenarios {
   with_mix(() => {
     expect run_command("mixes").stdout == """
-      Mix  Min result  Min average         Gain
-      C30  26.50       30.00 over 3 pours  1.400
+      Mix  Min result  Min average         Gain   Learned from
+      C30  26.50       30.00 over 3 pours  1.400  the starting gain
 
       """
   })
