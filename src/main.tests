@@ -313,3 +313,16 @@ test "a pour that passed is held while it rests on one that failed" with scenari
     expect run_command("pours").stdout.contains("HELD by a failed pour below; itself accepted")
   })
 }
+
+test "a pour that's likely to fall short is reported with the reasons" with scenarios {
+  with_pours(() => {
+    expect load_sheet("results", [result_columns, "1A,2027-03-08,15"]).exit_code == 0
+    expect run_command("report").stdout.contains("""
+      Pours likely to fall short:
+        P1 (C30, poured 2027-03-01)
+          forecast 21.00 (15.00 at 7 days, times 1.400), under 26.50
+          expected average 21.00 of P1 alone, under 30.00
+
+      """)
+  })
+}

@@ -58,6 +58,10 @@ pub fn Pour.is_on_time(self, age: Age, lab: LabResult) -> Bool {
 // The average strength of the consecutive pours from `first` to `last`.
 pub data Average { first: Name, last: Name, strength: Strength }
 
+pub fn Average.span(self) -> Text {
+  if @first == @last { "of {@first} alone" } else { "from {@first} to {@last}" }
+}
+
 pub type Failure =
   | low_result(sample: Name, strength: Strength)
   | low_average(Average)
@@ -83,7 +87,8 @@ pub fn Event.leaves_flag(self) -> Bool {
 fn Failure.describe(self, mix: Mix) -> Text {
   match self {
     :low_result(sample, strength) => "sample {sample} gave {strength}, under {mix.min_result}"
-    :low_average(average) => "the average from {average.first} to {average.last} is {average.strength}, under {mix.min_average}"
+    :low_average(average) =>
+      "the average {average.span()} is {average.strength}, under {mix.min_average}"
     :no_usable_result => "no 28-day sample gave a result that counts"
   }
 }

@@ -1,0 +1,86 @@
+// Warns of pours that are likely to fall short. A forecast is never saved, and can only warn.
+import ./averages { Entry }
+import ./gain
+import ./name { Name }
+import ./project { Project }
+import ./records { Average, Mix, Pour }
+import ./strength { Gain, Strength, mean }
+
+pub data Forecast { early: Strength, gain: Gain, strength: Strength }
+
+// At least one of the two is there. If several averages look low, this has the lowest.
+pub data Warning { low_forecast: Forecast? = none, low_average: Average? = none }
+
+// Returns none once the pour has a 28-day result that counts, or has none to wait for.
+pub fn of_pour(project: Project, pour: Pour, gain: Gain) -> Forecast? {
+  if not project.awaits_final(pour) or project.strength(pour, :final) is not none { return none }
+  early = try early_strength(project, pour)
+  strength = early.mul(gain, :down) else panic("a Reading times a learned gain fits")
+  Forecast { early, gain, strength }
+}
+
+// A sample that was crushed on the wrong day is too rough to learn from, but if there's no other,
+// it's better to warn by it than to say nothing.
+fn early_strength(project: Project, pour: Pour) -> Strength? {
+  if project.strength(pour, :early) is some(on_time) { return on_time }
+  trusted = pour.early_samples.filter(sample => not project.voided.has(sample))
+  mean(trusted.filter_map(sample => project.results.get(sample)?.strength))
+}
+
+// Flagged pours get no warning, since they're past being warned of.
+pub fn warnings(project: Project) -> Map<Name, Warning> {
+  var found = Map<Name, Warning>()
+  for name, mix in project.mixes {
+    usual = gain.usual(project, name)
+
+    // Pours that nothing is known of yet are left out, so that they don't delay a warning.
+    var series = List<Entry>()
+    for pour in averages.in_pouring_order(project, name) {
+      forecast = of_pour(project, project.pours[pour], usual.gain)
+      if forecast is some(low) and low.strength < mix.min_result {
+        found[pour] = Warning { low_forecast: low }
+      }
+
+      strength = forecast?.strength else project.strength(project.pours[pour], :final)
+      if strength is not none { series.push(Entry { pour, strength }) }
+    }
+
+    warn_of_averages(edit found, project, series, mix)
+  }
+
+  found.retain((name, _) => not project.is_flagged(name))
+  found
+}
+
+fn warn_of_averages(edit found: Map<Name, Warning>, project: Project, series: [Entry], mix: Mix) {
+  // A new mix is warned of before it has enough pours for a full average.
+  length = min(mix.average_of, series.size)
+  for end in length..=series.size {
+    run = series[end - length..end]
+    average = averages.average(run) else continue
+    if average.strength >= mix.min_average { continue }
+
+    is_measured = run.all(entry => not project.awaits_final(project.pours[entry.pour]))
+    for entry in run {
+      // If these results have flagged the pour, or an engineer has ruled on it, they aren't news.
+      if is_measured and not project.events(entry.pour).is_empty() { continue }
+      edit warning = found.get_or_insert(entry.pour, Warning {})
+      if warning.low_average is some(lowest) and lowest.strength <= average.strength { continue }
+      warning.low_average = average
+    }
+  }
+}
+
+pub fn Forecast.describe(self) -> Text {
+  "forecast {@strength} ({@early} at 7 days, times {@gain})"
+}
+
+pub fn Warning.describe(self, mix: Mix) -> List<Text> {
+  var lines = List<Text>()
+  if @low_forecast is some(low) { lines.push("{low.describe()}, under {mix.min_result}") }
+  if @low_average is some(low) {
+    lines.push("expected average {low.strength} {low.span()}, under {mix.min_average}")
+  }
+
+  lines
+}
