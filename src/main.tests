@@ -326,3 +326,74 @@ test "a pour that's likely to fall short is reported with the reasons" with scen
       """)
   })
 }
+
+// P1 has failed and P4 looks weak. P1 carries P2 and so the deck, and the roof rests on both.
+fn with_trouble(scene: fn()) {
+  with_mix(() => {
+    expect load_sheet("pours", [
+      "pour,mix,date,time,location,samples_7,samples_28",
+      "P1,C30,2027-03-01,08:30,Footing,,1C",
+      "P2,C30,2027-03-02,,Column,,2C",
+      "P3,C30,2027-03-03,,,,3C",
+      "P4,C30,2027-03-20,,Core\u{1b}wall,4A,4C",
+    ]).exit_code == 0
+    expect load_sheet("work", [
+      "work,planned,description,done",
+      "ROOF,2027-05-01,Roof steel,",
+      "DECK,2027-03-25,Level 1 slab,no",
+      "FILL,2027-03-10,Backfill,yes",
+      "LIFT,2027-04-10,,",
+      "PATH,2027-04-10,,",
+    ]).exit_code == 0
+    supports: List<Str> = [
+      "P1,P2", "P1,FILL", "P2,DECK", "DECK,ROOF", "P4,LIFT", "LIFT,ROOF", "P3,PATH",
+    ]
+    expect load_sheet("supports", ["support,carries"] + supports).exit_code == 0
+    results: List<Str> = [
+      "1C,2027-03-29,25", "2C,2027-03-30,40", "3C,2027-03-31,40", "4A,2027-03-27,15",
+    ]
+    expect load_sheet("results", [result_columns] + results).exit_code == 0
+    scene()
+  })
+}
+
+test "the whole report" with scenarios {
+  with_trouble(() => {
+    expect run_command("report --today 2027-04-12").stdout == """
+      Report for 2027-04-12
+
+      Failed pours:
+        P1 (Footing, C30, poured 2027-03-01 08:30)
+          sample 1C gave 25.00, under 26.50
+
+      Already built on a failed pour:
+        Name  Rests on  What
+        P2    P1        Column, C30, poured 2027-03-02
+        FILL  P1        Backfill, done
+
+      Pours likely to fall short:
+        P4 (Core\u{fffd}wall, C30, poured 2027-03-20)
+          forecast 21.00 (15.00 at 7 days, times 1.400), under 26.50
+
+      Upcoming work that depends on those pours:
+        Planned     Work  State    Rests on                    What
+        2027-03-25  DECK  HELD     failed P1                   Level 1 slab
+        2027-04-10  LIFT  at risk  likely short P4
+        2027-05-01  ROOF  HELD     failed P1; likely short P4  Roof steel
+
+      Samples due for testing:
+        Due         When       Sample  Test    Pour
+        2027-04-17  in 5 days  4C      28-day  P4
+
+      """
+  })
+}
+
+test "work can be moved, and is still flagged when it's marked as done" with scenarios {
+  with_trouble(() => {
+    rows = ["work,planned,done", "ROOF,2027-06-01,no", "DECK,2027-03-25,yes"]
+    expect load_sheet("work", rows).exit_code == 0
+    report = run_command("report").stdout
+    expect report.contains("2027-06-01  ROOF  HELD") and report.contains("DECK  P1        done")
+  })
+}

@@ -193,4 +193,9 @@ fn Project.check_known(self, name: Name) {
   }
 }
 
+// The name has to be that of a pour or of some work.
+pub fn Project.describe(self, name: Name) -> Text {
+  if @pours.get(name) is some(pour) { pour.describe() } else { @work[name].describe() }
+}
+
 pub fn Project.carried_by(self, support: Name) -> [Name] { @carries.get(support) else [] }

@@ -49,6 +49,11 @@ pub fn Pour.test_date(self, age: Age) -> time.Date {
 // Something that's planned, such as striking formwork or a later pour.
 pub data Work { planned: time.Date, description: Text, is_done: Bool }
 
+pub fn Work.describe(self) -> Text {
+  state: Text = if @is_done { "done" } else { "planned for {@planned}" }
+  if @description.is_empty() { state } else { "{@description}, {state}" }
+}
+
 pub data LabResult { tested: time.Date, strength: Reading }
 
 pub fn Pour.is_on_time(self, age: Age, lab: LabResult) -> Bool {

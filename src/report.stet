@@ -2,18 +2,32 @@
 import time
 import ./forecast { Warning }
 import ./layout { Item }
-import ./name { Name }
+import ./name { Name, list_of }
 import ./project { Project }
 import ./schedule
+import ./structure
+
+// How many of the pours below something are named beside it.
+const max_named = 3
+
+type Below = Map<Name, List<Name>>
 
 pub fn daily(project: Project, today: time.Date, days_ahead: Int) -> Text {
   warnings = forecast.warnings(project)
+  doubtful = project.pours.keys().filter(name => warnings.has(name))
+  held = structure.held(project)
+  failed_below = structure.bases_below(project, structure.flagged_pours(project), max_named + 1)
+  doubtful_below = structure.bases_below(project, doubtful, max_named + 1)
+
   sections: List<Text> = [
     "Report for {today}\n",
     failed_pours(project),
+    built_on_failures(project, held, failed_below),
     likely_short(project, warnings),
+    upcoming_work(project, held, failed_below, doubtful_below),
     due_samples(project, today, days_ahead),
   ]
+
   sections.join("\n")
 }
 
@@ -28,6 +42,15 @@ fn failed_pours(project: Project) -> Text {
   layout.item_section("Failed pours", items)
 }
 
+fn built_on_failures(project: Project, held: Set<Name>, failed_below: Below) -> Text {
+  built = held.keys().filter(name => not project.is_upcoming(name))
+  layout.section("Already built on a failed pour", ["Name", "Rests on", "What"], built.map(name => [
+    "{name}",
+    first_few(failed_below[name]),
+    project.describe(name),
+  ]))
+}
+
 fn likely_short(project: Project, warnings: Map<Name, Warning>) -> Text {
   var items = List<Item>()
   for name, pour in project.pours {
@@ -37,6 +60,36 @@ fn likely_short(project: Project, warnings: Map<Name, Warning>) -> Text {
   }
 
   layout.item_section("Pours likely to fall short", items)
+}
+
+fn upcoming_work(
+  project: Project,
+  held: Set<Name>,
+  failed_below: Below,
+  doubtful_below: Below,
+) -> Text {
+  var rows = List<List<Text>>()
+  for name in project.work.keys().sorted_by(name => project.work[name].planned) {
+    if not project.is_upcoming(name) { continue }
+    var causes = List<Text>()
+    if held.has(name) { causes.push("failed {first_few(failed_below[name])}") }
+    if doubtful_below.get(name) is some(pours) { causes.push("likely short {first_few(pours)}") }
+    if causes.is_empty() { continue }
+
+    work = project.work[name]
+    state: Text = if held.has(name) { "HELD" } else { "at risk" }
+    rows.push(["{work.planned}", "{name}", state, causes.join("; "), work.description])
+  }
+
+  layout.section(
+    "Upcoming work that depends on those pours",
+    ["Planned", "Work", "State", "Rests on", "What"],
+    rows,
+  )
+}
+
+fn first_few(pours: [Name]) -> Text {
+  if pours.size > max_named { "{list_of(pours[..max_named])} and more" } else { list_of(pours) }
 }
 
 fn due_samples(project: Project, today: time.Date, days_ahead: Int) -> Text {
