@@ -14,6 +14,10 @@ pub table Status   | label: Str {
   released         | "released by an engineer"
 }
 
+pub fn Status.describe(self, is_held: Bool) -> Text {
+  if is_held { "HELD by a failed pour below; itself {@label}" } else { @label }
+}
+
 pub fn statuses(project: Project) -> Map<Name, Status> {
   var passing = Set<Name>()
   for name, mix in project.mixes {

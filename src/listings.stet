@@ -39,16 +39,12 @@ pub fn pours(project: Project) -> Text {
         cell(project.strength(pour, :early)),
         cell(project.strength(pour, :final)),
         cell(running.get(name)),
-        status_text(statuses[name], held.has(name)),
+        statuses[name].describe(is_held: held.has(name)),
       ])
     }
   }
 
   unicode.format_table(rows, [:left, :left, :left, :right, :right, :right])
-}
-
-fn status_text(status: acceptance.Status, is_held: Bool) -> Text {
-  if is_held { "HELD by a failed pour below; itself {status.label}" } else { status.label }
 }
 
 fn cell(strength: Strength?) -> Text { strength?.text() else "-" }

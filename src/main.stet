@@ -5,6 +5,7 @@ import printf
 import system
 import time
 import zone
+import ./details
 import ./listings
 import ./name { Name }
 import ./project { Refusal }
@@ -25,6 +26,7 @@ type Command =
   | report(Report)            // list what needs attention
   | decide(Decide)            // record an engineer's decision on some pours
   | void(sample: Name, Void)  // discount a sample that was lost, damaged or misreported
+  | show(name: Name)          // print all that's known about a pour or a piece of work
   | pours                     // list each pour's strengths and status
   | mixes                     // list each mix's limits and gain
 
@@ -71,6 +73,7 @@ fn run(options: Options) -> Text {
       store.change(path, (edit project) => project.void(sample, signature))
       "Voided {sample}.\n"
     }
+    :show(name) => details.show(store.read(path), name)
     :pours => listings.pours(store.read(path))
     :mixes => listings.mixes(store.read(path))
   }
@@ -119,12 +122,16 @@ fn complain(exit_code: u8, messages: [Text]) -> u8 {
   exit_code
 }
 
+fn aftermath(command: Command) -> List<Text> {
+  if command is :show(_) { [] } else { ["nothing was recorded"] }
+}
+
 fn main() -> u8 {
   options = cli.read<Options>("concrete") catch e { return cli.report(e) }
   output = run(options) catch e {
     return match e {
       sheets.BadSheet(sheet) => complain(refused, sheet.problems + ["nothing was loaded"])
-      Refusal(refusal) => complain(refused, [refusal.reason, "nothing was recorded"])
+      Refusal(refusal) => complain(refused, [refusal.reason] + aftermath(options.command))
       store.Unusable(:missing) =>
         complain(cannot_run, ["there's no project file. Load mixes to start one, or use --project"])
       store.Unusable(:damaged(why)) => complain(cannot_run, ["can't use the project file: {why}"])

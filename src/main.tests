@@ -397,3 +397,32 @@ test "work can be moved, and is still flagged when it's marked as done" with sce
     expect report.contains("2027-06-01  ROOF  HELD") and report.contains("DECK  P1        done")
   })
 }
+
+test "show prints a pour's samples and history, and what's below and above" with scenarios {
+  with_trouble(() => {
+    expect run_command("void 1C --by Bo --reason chipped --today 2027-04-01").exit_code == 0
+    expect run_command("show p1").stdout == """
+      P1 (Footing, C30, poured 2027-03-01 08:30)
+        Status: FAILED
+        28-day sample 1C: 25.00 on 2027-03-29, voided by Bo on 2027-04-01: chipped
+        History: sample 1C gave 25.00, under 26.50
+        History: no 28-day sample gave a result that counts
+        Supports, directly or not: P2, FILL, DECK, ROOF
+
+      """
+    expect run_command("show P4").stdout.contains("""
+        7-day sample 4A: 15.00 on 2027-03-27
+        28-day sample 4C: due on 2027-04-17
+        At 28 days: forecast 21.00 (15.00 at 7 days, times 1.400)
+      """)
+    expect run_command("show roof").stdout == """
+      ROOF (Roof steel, planned for 2027-05-01)
+        Rests directly on: DECK, LIFT
+        Failed pours below: P1
+        Pours below that are likely to fall short: P4
+
+      """
+    expect run_command("show P2").stdout.contains("Status: HELD")
+    expect run_command("show P9") == refusal(["there's no pour or work P9"])
+  })
+}

@@ -187,7 +187,7 @@ pub fn Project.add_support(edit self, support: Name, above: Name) {
   @carries.get_or_insert(support, []).push_unique(above)
 }
 
-fn Project.check_known(self, name: Name) {
+pub fn Project.check_known(self, name: Name) {
   if not @pours.has(name) and not @work.has(name) {
     fail Refusal { reason: "there's no pour or work {name}" }
   }

@@ -57,6 +57,19 @@ pub fn bases_below(project: Project, bases: [Name], limit: Size) -> Map<Name, Li
   below
 }
 
+// Returns all that `top` rests on, nearest first.
+pub fn all_below(project: Project, top: Name) -> List<Name> {
+  var supports = Map<Name, List<Name>>()
+  for support, carried in project.carries {
+    for above in carried { supports.get_or_insert(above, []).push(support) }
+  }
+
+  graph
+    .reachable([top], name => copy (supports.get(name) else []))
+    .keys()
+    .filter(name => name != top)
+}
+
 // Returns some names that each support the next, and the last the first, if there are any.
 pub fn find_circle(project: Project) -> List<Name>? {
   var names = Set<Name>(), links = List<(Name, Name)>()

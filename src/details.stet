@@ -1,0 +1,71 @@
+// Shows all that's known about one pour or piece of work.
+import ./acceptance
+import ./forecast
+import ./gain
+import ./layout
+import ./name { Name, list_of }
+import ./project { Project }
+import ./records { Age, Pour }
+import ./structure
+
+pub fn show(project: Project, name: Name) -> Text {
+  project.check_known(name)
+  warnings = forecast.warnings(project)
+  below = structure.all_below(project, name)
+  failed_below = below.filter(each => project.is_flagged(each))
+
+  var details = List<Text>()
+  if project.pours.get(name) is some(pour) {
+    mix = project.mixes[pour.mix]
+    status = acceptance.statuses(project)[name]
+    details.push("Status: {status.describe(is_held: not failed_below.is_empty())}")
+    details.append(strengths(project, pour))
+    for line in warnings.get(name)?.describe(mix) else [] { details.push("Warning: {line}") }
+    for event in project.events(name) { details.push("History: {event.describe(mix)}") }
+  }
+
+  add_names(
+    edit details,
+    "Rests directly on",
+    below.filter(each => project.carried_by(each).has(name)),
+  )
+  add_names(edit details, "Failed pours below", failed_below)
+  add_names(
+    edit details,
+    "Pours below that are likely to fall short",
+    below.filter(each => warnings.has(each)),
+  )
+  add_names(edit details, "Supports, directly or not", structure.resting_on(project, [name]).keys())
+  layout.Item { heading: "{name} ({project.describe(name)})", details }.text()
+}
+
+fn add_names(edit details: List<Text>, label: Str, names: [Name]) {
+  if not names.is_empty() { details.push("{label}: {list_of(names)}") }
+}
+
+fn strengths(project: Project, pour: Pour) -> List<Text> {
+  var lines = List<Text>()
+  for age in Age.all {
+    for sample in pour.samples(age) {
+      lines.push("{age.days}-day sample {sample}: {outcome(project, pour, age, sample)}")
+    }
+  }
+
+  if forecast.of_pour(project, pour, gain.usual(project, pour.mix).gain) is some(expected) {
+    lines.push("At 28 days: {expected.describe()}")
+  }
+
+  lines
+}
+
+fn outcome(project: Project, pour: Pour, age: Age, sample: Name) -> Text {
+  if project.is_awaited(sample) { return "due on {pour.test_date(age)}" }
+  var facts = List<Text>()
+  if project.results.get(sample) is some(lab) {
+    facts.push("{lab.strength} on {lab.tested}")
+    if not pour.is_on_time(age, lab) { facts.push("not tested on time") }
+  }
+
+  if project.voided.get(sample) is some(signature) { facts.push("voided {signature.describe()}") }
+  facts.join(", ")
+}
