@@ -22,15 +22,20 @@ data Options {
 }
 
 type Command =
-  | load(Load)                // record the rows of a CSV sheet
-  | report(Report)            // list what needs attention
-  | decide(Decide)            // record an engineer's decision on some pours
-  | void(sample: Name, Void)  // discount a sample that was lost, damaged or misreported
-  | show(name: Name)          // print all that's known about a pour or a piece of work
-  | pours                     // list each pour's strengths and status
-  | mixes                     // list each mix's limits and gain
+  | load(Load)                            // record the rows of a CSV sheet
+  | report(Report)                        // list what needs attention
+  | decide(Decide)                        // record an engineer's decision on some pours
+  | void(sample: Name, Void)              // discount a sample that was lost, damaged or misreported
+  | show(name: Name)                      // print all that's known about a pour or a piece of work
+  | unlink(support: Name, carried: Name)  // remove a support that was loaded by mistake
+  | pours                                 // list each pour's strengths and status
+  | mixes                                 // list each mix's limits and gain
 
-data Load { kind: sheets.Kind, sheet: cli.File }
+data Load {
+  kind: sheets.Kind,
+  sheet: cli.File,
+  amend: Bool,  // correct mixes or pours that have no 28-day result yet
+}
 
 data Report {
   days: Size = 7,  // how many days ahead to list samples
@@ -73,6 +78,10 @@ fn run(options: Options) -> Text {
       store.change(path, (edit project) => project.void(sample, signature))
       "Voided {sample}.\n"
     }
+    :unlink(support, carried) => {
+      store.change(path, (edit project) => project.remove_support(support, carried))
+      "{carried} no longer rests directly on {support}.\n"
+    }
     :show(name) => details.show(store.read(path), name)
     :pours => listings.pours(store.read(path))
     :mixes => listings.mixes(store.read(path))
@@ -85,7 +94,7 @@ fn load(path: Path, request: Load, today: time.Date) -> Text {
 
   // A project begins with its mixes. For any other sheet, a missing file means a wrong folder.
   store.change(path, may_create: request.kind is :mixes, (edit project) => {
-    rows = sheets.load(edit project, request.kind, text, today)
+    rows = sheets.load(edit project, request.kind, text, today, request.amend)
   })
 
   "Loaded {rows.with_noun("row", "rows")}.\n"

@@ -426,3 +426,24 @@ test "show prints a pour's samples and history, and what's below and above" with
     expect run_command("show P9") == refusal(["there's no pour or work P9"])
   })
 }
+
+test "--amend corrects a pour, but not twice in one sheet" with scenarios {
+  with_pours(() => {
+    rows = [pour_columns, "P1,C30,2027-03-05,1A,1C", "P1,C30,2027-03-06,1A,1C"]
+    twice = refusal(["line 3: P1 is on an earlier line too", "nothing was loaded"])
+    expect load_sheet("pours --amend", rows) == twice
+    expect load_sheet("work", ["work,planned", "P1,2027-03-05", "P1,2027-03-06"]) == twice
+    expect load_sheet("pours --amend", rows[..2]).exit_code == 0
+    expect run_command("show P1").stdout.starts_with("P1 (C30, poured 2027-03-05)")
+  })
+}
+
+test "a link can be removed, unless a flag spreads through it" with scenarios {
+  with_trouble(() => {
+    expect run_command("unlink P1 P2").exit_code == 1
+    expect run_command("unlink DECK ROOF").stderr.contains("DECK is flagged")
+    expect run_command("unlink P4 ROOF").stderr.contains("ROOF doesn't rest directly on P4")
+    expect run_command("unlink P4 LIFT").stdout == "LIFT no longer rests directly on P4.\n"
+    expect not run_command("report").stdout.contains("LIFT")
+  })
+}

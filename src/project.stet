@@ -4,6 +4,7 @@ import time
 import ./name { Name }
 import ./records { Age, Event, Failure, LabResult, Mix, Pour, Signature, Verdict, Work }
 import ./strength { Strength, mean }
+import ./structure
 
 pub type Project {
   pub readonly mixes: Map<Name, Mix> = Map(),
@@ -27,6 +28,13 @@ pub type Project {
     }
   }
 
+  // Nothing but `remove_support` takes a link away.
+  claim every method except [remove_support] {
+    every support, carried in old @carries {
+      every above in carried { @carried_by(support).has(above) }
+    }
+  }
+
 pub Project is Json { is_saved = true }
 
 // Why a change wasn't made, in words for the user.
@@ -34,26 +42,71 @@ pub data Refusal { reason: Text }
 
 pub fn Project.new() -> Project { Project {} }
 
-pub fn Project.add_mix(edit self, name: Name, mix: Mix) {
+// Limits may be amended only until the first 28-day result has been judged by them.
+pub fn Project.add_mix(edit self, name: Name, mix: Mix, may_amend: Bool = false) {
   if @mixes.get(name) is some(known) and known != mix {
-    fail Refusal { reason: "mix {name} is already recorded with other limits" }
+    if not may_amend {
+      fail Refusal { reason: "mix {name} is already recorded with other limits" }
+    }
+
+    if @pours.any((_, pour) => pour.mix == name and @has_final_result(pour)) {
+      fail Refusal { reason: "mix {name} has 28-day results, so it can't be amended" }
+    }
   }
 
   @mixes[name] = mix
 }
 
-pub fn Project.add_pour(edit self, name: Name, pour: Pour, today: time.Date) {
+fn Project.has_final_result(self, pour: Pour) -> Bool {
+  pour.final_samples.any(sample => @results.has(sample))
+}
+
+pub fn Project.add_pour(
+  edit self,
+  name: Name,
+  pour: Pour,
+  today: time.Date,
+  may_amend: Bool = false,
+) {
+  var earlier_samples = List<Name>()
   if @pours.get(name) is some(known) {
     if known == pour { return }
-    fail Refusal { reason: "pour {name} is already recorded with other details" }
+    if not may_amend {
+      fail Refusal { reason: "pour {name} is already recorded with other details" }
+    }
+
+    @check_amendment(name, known, pour)
+    earlier_samples = known.all_samples()
   }
 
   if not @mixes.has(pour.mix) { fail Refusal { reason: "there's no mix {pour.mix}" } }
   if pour.date > today { fail Refusal { reason: "pour {name} is dated after today" } }
   @check_samples(name, pour)
 
+  for sample in earlier_samples { _ = @sampled_from.swap_remove(sample) }
   for sample in pour.all_samples() { @sampled_from[sample] = name }
   @pours[name] = pour
+}
+
+// An amendment mustn't change what has been judged, or take a result away from its pour.
+fn Project.check_amendment(self, name: Name, known: Pour, amended: Pour) {
+  if @has_final_result(known) {
+    fail Refusal { reason: "pour {name} has a 28-day result, so it can't be amended" }
+  }
+
+  for age in Age.all {
+    for sample in known.samples(age) {
+      if not @is_awaited(sample) and not amended.samples(age).has(sample) {
+        fail Refusal { reason: "sample {sample} is tested or void, so it has to stay as it is" }
+      }
+
+      if @results.get(sample) is some(lab) and lab.tested <= amended.date {
+        fail Refusal {
+          reason: "pour {name} has to be before the test of {sample}, on {lab.tested}",
+        }
+      }
+    }
+  }
 }
 
 fn Project.check_samples(self, name: Name, pour: Pour) {
@@ -185,6 +238,24 @@ pub fn Project.add_support(edit self, support: Name, above: Name) {
   @check_known(support)
   @check_known(above)
   @carries.get_or_insert(support, []).push_unique(above)
+}
+
+// Takes back a link that was loaded by mistake.
+pub fn Project.remove_support(edit self, support: Name, above: Name) {
+  // This is no way around a flag.
+  claim if succeeds {
+    not (old self).is_flagged(support) and not structure.held(old self).has(support)
+  }
+
+  if not @carried_by(support).has(above) {
+    fail Refusal { reason: "{above} doesn't rest directly on {support}" }
+  }
+
+  if @is_flagged(support) or structure.held(self).has(support) {
+    fail Refusal { reason: "{support} is flagged, so its links stay until an engineer decides" }
+  }
+
+  @carries[support].retain(each => each != above)
 }
 
 pub fn Project.check_known(self, name: Name) {

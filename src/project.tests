@@ -1,4 +1,4 @@
-import ./site { crush, day, site_with, today }
+import ./site { c30, crush, day, pour_on, site_with, today }
 
 test "a sample yields one result, which may be sent again" {
   var site = site_with(1)
@@ -21,4 +21,31 @@ test "a result has to be from after the pour, and not from the future" {
     day(28),
   ) fails Refusal { .. }
   site.add_result("P1C", LabResult { tested: day(29), strength: 30 }, day(29))
+}
+
+test "a pour can be amended until its first 28-day result, but keeps what was tested" {
+  var site = site_with(1)
+  crush(edit site, "P1A", 20)
+  pour = pour_on("P1", 1)
+  for wrong in [
+    Pour { ..pour, early_samples: ["P1B"] },
+    Pour { ..pour, early_samples: [], final_samples: ["P1A"] },
+    Pour { ..pour, date: day(8) },
+  ] {
+    expect site.add_pour("P1", wrong, today, may_amend: true) fails Refusal { .. }
+  }
+
+  site.add_pour("P1", Pour { ..pour, final_samples: ["P1E"] }, today, may_amend: true)
+  expect Set.of(site.sampled_from.keys()) == Set.of([Name("P1A"), "P1B", "P1E"])
+  crush(edit site, "P1E", 30)
+  expect site.add_pour("P1", pour, today, may_amend: true) fails Refusal { .. }
+}
+
+test "a mix's limits can be amended until its first 28-day result" {
+  var site = site_with(1)
+  crush(edit site, "P1A", 20)
+  site.add_mix("C30", Mix { ..c30, min_result: 27 }, may_amend: true)
+  crush(edit site, "P1C", 30)
+  expect site.add_mix("C30", c30, may_amend: true) fails Refusal { .. }
+  expect site.mixes["C30"].min_result == 27
 }

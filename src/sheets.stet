@@ -41,20 +41,39 @@ const optional_columns: [Str] = ["time", "location", "description", "done"]
 
 // Returns the number of rows. After a failure the project holds the good rows, and mustn't be
 // saved.
-pub fn load(edit project: Project, kind: Kind, text: Str, today: time.Date) -> Int {
+pub fn load(
+  edit project: Project,
+  kind: Kind,
+  text: Str,
+  today: time.Date,
+  may_amend: Bool,
+) -> Int {
+  var seen = Set<Name>()
   match kind {
     :mixes => each_row<MixRow>(text, row => {
       MixRow { mix, min_result, min_average, average_of, starting_gain } = row
-      project.add_mix(mix, Mix { min_result, min_average, average_of, starting_gain })
+      if may_amend { check_once(edit seen, mix) }
+      project.add_mix(mix, Mix { min_result, min_average, average_of, starting_gain }, may_amend)
     })
-    :pours => each_row<PourRow>(text, row => project.add_pour(row.pour, row.details(), today))
+    :pours => each_row<PourRow>(text, row => {
+      if may_amend { check_once(edit seen, row.pour) }
+      project.add_pour(row.pour, row.details(), today, may_amend)
+    })
     :results => each_row<ResultRow>(text, row => {
       ResultRow { sample, tested, strength } = row
       project.add_result(sample, LabResult { tested, strength }, today)
     })
-    :work => each_row<WorkRow>(text, row => project.set_work(row.work, row.details()))
+    :work => each_row<WorkRow>(text, row => {
+      check_once(edit seen, row.work)
+      project.set_work(row.work, row.details())
+    })
     :supports => load_supports(edit project, text)
   }
+}
+
+// Where a row replaces what's recorded, a name that's used twice would lose a row unnoticed.
+fn check_once(edit seen: Set<Name>, name: Name) {
+  if not seen.add(name) { fail Refusal { reason: "{name} is on an earlier line too" } }
 }
 
 fn load_supports(edit project: Project, text: Str) -> Int {
