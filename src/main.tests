@@ -447,3 +447,15 @@ test "a link can be removed, unless a flag spreads through it" with scenarios {
     expect not run_command("report").stdout.contains("LIFT")
   })
 }
+
+test "a project file with a name changed by hand is refused" with scenarios {
+  with_trouble(() => {
+    saved = read_file("concrete.json") else panic("the project was saved")
+    (before, after) = saved.cut_text(each(`"C30"`, `"P1"`, `"1C"`, `"ROOF"`))
+    write_file("concrete.json", "{before}\"OTHER\"{after else ""}")
+    expect run_command("report") == CommandResult {
+      exit_code: 2,
+      stderr: "concrete: can't use the project file: its records don't agree with each other\n",
+    }
+  })
+}

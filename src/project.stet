@@ -258,10 +258,10 @@ pub fn Project.remove_support(edit self, support: Name, above: Name) {
   @carries[support].retain(each => each != above)
 }
 
+pub fn Project.is_known(self, name: Name) -> Bool { @pours.has(name) or @work.has(name) }
+
 pub fn Project.check_known(self, name: Name) {
-  if not @pours.has(name) and not @work.has(name) {
-    fail Refusal { reason: "there's no pour or work {name}" }
-  }
+  if not @is_known(name) { fail Refusal { reason: "there's no pour or work {name}" } }
 }
 
 // The name has to be that of a pour or of some work.

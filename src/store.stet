@@ -3,6 +3,7 @@ import io
 import json
 import ./failures
 import ./project { Project }
+import ./structure
 
 pub type Unusable = missing | damaged(Text)
 
@@ -23,5 +24,25 @@ pub fn change<E>(path: Path, may_create: Bool = false, apply: fn(edit Project) f
 }
 
 fn decode(saved: [u8]) -> Project {
-  json.decode_saved<Project>(saved) catch e { fail Unusable.damaged("{e}") }
+  project = json.decode_saved<Project>(saved) catch e { fail Unusable.damaged("{e}") }
+  if not is_consistent(project) {
+    fail Unusable.damaged("its records don't agree with each other")
+  }
+
+  project
+}
+
+// The file is text, so someone may have edited it. The rest of the program takes these for granted.
+fn is_consistent(project: Project) -> Bool {
+  project.pours.all((name, pour) => {
+    project.mixes.has(pour.mix)
+      and pour.all_samples().all(sample => project.sampled_from.get(sample) == name)
+  })
+    and project.sampled_from.all((_, pour) => project.pours.has(pour))
+    and project.history.all((pour, _) => project.pours.has(pour))
+    and project.carries.all(
+      (support, carried) => project.is_known(support)
+        and carried.all(above => project.is_known(above))
+    )
+    and structure.find_circle(project) is none
 }
