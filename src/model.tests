@@ -1,0 +1,188 @@
+// Compares the program with a slow, plain model of the rules in SPEC.md and NOTES.md.
+import random
+import ./acceptance
+import ./failures
+import ./forecast
+import ./name { Name }
+import ./project { Project, Refusal }
+import ./records { LabResult, Pour, Verdict }
+import ./site { c30, crush, day, pour_on, signed, site_with, today }
+import ./strength { Reading, Strength }
+import ./structure
+
+const slots = 7
+
+// In hundredths, on and around the limits of 26.50 and 30.00.
+const levels: [Int] = [2649, 2650, 2800, 2999, 3000, 3001, 3200, 3600]
+
+data ModelPour {
+  poured: Int,
+  mix: Int,
+  results: List<Int?> = [none, none],
+  is_late: List<Bool> = [false, false],
+  is_void: List<Bool> = [false, false],
+  failures: Set<Text> = Set(),
+  is_flagged: Bool = false,
+}
+
+data Model { pours: List<ModelPour> = [], links: List<(Int, Int)> = [] }
+
+fn ModelPour.is_waiting(self) -> Bool {
+  [0, 1].any(at => @results[at] is none and not @is_void[at])
+}
+
+fn ModelPour.strength(self) -> Int? {
+  counted = [0, 1].filter_map(at => if @is_late[at] or @is_void[at] { none } else { @results[at] })
+  if @is_waiting() or counted.is_empty() { none } else { counted.sum() / counted.size }
+}
+
+fn ModelPour.flag(edit self, why: Text) {
+  if @failures.add(why) { @is_flagged = true }
+}
+
+// The positions of the mix's pours that have a strength or may get one, a day at a time.
+fn Model.series(self, mix: Int) -> List<Int> {
+  var series = List<Int>()
+  for poured in 0..slots {
+    for at, pour in @pours {
+      if pour.poured != poured or pour.mix != mix { continue }
+      if pour.is_waiting() or pour.strength() is not none { series.push(at) }
+    }
+  }
+
+  series
+}
+
+fn Model.average(self, run: [Int]) -> Int? {
+  var total = 0
+  for at in run { total += try @pours[at].strength() }
+  total / run.size
+}
+
+fn Model.judge(edit self) {
+  for edit pour in @pours {
+    for at in 0..2 {
+      if pour.results[at] is some(level) and level < 2650 { pour.flag("sample {at}") }
+    }
+
+    if not pour.is_waiting() and pour.strength() is none { pour.flag("no result") }
+  }
+
+  for mix in 0..2 {
+    series = @series(mix)
+    for last in 2..series.size {
+      run = series[last - 2..last + 1]
+      if @average(run) is some(average) and average < 3000 {
+        for at in run { @pours[at].flag("{run[0]} to {run[2]}: {average}") }
+      }
+    }
+  }
+}
+
+fn Model.is_accepted(self, at: Int) -> Bool {
+  series = @series(@pours[at].mix)
+  place = series.find(at) else return false
+  passes = (@average(series[max(place - 2, 0)..place + 1]) else 0) >= 3000
+    or (place < 2 and series.size > 2 and (@average(series[..3]) else 0) >= 3000)
+  passes and @pours[at].failures.is_empty()
+}
+
+fn Model.is_held(self, at: Int) -> Bool {
+  @links.any(((below, above)) => above == at and (@pours[below].is_flagged or @is_held(below)))
+}
+
+fn pour_name(at: Int) -> Name { Name("P{at}") }
+fn sample_name(at: Int, which: Int) -> Name { Name("P{at}{["C", "D"][which]}") }
+
+// Takes one random step in both.
+fn step(edit site: Project, edit model: Model, edit rng: random.Rng) {
+  count = model.pours.size
+  if count == 0 or (count < slots and rng.below(4) == 0) {
+    pour = ModelPour { poured: rng.below(slots), mix: if rng.below(6) == 0 { 1 } else { 0 } }
+    mix: Name = if pour.mix == 0 { "C30" } else { "OTHER" }
+    site.add_pour(pour_name(count), Pour { ..pour_on("P{count}", pour.poured), mix }, today)
+    model.pours.push(pour)
+    return
+  }
+
+  at = rng.below(count)
+  which = rng.below(2)
+  edit pour = model.pours[at]
+  match rng.below(20) {
+    0 => if not pour.is_void[which] {
+      site.void(sample_name(at, which), signed)
+      pour.is_void[which] = true
+    }
+    1..=3 => if pour.is_flagged {
+      verdict = Verdict.all[rng.below(3)]
+      site.decide(pour_name(at), verdict, signed)
+      pour.is_flagged = verdict == :rejected
+    }
+    4..=6 => if at > 0 {
+      below = rng.below(at)
+      site.add_support(pour_name(below), pour_name(at))
+      model.links.push((below, at))
+    }
+    7..=8 => if site.is_awaited(Name("P{at}A")) {
+      crush(edit site, Name("P{at}A"), Reading(rng.below(60)))
+    }
+    else => if pour.results[which] is none {
+      level = levels[rng.below(levels.size)]
+      pour.results[which] = level
+      pour.is_late[which] = rng.below(12) == 0
+      crush(
+        edit site,
+        sample_name(at, which),
+        Strength.units(level),
+        if pour.is_late[which] { 3 } else { 0 },
+      )
+    }
+  }
+}
+
+test "flags, holds and acceptance match the model after every step" (seed: u64) {
+  var site = site_with(0), model = Model {}, rng = random.new(seed)
+  site.add_mix("OTHER", c30)
+  for _ in 0..70 {
+    step(edit site, edit model, edit rng)
+    failures.record(edit site)
+    model.judge()
+
+    statuses = acceptance.statuses(site)
+    held = structure.held(site)
+    named = structure.bases_below(site, structure.flagged_pours(site), 2)
+    for at, pour in model.pours {
+      name = pour_name(at)
+      expect site.is_flagged(name) == pour.is_flagged
+      expect (statuses[name] is :failed | :rejected) == pour.is_flagged
+      expect (statuses[name] == :accepted) == model.is_accepted(at)
+      expect held.has(name) == model.is_held(at)
+      failed_below = structure.all_below(site, name).count(each => site.is_flagged(each))
+      expect (named.get(name)?.size else 0) == min(failed_below, 2)
+    }
+  }
+}
+
+fn after_results(results: [(Name, Reading)]) -> Project {
+  var site = site_with(slots)
+  for (sample, strength) in results { crush(edit site, sample, strength) }
+  site
+}
+
+test "the order in which results arrive changes nothing" (seed: u64) {
+  var rng = random.new(seed), results = List<(Name, Reading)>()
+  for sample in site_with(slots).sampled_from.keys() {
+    if rng.below(12) > 0 {
+      results.push((sample, Strength.units(levels[rng.below(levels.size)])))
+    }
+  }
+
+  in_order = after_results(results)
+  rng.shuffle(edit results)
+  shuffled = after_results(results)
+  expect acceptance.statuses(shuffled) == acceptance.statuses(in_order)
+  expect forecast.warnings(shuffled) == forecast.warnings(in_order)
+  for name, _ in in_order.pours {
+    expect Set.of(shuffled.events(name)) == Set.of(in_order.events(name))
+  }
+}
