@@ -3,7 +3,7 @@ import ./averages { Entry }
 import ./failures
 import ./name { Name }
 import ./project { Project }
-import ./records { Mix }
+import ./records { Mix, Pour }
 
 pub table Status   | label: Str {
   testing          | "awaiting results"
@@ -18,7 +18,37 @@ pub fn Status.describe(self, is_held: Bool) -> Text {
   if is_held { "HELD by a failed pour below; itself {@label}" } else { @label }
 }
 
+// Each 28-day sample has a result that meets the limit, or was voided and gave none. At least one
+// has a result and wasn't voided.
+spec fn passed_in_the_lab(project: Project, pour: Pour) -> Bool {
+  project.mixes.get(pour.mix) is some(mix)
+    and every sample in pour.final_samples {
+      if project.results.get(sample) is some(lab) {
+        lab.strength >= mix.min_result
+      } else {
+        project.voided.has(sample)
+      }
+    }
+    and any sample in pour.final_samples {
+      project.results.has(sample) and not project.voided.has(sample)
+    }
+}
+
+spec fn is_earned(project: Project, name: Name, status: Status) -> Bool {
+  match status {
+    :accepted => project.pours.get(name) is some(pour)
+      and passed_in_the_lab(project, pour)
+      and not project.is_flagged(name)
+    :released => project.events(name).last() is some(:decided(:accepted | :repaired, _))
+    :testing | :awaiting_average => not project.is_flagged(name)
+    :failed | :rejected => true
+  }
+}
+
 pub fn statuses(project: Project) -> Map<Name, Status> {
+  // **No acceptance on a prediction.** It takes the lab's 28-day results, or an engineer.
+  claim every name, found in result { is_earned(project, name, found) }
+
   var passing = Set<Name>()
   for name, mix in project.mixes {
     series = averages.measured_series(project, name)
@@ -31,6 +61,8 @@ pub fn statuses(project: Project) -> Map<Name, Status> {
 }
 
 fn status(project: Project, name: Name, has_average: Bool) -> Status {
+  claim is_earned(project, name, result)
+
   pour = project.pours[name]
   if project.events(name).last() is some(event) {
     return match event {

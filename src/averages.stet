@@ -12,8 +12,21 @@ fn poured_at(pour: Pour) -> (Int, Int) {
   (pour.date.day_number(), pour.time?.ms_since_midnight() else -1)
 }
 
+spec fn poured_in_order(first: Pour, second: Pour) -> Bool {
+  first.date.day_number() <= second.date.day_number()
+    and if first.date == second.date and first.time is some(a) and second.time is some(b) {
+      a.ms_since_midnight() <= b.ms_since_midnight()
+    }
+}
+
 // Pours with the same date and time stay in the order in which they were loaded.
 pub fn in_pouring_order(project: Project, mix: Name) -> List<Name> {
+  // **Order of pouring.** These are all of the mix's pours and no others, earliest first.
+  claim every name, pour in project.pours { result.has(name) == (pour.mix == mix) }
+  claim every at in 1..result.size {
+    poured_in_order(project.pours[result[at - 1]], project.pours[result[at]])
+  }
+
   project.pours.keys()
     .filter(name => project.pours[name].mix == mix)
     .sorted_by(name => poured_at(project.pours[name]))
@@ -32,6 +45,8 @@ pub fn measured_series(project: Project, mix: Name) -> List<Entry> {
 
 // Returns none until every pour in the run has a strength.
 pub fn average(run: [Entry]) -> Average? {
+  claim (result is not none) == (run.size > 0 and run.all(entry => entry.strength is not none))
+
   if run.any(entry => entry.strength is none) { return none }
   strength = try mean(run.filter_map(entry => entry.strength))
   Average { first: run[0].pour, last: run[run.size - 1].pour, strength }
@@ -39,15 +54,30 @@ pub fn average(run: [Entry]) -> Average? {
 
 // Returns each pour of each run of `length` whose average is under the limit, with that average.
 pub fn shortfalls(series: [Entry], length: PourCount, limit: Strength) -> List<(Name, Average)> {
+  // No low run is missed, and nor is any pour in one.
+  claim every end in length..series.size + 1 {
+    is_reported(series[end - length..end], limit, result)
+  }
+
   var found = List<(Name, Average)>()
-  for end in length..=series.size {
+  for end in length..series.size + 1 {
+    invariant every done in length..end { is_reported(series[done - length..done], limit, found) }
+
     run = series[end - length..end]
     if average(run) is some(low) and low.strength < limit {
-      for entry in run { found.push((entry.pour, low)) }
+      found.append(run.map(entry => (entry.pour, low)))
     }
   }
 
   found
+}
+
+spec fn is_reported(run: [Entry], limit: Strength, found: [(Name, Average)]) -> Bool {
+  if average(run) is some(low) and low.strength < limit {
+    every entry in run { found.has((entry.pour, low)) }
+  } else {
+    true
+  }
 }
 
 // Returns the average of each run of `length` that has one, under the name of its last pour.

@@ -14,6 +14,9 @@ import ./report
 import ./sheets
 import ./store
 
+// The project file is changed in one place, and nothing else is written.
+claim never uses files except [files.read, store.change]
+
 // Follows concrete pours through their strength tests.
 data Options {
   project: cli.File?,  // the project's file, if it isn't concrete.json

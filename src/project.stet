@@ -28,6 +28,13 @@ pub type Project {
     }
   }
 
+  // No failure or decision is ever taken out of a pour's history.
+  claim every method {
+    every pour: Name {
+      every event in (old self).events(pour) { @events(pour).has(event) }
+    }
+  }
+
   // Nothing but `remove_support` takes a link away.
   claim every method except [remove_support] {
     every support, carried in old @carries {
@@ -187,6 +194,7 @@ pub fn Project.is_flagged(self, pour: Name) -> Bool {
 pub fn Project.add_failure(edit self, pour: Name, failure: Failure) {
   // A failure that no engineer has seen flags its pour, whatever was decided before.
   claim if not (old self).events(pour).has(:failed(failure)) { @is_flagged(pour) }
+  claim @events(pour).has(:failed(failure))
 
   @history.get_or_insert(pour, []).push_unique(:failed(failure))
 }

@@ -11,6 +11,11 @@ pub type Gain = Decimal(3)
 
 // Rounds down, so that rounding never lifts a pour over a limit.
 pub fn mean(strengths: [Strength]) -> Strength? {
+  claim (result is none) == strengths.is_empty()
+  claim if result is some(found) {
+    found.units == strengths.sum(each => each.units) / strengths.size
+  }
+
   if strengths.is_empty() { return none }
   total = strengths.sum(strength => i128(strength.units))
   Strength.units(Int(total / strengths.size))
