@@ -7,7 +7,7 @@ import time
 import zone
 import ./details
 import ./listings
-import ./name { Name }
+import ./name { Name, list_of }
 import ./project { Refusal }
 import ./records { Filled, Signature, Verdict }
 import ./report
@@ -78,12 +78,12 @@ fn run(options: Options) -> Text {
     :decide(request) => decide(path, request, today)
     :void(sample, request) => {
       signature = Signature { by: request.by, reason: request.reason, date: today }
-      store.change(path, (edit project) => project.void(sample, signature))
-      "Voided {sample}.\n"
+      failed = store.change(path, (edit project) => project.void(sample, signature))
+      "Voided {sample}.\n{announce(failed)}"
     }
     :unlink(support, carried) => {
-      store.change(path, (edit project) => project.remove_support(support, carried))
-      "{carried} no longer rests directly on {support}.\n"
+      failed = store.change(path, (edit project) => project.remove_support(support, carried))
+      "{carried} no longer rests directly on {support}.\n{announce(failed)}"
     }
     :show(name) => details.show(store.read(path), name)
     :pours => listings.pours(store.read(path))
@@ -96,11 +96,19 @@ fn load(path: Path, request: Load, today: time.Date) -> Text {
   var rows = 0
 
   // A project begins with its mixes. For any other sheet, a missing file means a wrong folder.
-  store.change(path, may_create: request.kind is :mixes, (edit project) => {
+  failed = store.change(path, may_create: request.kind is :mixes, (edit project) => {
     rows = sheets.load(edit project, request.kind, text, today, request.amend)
   })
 
-  "Loaded {rows.with_noun("row", "rows")}.\n"
+  "Loaded {rows.with_noun("row", "rows")}.\n{announce(failed)}"
+}
+
+fn announce(newly_failed: [Name]) -> Text {
+  if newly_failed.is_empty() {
+    ""
+  } else {
+    "Newly FAILED: {list_of(newly_failed)}. See the report.\n"
+  }
 }
 
 // Prints the failures that each decision covers, in case one arrived after the engineer last
@@ -108,7 +116,7 @@ fn load(path: Path, request: Load, today: time.Date) -> Text {
 fn decide(path: Path, request: Decide, today: time.Date) -> Text {
   signature = Signature { by: request.engineer, reason: request.reason, date: today }
   var output = ""
-  store.change(path, (edit project) => {
+  failed = store.change(path, (edit project) => {
     output = ""
     for name in Set.of(request.pours) {
       covered = copy project.undecided(name)
@@ -119,7 +127,7 @@ fn decide(path: Path, request: Decide, today: time.Date) -> Text {
     }
   })
 
-  output
+  output + announce(failed)
 }
 
 const refused: u8 = 1

@@ -459,3 +459,13 @@ test "a project file with a name changed by hand is refused" with scenarios {
     }
   })
 }
+
+test "a command that fails a pour says so, once" with scenarios {
+  with_pours(() => {
+    rows = [result_columns, "2C,2027-03-30,20"]
+    expect load_sheet("results", rows).stdout
+      == "Loaded 1 row.\nNewly FAILED: P2. See the report.\n"
+    expect load_sheet("results", rows).stdout == "Loaded 1 row.\n"
+    expect run_command("void 3C --by Bo --reason lost").stdout.contains("Newly FAILED: P3.")
+  })
+}

@@ -2,6 +2,7 @@
 import io
 import json
 import ./failures
+import ./name { Name }
 import ./project { Project }
 import ./structure
 
@@ -12,15 +13,25 @@ pub fn read(path: Path) -> Project {
 }
 
 // Every command that saves goes through here. Other runs wait their turn, and nothing is saved if
-// `apply` fails.
-pub fn change<E>(path: Path, may_create: Bool = false, apply: fn(edit Project) fails E) {
+// `apply` fails. Returns the pours that have a new failure.
+pub fn change<E>(
+  path: Path,
+  may_create: Bool = false,
+  apply: fn(edit Project) fails E,
+) -> List<Name> {
+  var newly_failed = List<Name>()
   io.update(path, contents => {
     if contents is none and not may_create { fail Unusable.missing }
     var project = if contents is some(saved) { decode(saved) } else { Project.new() }
     apply(edit project)
+    earlier = copy project.history
     failures.record(edit project)
+    newly_failed =
+      project.pours.keys().filter(name => project.history.get(name) != earlier.get(name))
     "{json.pretty(json.encode(project))}\n".into_bytes()
   })
+
+  newly_failed
 }
 
 fn decode(saved: [u8]) -> Project {
