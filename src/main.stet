@@ -35,7 +35,7 @@ type Command =
   | mixes                                 // list each mix's limits and gain
 
 data Load {
-  kind: sheets.Kind,
+  kind: sheets.Kind,  // mixes, pours, results, work or supports
   sheet: cli.File,
   amend: Bool,  // correct mixes or pours that have no 28-day result yet
 }
@@ -45,7 +45,7 @@ data Report {
 }
 
 data Decide {
-  verdict: Verdict,
+  verdict: Verdict,  // accepted or repaired, which lift the flag, or rejected, which keeps it
   pours: Names,
   engineer: Filled,  // who decided
   reason: Filled,    // on what grounds

@@ -391,7 +391,8 @@ test "the whole report" with scenarios {
 
 test "work can be moved, and is still flagged when it's marked as done" with scenarios {
   with_trouble(() => {
-    rows = ["work,planned,done", "ROOF,2027-06-01,no", "DECK,2027-03-25,yes"]
+    rows = ["work,planned,done", "ROOF,2027-06-01,no", "DECK,2027-03-25,Yes"]
+    expect load_sheet("work", rows + ["LIFT,2027-04-10,maybe"]).exit_code == 1
     expect load_sheet("work", rows).exit_code == 0
     report = run_command("report").stdout
     expect report.contains("2027-06-01  ROOF  HELD") and report.contains("DECK  P1        done")
@@ -467,5 +468,12 @@ test "a command that fails a pour says so, once" with scenarios {
       == "Loaded 1 row.\nNewly FAILED: P2. See the report.\n"
     expect load_sheet("results", rows).stdout == "Loaded 1 row.\n"
     expect run_command("void 3C --by Bo --reason lost").stdout.contains("Newly FAILED: P3.")
+  })
+}
+
+test "the help names each kind of sheet and verdict" with scenarios {
+  with_empty_folder(() => {
+    expect run_command("load --help").stdout.contains("mixes, pours, results, work or supports")
+    expect run_command("decide --help").stdout.contains("accepted or repaired")
   })
 }

@@ -32,10 +32,8 @@ data PourRow is csv.Csv {
 
 data ResultRow is csv.Csv { sample: Name, tested: time.Date, strength: Reading }
 
-data WorkRow is csv.Csv { work: Name, planned: time.Date, description: Text?, done: Answer? }
+data WorkRow is csv.Csv { work: Name, planned: time.Date, description: Text?, done: Text? }
 data SupportRow is csv.Csv { support: Name, carries: Name }
-
-type Answer = yes | no
 
 const optional_columns: [Str] = ["time", "location", "description", "done"]
 
@@ -86,7 +84,13 @@ fn load_supports(edit project: Project, text: Str) -> Int {
 }
 
 fn WorkRow.details(self) -> Work {
-  Work { planned: @planned, description: @description else "", is_done: @done == :yes }
+  is_done = match (@done else "no").lower_ascii() {
+    "yes" => true
+    "no" => false
+    else => fail Refusal { reason: "done: must be yes or no" }
+  }
+
+  Work { planned: @planned, description: @description else "", is_done }
 }
 
 fn PourRow.details(self) -> Pour {
@@ -116,8 +120,7 @@ fn each_row<Row: csv.Csv + Owned>(text: Str, add: fn(Row) fails Refusal) -> Int 
       count += 1
       add(reader.decode<Row>(options)) catch e {
         problems.push(match e {
-          csv.RecordError(error) =>
-            "line {reader.line}: {error.column}: {error.message}{hint(error)}"
+          csv.RecordError(error) => "line {reader.line}: {error.column}: {error.message}"
           Refusal(refusal) => "line {reader.line}: {refusal.reason}"
         })
       }
@@ -128,10 +131,6 @@ fn each_row<Row: csv.Csv + Owned>(text: Str, add: fn(Row) fails Refusal) -> Int 
 
   if not problems.is_empty() { fail BadSheet { problems } }
   count
-}
-
-fn hint(error: csv.RecordError) -> Text {
-  if error.hint.is_empty() { "" } else { " ({error.hint})" }
 }
 
 fn open(text: Str, columns: [Text]) -> csv.Reader {
