@@ -14,3 +14,21 @@
 5. Everything that rests on a flagged pour is flagged too, however far up it is.
 6. Running averages follow the order of pouring, whatever order the results arrive in.
 7. A command records all that it was given or none of it, and loses nothing that was recorded before.
+
+## Other rules that a user would notice
+- A pour's strength is the mean of its results that count. Strengths, averages and forecasts are rounded down to 0.01.
+- Pours of one mix with the same date and time are in the order they were loaded. One with no time is the first of its day.
+- An average is judged only when every pour in it has all its 28-day results. A pour with no result that counts is flagged, and is left out of the averages.
+- A pour is accepted when its own results pass and so does the average that ends with it. For the first pours of a mix, the average of the pours so far will do, or else the first full one.
+- A failure stays on record even if a voided sample, or a pour that was loaded late, changes the average that caused it.
+- A void sample's result doesn't count toward any strength, but still fails its pour if it's under the limit. Voiding can't be undone.
+- An engineer can reject a pour at any time, but can accept or repair it only if it's flagged or has all its 28-day results. A released pour's strength stays in the averages.
+- A decision on a pour doesn't lift the hold from a failed pour below it.
+- Until three pours of a mix have had both tests, the starting gain counts as one more pour. Of two middle gains, the lower is used.
+- A 7-day sample from the wrong day teaches nothing about the gain, but is used for its pour's forecast if there's no other.
+- A pour is likely to fall short if its forecast is under the limit on single results, or it's in an average of results and forecasts that's under the limit on averages. Those averages skip pours that have no results yet, and a new mix's is taken over the pours so far.
+- A 28-day result that counts takes the place of the forecast.
+- Work is upcoming until it's marked as done or a pour of its name is loaded, even when its date has passed. A row of work replaces the whole of the earlier one.
+- The report names up to three of the pours that something rests on, and `show` names them all. `--today` doesn't hide what was recorded after that date.
+- A pour or a result can't be dated after today, and a result has to be from after its pour's day. A pour needs a 28-day sample. Supports can't go round in a circle.
+- Names ignore case, and have no spaces, commas or semicolons. A sample's name is unique in the project. Strengths are from 0 to 100,000, and a starting gain from 1 to 10.

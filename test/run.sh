@@ -18,17 +18,28 @@ expect_text() {
   grep -qF -- "$2" "$1" || { echo "expected '$2' in $1, but got: $(cat "$1")"; exit 1; }
 }
 
-cat > mixes.csv <<END
-mix,min_result,min_average,average_of,starting_gain
-C30,26.5,30,3,1.4
-END
+example=$(dirname "$0")/../example
 
 expect_exit 2 "$PROGRAM" mixes
 expect_text err 'no project file'
 
-expect_exit 0 "$PROGRAM" load mixes mixes.csv
-expect_exit 0 "$PROGRAM" mixes
-expect_text out C30
+# This is the example in README.md.
+for kind in mixes pours work supports results; do
+  expect_exit 0 "$PROGRAM" load $kind "$example/$kind.csv" --today 2027-01-09
+done
+
+expect_exit 0 "$PROGRAM" report --today 2027-01-09
+expect_text out 'sample 111 gave 35.50, under 36.00'
+expect_text out 'forecast 25.52 (18.00 at 7 days, times 1.418), under 26.50'
+expect_text out 'SLAB-2  HELD     failed COL-G; likely short CORE-1'
+
+expect_exit 0 "$PROGRAM" decide accepted COL-G --engineer "A. Okafor" --reason "Cores gave 41 MPa"
+expect_exit 0 "$PROGRAM" report --today 2027-01-09
+expect_text out 'Failed pours: none'
+expect_text out 'SLAB-2  at risk  likely short CORE-1'
+
+expect_exit 1 "$PROGRAM" load pours "$example/results.csv"
+expect_text err 'lacks these columns'
 
 expect_exit 2 "$PROGRAM" load mixes missing.csv
 expect_text err 'no such file or folder'
