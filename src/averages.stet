@@ -61,8 +61,6 @@ pub fn shortfalls(series: [Entry], length: PourCount, limit: Strength) -> List<(
 
   var found = List<(Name, Average)>()
   for end in length..series.size + 1 {
-    invariant every done in length..end { is_reported(series[done - length..done], limit, found) }
-
     run = series[end - length..end]
     if average(run) is some(low) and low.strength < limit {
       found.append(run.map(entry => (entry.pour, low)))

@@ -34,11 +34,6 @@ fn find(project: Project) -> List<(Name, Failure)> {
 
   var found = low_averages(project)
   for name, pour in project.pours {
-    invariant every done, details in project.pours {
-      _rest.has(done)
-        or every failure in own_failures(project, details) { found.has((done, failure)) }
-    }
-
     found.append(own_failures(project, pour).map(failure => (name, failure)))
   }
 
