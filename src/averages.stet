@@ -2,6 +2,7 @@
 import ./name { Name }
 import ./project { Project }
 import ./records { Average, Pour, PourCount }
+import ./rules
 import ./strength { Strength, mean }
 
 // A pour's place in its mix's series. It has no strength while a result is awaited.
@@ -12,20 +13,11 @@ fn poured_at(pour: Pour) -> (Int, Int) {
   (pour.date.day_number(), pour.time?.ms_since_midnight() else -1)
 }
 
-spec fn poured_in_order(first: Pour, second: Pour) -> Bool {
-  first.date.day_number() <= second.date.day_number()
-    and if first.date == second.date and first.time is some(a) and second.time is some(b) {
-      a.ms_since_midnight() <= b.ms_since_midnight()
-    }
-}
-
 // Pours with the same date and time stay in the order in which they were loaded.
 pub fn in_pouring_order(project: Project, mix: Name) -> List<Name> {
-  // **Order of pouring.** These are all of the mix's pours and no others, earliest first.
-  claim every name, pour in project.pours { result.has(name) == (pour.mix == mix) }
-  claim every at in 1..result.size {
-    poured_in_order(project.pours[result[at - 1]], project.pours[result[at]])
-  }
+  // **Order of pouring.** These are all of the mix's pours and no others, each once and earliest
+  // first.
+  claim rules.is_pouring_order(project.pours, mix, result)
 
   project.pours.keys()
     .filter(name => project.pours[name].mix == mix)

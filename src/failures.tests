@@ -57,6 +57,15 @@ test "pours are in order of date, then time, then loading" {
   expect averages.in_pouring_order(site, "C30") == ["B", "C", "D", "E", "A"]
 }
 
+test "a pour with no time is before one at midnight, whichever was loaded first" {
+  var site = site_with(0)
+  for (name, at) in [("B", "00:00"), ("A", ""), ("C", "00:00")] {
+    site.add_pour(Name(name), Pour { ..pour_on(name, 1), time: time.TimeOfDay.parse(at) }, today)
+  }
+
+  expect averages.in_pouring_order(site, "C30") == ["A", "B", "C"]
+}
+
 test "a pour that's loaded late doesn't undo a failure" {
   var site = site_with(3)
   finish(edit site, [("P1", 28), ("P2", 28), ("P3", 28)])
