@@ -4,6 +4,7 @@ import ./failures
 import ./name { Name }
 import ./project { Project }
 import ./records { Mix, Pour }
+import ./rules
 
 pub table Status   | label: Str {
   testing          | "awaiting results"
@@ -19,7 +20,7 @@ pub fn Status.describe(self, is_held: Bool) -> Text {
 }
 
 // Each 28-day sample has a result that meets the limit, or was voided and gave none. At least one
-// has a result and wasn't voided.
+// has a result that counts.
 spec fn passed_in_the_lab(project: Project, pour: Pour) -> Bool {
   project.mixes.get(pour.mix) is some(mix)
     and every sample in pour.final_samples {
@@ -29,9 +30,7 @@ spec fn passed_in_the_lab(project: Project, pour: Pour) -> Bool {
         project.voided.has(sample)
       }
     }
-    and any sample in pour.final_samples {
-      project.results.has(sample) and not project.voided.has(sample)
-    }
+    and rules.has_counted_result(project, pour)
 }
 
 spec fn is_earned(project: Project, name: Name, status: Status) -> Bool {

@@ -3,6 +3,7 @@ import json { Json }
 import time
 import ./name { Name }
 import ./records { Age, Event, Failure, LabResult, Mix, Pour, Signature, Verdict, Work }
+import ./rules
 import ./strength { Strength, mean }
 import ./structure
 
@@ -170,15 +171,27 @@ pub fn Project.is_awaited(self, sample: Name) -> Bool {
 }
 
 pub fn Project.awaits_final(self, pour: Pour) -> Bool {
+  claim result == not rules.is_complete(self, pour)
+
   pour.final_samples.any(sample => @is_awaited(sample))
 }
 
 // The mean of the results that count, of those that have arrived.
 pub fn Project.strength(self, pour: Pour, age: Age) -> Strength? {
-  mean(pour.samples(age).filter_map(sample => @counted_result(pour, age, sample)))
+  claim if age is :final { (result is not none) == rules.has_counted_result(self, pour) }
+  claim if age is :final and result is some(found) { found.units == rules.strength_of(self, pour) }
+
+  counted = pour.samples(age).filter_map(sample => @counted_result(pour, age, sample))
+  prove if age is :final {
+    counted == pour.final_samples.filter_map(sample => rules.counted_result(self, pour, sample))
+  }
+
+  mean(counted)
 }
 
 fn Project.counted_result(self, pour: Pour, age: Age, sample: Name) -> Strength? {
+  claim if age is :final { result == rules.counted_result(self, pour, sample) }
+
   lab = try @results.get(sample)
   if pour.is_on_time(age, lab) and not @voided.has(sample) { lab.strength } else { none }
 }
