@@ -1,7 +1,9 @@
 // Running averages, over the pours of one mix in the order of pouring.
+part proofs/averages
+
 import ./name { Name }
 import ./project { Project }
-import ./records { Average, Pour, PourCount }
+import ./records { Average, Mix, Pour, PourCount }
 import ./rules
 import ./strength { Strength, mean }
 
@@ -24,10 +26,28 @@ pub fn in_pouring_order(project: Project, mix: Name) -> List<Name> {
     .sorted_by(name => poured_at(project.pours[name]))
 }
 
+// Whether the entries have the strengths that the lab's results give.
+pub spec fn is_measured(project: Project, series: [Entry]) -> Bool {
+  every entry in series {
+    entry.strength?.units == rules.final_strength(project, entry.pour)
+  }
+}
+
+pub spec fn pours_of(series: [Entry]) -> [Name] { series.map(entry => entry.pour) }
+
+pub spec fn is_series(project: Project, mix: Name, series: [Entry]) -> Bool {
+  is_measured(project, series) and any order: List<Name> {
+    rules.is_pouring_order(project.pours, mix, order)
+      and pours_of(series) == rules.series_of(project, order)
+  }
+}
+
 // A pour that awaits a result keeps its place, so no average is taken across the gap, and a late
 // result can't change one that was already judged. A pour that will never have a strength is left
 // out.
 pub fn measured_series(project: Project, mix: Name) -> List<Entry> {
+  claim is_series(project, mix, result)
+
   in_pouring_order(project, mix).filter_map(name => {
     pour = project.pours[name]
     if project.awaits_final(pour) { return Entry { pour: name, strength: none } }
@@ -38,6 +58,7 @@ pub fn measured_series(project: Project, mix: Name) -> List<Entry> {
 // Returns none until every pour in the run has a strength.
 pub fn average(run: [Entry]) -> Average? {
   claim (result is not none) == (run.size > 0 and run.all(entry => entry.strength is not none))
+  claim if result is some(found) { is_average(run, found) }
 
   if run.any(entry => entry.strength is none) { return none }
   strength = try mean(run.filter_map(entry => entry.strength))
@@ -46,13 +67,19 @@ pub fn average(run: [Entry]) -> Average? {
 
 // Returns each pour of each run of `length` whose average is under the limit, with that average.
 pub fn shortfalls(series: [Entry], length: PourCount, limit: Strength) -> List<(Name, Average)> {
-  // No low run is missed, and nor is any pour in one.
-  claim every end in length..series.size + 1 {
-    is_reported(series[end - length..end], limit, result)
+  // No low run is missed, and nor is any pour in one. Nothing else is returned.
+  claim every pour: Name, low: Average {
+    result.has((pour, low)) == is_short(series, length, limit, pour, low)
   }
 
   var found = List<(Name, Average)>()
   for end in length..series.size + 1 {
+    invariant every pour: Name, low: Average {
+      found.has((pour, low))
+        == (low.strength < limit
+          and any done in length..end { is_in_run(series[done - length..done], pour, low) })
+    }
+
     run = series[end - length..end]
     if average(run) is some(low) and low.strength < limit {
       found.append(run.map(entry => (entry.pour, low)))
@@ -62,12 +89,48 @@ pub fn shortfalls(series: [Entry], length: PourCount, limit: Strength) -> List<(
   found
 }
 
-spec fn is_reported(run: [Entry], limit: Strength, found: [(Name, Average)]) -> Bool {
-  if average(run) is some(low) and low.strength < limit {
-    every entry in run { found.has((entry.pour, low)) }
-  } else {
-    true
+spec fn is_short(
+  series: [Entry],
+  length: PourCount,
+  limit: Strength,
+  pour: Name,
+  low: Average,
+) -> Bool {
+  low.strength < limit
+    and any end in length..series.size + 1 { is_in_run(series[end - length..end], pour, low) }
+}
+
+spec fn is_in_run(run: [Entry], pour: Name, found: Average) -> Bool {
+  is_average(run, found) and any entry in run { entry.pour == pour }
+}
+
+spec fn is_average(run: [Entry], found: Average) -> Bool {
+  run.size > 0
+    and (every entry in run { entry.strength is not none })
+    and found.first == run[0].pour
+    and found.last == run[run.size - 1].pour
+    and found.strength.units == run.sum(entry => entry.strength?.units else 0) / run.size
+}
+
+// Returns each pour of the mix that's in a low running average, with that average.
+pub fn low_runs(project: Project, name: Name) -> List<(Name, Average)> {
+  claim every pour: Name, low: Average {
+    result.has((pour, low))
+      == (project.pours.get(pour)?.mix == name
+        and rules.has_failure(project, pour, :low_average(low)))
   }
+
+  mix = project.mixes[name]
+  series = measured_series(project, name)
+  prove every pour: Name, low: Average {
+    is_short(series, mix.average_of, mix.min_average, pour, low)
+      == (project.pours.get(pour)?.mix == name
+        and rules.has_failure(project, pour, :low_average(low)))
+  } by {
+    low_runs_are_failures(project, name, mix, series, pour, low)
+  }
+
+  shortfalls(series, mix.average_of, mix.min_average)
 }
 
 // Returns the average of each run of `length` that has one, under the name of its last pour.

@@ -3,37 +3,65 @@ import ./averages
 import ./name { Name }
 import ./project { Project }
 import ./records { Failure, Pour }
-
-// Whether each 28-day result of the pour that's under its limit is among `found`.
-spec fn has_low_results(project: Project, pour: Pour, found: [Failure]) -> Bool {
-  project.mixes.get(pour.mix) is some(mix) and every sample in pour.final_samples {
-    if project.results.get(sample) is some(lab) and lab.strength < mix.min_result {
-      found.has(:low_result(sample, lab.strength))
-    }
-  }
-}
+import ./rules
 
 // Records each failure that's new. Failures are kept, and not worked out again for each report,
 // because a pour that's loaded late can break up a run whose average had failed.
 pub fn record(edit project: Project) {
-  // **Failures are recorded.** Each one that's found ends up in its pour's history.
-  claim every found in find(old project) { project.events(found.0).has(:failed(found.1)) }
+  // **Failures are recorded.** Each low result and low running average is in its pours' histories.
+  claim rules.are_limits_applied(project)
+
+  // A failure that's new flags its pour.
+  claim every name: Name {
+    if has_new_failure(old project, name) { project.is_flagged(name) }
+  }
+
+  // No other pour's history changes, so nothing is flagged without cause.
+  claim every name: Name {
+    has_new_failure(old project, name) or project.events(name) == (old project).events(name)
+  }
+
+  claim rules.have_same_facts(old project, project)
 
   failures = find(project)
   for at, (pour, failure) in failures {
+    invariant rules.have_same_facts(old project, project)
     invariant every found in failures[..at] { project.events(found.0).has(:failed(found.1)) }
+    invariant every name: Name {
+      project.events(name) == (old project).events(name)
+        or (project.is_flagged(name) and has_new_failure(old project, name))
+    }
 
     project.add_failure(pour, failure)
+  }
+
+  prove every name: Name, failure: Failure {
+    rules.has_failure(old project, name, failure) == rules.has_failure(project, name, failure)
+  } by {
+    rules.only_facts_matter(old project, project, name, failure)
+  }
+}
+
+spec fn has_new_failure(project: Project, name: Name) -> Bool {
+  any failure: Failure {
+    rules.has_failure(project, name, failure) and not project.events(name).has(:failed(failure))
   }
 }
 
 fn find(project: Project) -> List<(Name, Failure)> {
-  claim every name, pour in project.pours {
-    every failure in own_failures(project, pour) { result.has((name, failure)) }
+  // These are all the failures that the rules give, and no others.
+  claim every name: Name, failure: Failure {
+    result.has((name, failure)) == rules.has_failure(project, name, failure)
   }
 
   var found = low_averages(project)
   for name, pour in project.pours {
+    invariant every each: Name, failure: Failure {
+      found.has((each, failure))
+        == (rules.has_failure(project, each, failure)
+          and (failure is :low_average(_) or not _rest.has(each)))
+    }
+
     found.append(own_failures(project, pour).map(failure => (name, failure)))
   }
 
@@ -41,12 +69,23 @@ fn find(project: Project) -> List<(Name, Failure)> {
 }
 
 fn low_averages(project: Project) -> List<(Name, Failure)> {
+  claim every name: Name, failure: Failure {
+    result.has((name, failure))
+      == (failure is :low_average(_) and rules.has_failure(project, name, failure))
+  }
+
   var found = List<(Name, Failure)>()
-  for name, mix in project.mixes {
-    series = averages.measured_series(project, name)
-    for (pour, average) in averages.shortfalls(series, mix.average_of, mix.min_average) {
-      found.push((pour, :low_average(average)))
+  for name, _ in project.mixes {
+    invariant every each: Name, failure: Failure {
+      found.has((each, failure))
+        == (failure is :low_average(_)
+          and rules.has_failure(project, each, failure)
+          and not _rest.has(project.pours[each].mix))
     }
+
+    found.append(
+      averages.low_runs(project, name).map(((pour, low)) => (pour, Failure.low_average(low)))
+    )
   }
 
   found
@@ -54,10 +93,9 @@ fn low_averages(project: Project) -> List<(Name, Failure)> {
 
 // A low result fails its pour even if it doesn't count toward the pour's strength.
 pub fn own_failures(project: Project, pour: Pour) -> List<Failure> {
-  claim has_low_results(project, pour, result)
-  claim project.awaits_final(pour)
-    or project.strength(pour, :final) is not none
-    or not result.is_empty()
+  claim every failure: Failure {
+    result.has(failure) == rules.is_own_failure(project, pour, failure)
+  }
 
   limit = project.mixes[pour.mix].min_result
   var found = pour.final_samples.filter_map(sample => {

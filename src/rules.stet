@@ -1,8 +1,10 @@
 // The rules of SPEC.md and NOTES.md, as the claims use them. Nothing here runs. Keep it from
 // calling the code that it judges, or one slip would change both.
+part proofs/rules
+
 import ./name { Name }
 import ./project { Project }
-import ./records { Pour }
+import ./records { Average, Failure, Mix, Pour }
 import ./strength { Strength }
 
 // Each 28-day sample has a result, or was voided.
@@ -40,7 +42,7 @@ spec fn is_earlier(first: Pour, second: Pour) -> Bool {
 }
 
 // Of two pours with the same date and time, the one that was loaded first comes first.
-spec fn comes_before(pours: Map<Name, Pour>, first: Name, second: Name) -> Bool {
+pub spec fn comes_before(pours: Map<Name, Pour>, first: Name, second: Name) -> Bool {
   pours.get(first) is some(a)
     and pours.get(second) is some(b)
     and (is_earlier(a, b) or (not is_earlier(b, a) and appears_before(pours.keys(), first, second)))
@@ -52,4 +54,85 @@ pub spec fn is_pouring_order(pours: Map<Name, Pour>, mix: Name, order: [Name]) -
     and every later in 0..order.size {
       every at in 0..later { comes_before(pours, order[at], order[later]) }
     }
+}
+
+// A pour is left out of the averages only once it's known that none of its results will count.
+pub spec fn is_in_series(project: Project, name: Name) -> Bool {
+  project.pours.get(name) is some(pour)
+    and (not is_complete(project, pour) or has_counted_result(project, pour))
+}
+
+pub spec fn series_of(project: Project, order: [Name]) -> [Name] {
+  order.filter(name => is_in_series(project, name))
+}
+
+// A pour's strength in hundredths, once all of its 28-day results are in.
+pub spec fn final_strength(project: Project, name: Name) -> Int? {
+  pour = project.pours.get(name) else return none
+  if is_complete(project, pour) and has_counted_result(project, pour) {
+    strength_of(project, pour)
+  } else {
+    none
+  }
+}
+
+// The average of some pours in hundredths, rounded down, once each has its final strength.
+pub spec fn average_of(project: Project, run: [Name]) -> Int? {
+  if run.size == 0 or any name in run { final_strength(project, name) is none } { return none }
+  run.sum(name => final_strength(project, name) else 0) / run.size
+}
+
+pub spec fn is_average_of(project: Project, run: [Name], average: Average) -> Bool {
+  average_of(project, run) == average.strength.units
+    and run.first() == average.first
+    and run.last() == average.last
+}
+
+// The pour is in a run of the mix's length that has this average, and that's under the limit.
+pub spec fn is_in_low_run(
+  project: Project,
+  mix: Mix,
+  series: [Name],
+  name: Name,
+  low: Average,
+) -> Bool {
+  low.strength < mix.min_average and any end in mix.average_of..series.size + 1 {
+    run = series[end - mix.average_of..end]
+    run.has(name) and is_average_of(project, run, low)
+  }
+}
+
+// Whether the pour has this failure by its own results, whatever other pours gave.
+pub spec fn is_own_failure(project: Project, pour: Pour, failure: Failure) -> Bool {
+  project.mixes.get(pour.mix) is some(mix) and match failure {
+    :low_result(sample, strength) => pour.final_samples.has(sample)
+      and project.results.get(sample)?.strength == strength
+      and strength < mix.min_result
+    :no_usable_result => is_complete(project, pour) and not has_counted_result(project, pour)
+    :low_average(_) => false
+  }
+}
+
+// Whether the lab's results, as they stand, give the pour this failure.
+pub spec fn has_failure(project: Project, name: Name, failure: Failure) -> Bool {
+  pour = project.pours.get(name) else return false
+  :low_average(low) = failure else return is_own_failure(project, pour, failure)
+  project.mixes.get(pour.mix) is some(mix) and any order: List<Name> {
+    is_pouring_order(project.pours, pour.mix, order)
+      and is_in_low_run(project, mix, series_of(project, order), name, low)
+  }
+}
+
+pub spec fn are_limits_applied(project: Project) -> Bool {
+  every name: Name, failure: Failure {
+    if has_failure(project, name, failure) { project.events(name).has(:failed(failure)) }
+  }
+}
+
+// The two differ in nothing that the limits are applied to.
+pub spec fn have_same_facts(a: Project, b: Project) -> Bool {
+  identical(a.mixes, b.mixes)
+    and identical(a.pours, b.pours)
+    and identical(a.results, b.results)
+    and identical(a.voided, b.voided)
 }
