@@ -136,3 +136,26 @@ pub spec fn have_same_facts(a: Project, b: Project) -> Bool {
     and identical(a.results, b.results)
     and identical(a.voided, b.voided)
 }
+
+pub spec fn passes(project: Project, mix: Mix, run: [Name]) -> Bool {
+  average_of(project, run) is some(average) and average >= mix.min_average.units
+}
+
+// The average that ends with the pour at `at` meets the limit. For the first pours of a mix, the
+// average of the pours so far will do, or else the first full one.
+pub spec fn passes_at(project: Project, mix: Mix, series: [Name], at: Int) -> Bool {
+  length = mix.average_of
+  if not 0 <= at < series.size { return false }
+  if at + 1 >= length { return passes(project, mix, series[at + 1 - length..at + 1]) }
+  passes(project, mix, series[..at + 1])
+    or (series.size >= length and passes(project, mix, series[..length]))
+}
+
+pub spec fn has_passing_average(project: Project, name: Name) -> Bool {
+  pour = project.pours.get(name) else return false
+  project.mixes.get(pour.mix) is some(mix) and any order: List<Name> {
+    series = series_of(project, order)
+    is_pouring_order(project.pours, pour.mix, order)
+      and any at in 0..series.size { series[at] == name and passes_at(project, mix, series, at) }
+  }
+}

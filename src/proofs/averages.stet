@@ -38,7 +38,7 @@ proof fn low_runs_are_failures(
   only_one_series(project, name, series)
 }
 
-proof fn only_one_series(project: Project, mix: Name, series: [Entry]) {
+pub proof fn only_one_series(project: Project, mix: Name, series: [Entry]) {
   require is_series(project, mix, series)
   claim every order: List<Name> {
     if rules.is_pouring_order(project.pours, mix, order) {
