@@ -4,6 +4,7 @@ import json
 import ./failures
 import ./name { Name }
 import ./project { Project }
+import ./rules
 import ./structure
 
 pub type Unusable = missing | damaged(Text)
@@ -19,8 +20,14 @@ pub fn change<E>(
   may_create: Bool = false,
   apply: fn(edit Project) fails E,
 ) -> List<Name> {
+  // A command saves once at most, and only what came from `encode`.
+  claim never uses files except [io.update]
+  claim io.update.calls.size <= 1
+
   var newly_failed = List<Name>()
   io.update(path, contents => {
+    claim if succeeds { last encode returned result }
+
     if contents is none and not may_create { fail Unusable.missing }
     var project = if contents is some(saved) { decode(saved) } else { Project.new() }
     apply(edit project)
@@ -28,10 +35,17 @@ pub fn change<E>(
     failures.record(edit project)
     newly_failed =
       project.pours.keys().filter(name => project.history.get(name) != earlier.get(name))
-    "{json.pretty(json.encode(project))}\n".into_bytes()
+    encode(project)
   })
 
   newly_failed
+}
+
+fn encode(project: Project) -> List<u8> {
+  // **The limits are applied before each save.**
+  proved require rules.are_limits_applied(project)
+
+  "{json.pretty(json.encode(project))}\n".into_bytes()
 }
 
 fn decode(saved: [u8]) -> Project {
