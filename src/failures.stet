@@ -21,11 +21,12 @@ pub fn record(edit project: Project) {
     has_new_failure(old project, name) or project.events(name) == (old project).events(name)
   }
 
-  claim rules.have_same_facts(old project, project)
+  claim rules.have_same_facts(old project, project) and rules.keeps_history(old project, project)
 
   failures = find(project)
   for at, (pour, failure) in failures {
     invariant rules.have_same_facts(old project, project)
+    invariant rules.keeps_history(old project, project)
     invariant every found in failures[..at] { project.events(found.0).has(:failed(found.1)) }
     invariant every name: Name {
       project.events(name) == (old project).events(name)

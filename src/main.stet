@@ -11,6 +11,7 @@ import ./name { Name, list_of }
 import ./project { Refusal }
 import ./records { Filled, Signature, Verdict }
 import ./report
+import ./rules
 import ./sheets
 import ./store
 
@@ -118,7 +119,10 @@ fn decide(path: Path, request: Decide, today: time.Date) -> Text {
   var output = ""
   failed = store.change(path, (edit project) => {
     output = ""
+    spec was = project
     for name in Set.of(request.pours) {
+      invariant rules.keeps_records(was, project)
+
       covered = copy project.undecided(name)
       project.decide(name, request.verdict, signature)
       mix = project.mixes[project.pours[name].mix]

@@ -18,9 +18,7 @@ pub type Project {
   pub readonly carries: Map<Name, List<Name>> = Map(),  // what rests directly on each name
 }
   // **One result.** Once a sample has a result, nothing changes or removes it.
-  claim every method {
-    every sample, recorded in old @results { @results.get(sample) == recorded }
-  }
+  claim every method { rules.keeps_results(old self, self) }
 
   // **Flags stay.** Nothing but an engineer's decision takes the flag off a pour.
   claim every method except [decide] {
@@ -29,12 +27,12 @@ pub type Project {
     }
   }
 
-  // No failure or decision is ever taken out of a pour's history.
-  claim every method {
-    every pour: Name {
-      every event in (old self).events(pour) { @events(pour).has(event) }
-    }
-  }
+  // No failure or decision is ever taken out of a pour's history, or moved within it.
+  claim every method { rules.keeps_history(old self, self) }
+
+  // No amendment gets a pour out of its results, and voiding can't be undone.
+  claim every method { rules.keeps_judged(old self, self) }
+  claim every method { rules.keeps_voided(old self, self) }
 
   // Nothing but `remove_support` takes a link away.
   claim every method except [remove_support] {

@@ -159,3 +159,33 @@ pub spec fn has_passing_average(project: Project, name: Name) -> Bool {
       and any at in 0..series.size { series[at] == name and passes_at(project, mix, series, at) }
   }
 }
+
+pub spec fn keeps_results(was: Project, now: Project) -> Bool {
+  every sample, recorded in was.results { now.results.get(sample) == recorded }
+}
+
+pub spec fn keeps_voided(was: Project, now: Project) -> Bool {
+  every sample, signature in was.voided { now.voided.get(sample) == signature }
+}
+
+pub spec fn keeps_history(was: Project, now: Project) -> Bool {
+  every pour: Name { was.events(pour).is_prefix_of(now.events(pour)) }
+}
+
+// No pour is removed. Once one has a 28-day result, its details and its mix's limits are fixed.
+pub spec fn keeps_judged(was: Project, now: Project) -> Bool {
+  every name, pour in was.pours {
+    now.pours.has(name)
+      and if any sample in pour.final_samples { was.results.has(sample) } {
+        now.pours.get(name) == pour
+          and if was.mixes.get(pour.mix) is some(mix) { now.mixes.get(pour.mix) == mix }
+      }
+  }
+}
+
+pub spec fn keeps_records(was: Project, now: Project) -> Bool {
+  keeps_results(was, now)
+    and keeps_voided(was, now)
+    and keeps_history(was, now)
+    and keeps_judged(was, now)
+}

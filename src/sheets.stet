@@ -4,6 +4,7 @@ import time
 import ./name { Name, list_of }
 import ./project { Project, Refusal }
 import ./records { LabResult, Mix, Pour, PourCount, PourDate, StartingGain, Work }
+import ./rules
 import ./strength { Reading }
 import ./structure
 
@@ -46,22 +47,32 @@ pub fn load(
   today: time.Date,
   may_amend: Bool,
 ) -> Int {
+  claim rules.keeps_records(old project, project)
+
   var seen = Set<Name>()
   match kind {
     :mixes => each_row<MixRow>(text, row => {
+      invariant rules.keeps_records(old project, project)
+
       MixRow { mix, min_result, min_average, average_of, starting_gain } = row
       if may_amend { check_once(edit seen, mix) }
       project.add_mix(mix, Mix { min_result, min_average, average_of, starting_gain }, may_amend)
     })
     :pours => each_row<PourRow>(text, row => {
+      invariant rules.keeps_records(old project, project)
+
       if may_amend { check_once(edit seen, row.pour) }
       project.add_pour(row.pour, row.details(), today, may_amend)
     })
     :results => each_row<ResultRow>(text, row => {
+      invariant rules.keeps_records(old project, project)
+
       ResultRow { sample, tested, strength } = row
       project.add_result(sample, LabResult { tested, strength }, today)
     })
     :work => each_row<WorkRow>(text, row => {
+      invariant rules.keeps_records(old project, project)
+
       check_once(edit seen, row.work)
       project.set_work(row.work, row.details())
     })

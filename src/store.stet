@@ -20,13 +20,20 @@ pub fn change<E>(
   may_create: Bool = false,
   apply: fn(edit Project) fails E,
 ) -> List<Name> {
-  // A command saves once at most, and only what came from `encode`.
+  // This saves nothing but what `encode` has returned.
   claim never uses files except [io.update]
   claim io.update.calls.size <= 1
 
   var newly_failed = List<Name>()
   io.update(path, contents => {
     claim if succeeds { last encode returned result }
+
+    // **Nothing is lost.** What's saved keeps the records that the file had.
+    claim before encode(now) {
+      if contents is some(saved) {
+        last decode(saved) returned was and rules.keeps_records(was, now)
+      }
+    }
 
     if contents is none and not may_create { fail Unusable.missing }
     var project = if contents is some(saved) { decode(saved) } else { Project.new() }
