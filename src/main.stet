@@ -8,7 +8,7 @@ import zone
 import ./details
 import ./listings
 import ./name { Name, list_of }
-import ./project { Refusal }
+import ./project { Project, Refusal }
 import ./records { Filled, Signature, Verdict }
 import ./report
 import ./rules
@@ -17,6 +17,11 @@ import ./store
 
 // The project file is changed in one place, and nothing else is written.
 claim never uses files except [files.read, store.change]
+
+// Only the `decide` command records a decision, and only a sheet records a result. So no other
+// command can lift a flag, or pass off a forecast as a result.
+claim never uses Project.decide except [decide]
+claim never uses Project.add_result except [sheets.load]
 
 // Follows concrete pours through their strength tests.
 data Options {
@@ -115,6 +120,11 @@ fn announce(newly_failed: [Name]) -> Text {
 // Prints the failures that each decision covers, in case one arrived after the engineer last
 // looked.
 fn decide(path: Path, request: Decide, today: time.Date) -> Text {
+  // It records the engineer's own verdict, on the pours that were named and no others.
+  claim before Project.decide(_, name, verdict, signed) {
+    request.pours.has(name) and verdict == request.verdict and signed.by == request.engineer
+  }
+
   signature = Signature { by: request.engineer, reason: request.reason, date: today }
   var output = ""
   failed = store.change(path, (edit project) => {

@@ -266,6 +266,15 @@ pub fn Project.remove_support(edit self, support: Name, above: Name) {
     not (old self).is_flagged(support) and not structure.held(old self).has(support)
   }
 
+  // It takes away this link, and no other.
+  claim if fails { identical(self, old self) }
+  claim if succeeds {
+    every below: Name, each: Name {
+      @carried_by(below).has(each)
+        == ((old self).carried_by(below).has(each) and (below, each) != (support, above))
+    }
+  }
+
   if not @carried_by(support).has(above) {
     fail Refusal { reason: "{above} doesn't rest directly on {support}" }
   }

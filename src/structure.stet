@@ -13,6 +13,11 @@ pub fn resting_on(project: Project, bases: [Name]) -> Set<Name> {
     every above in project.carried_by(below) { result.has(above) }
   }
 
+  claim every above in result {
+    (any base in bases { project.carried_by(base).has(above) })
+      or any below in result { project.carried_by(below).has(above) }
+  }
+
   graph.reachable(
     bases.flat_map(base => copy project.carried_by(base)),
     below => copy project.carried_by(below),
@@ -34,6 +39,13 @@ pub fn held(project: Project) -> Set<Name> {
 
   claim every below in result {
     every above in project.carried_by(below) { result.has(above) }
+  }
+
+  // Nothing is held unless something directly below it is flagged or held.
+  claim every above in result {
+    any below: Name {
+      project.carried_by(below).has(above) and (project.is_flagged(below) or result.has(below))
+    }
   }
 
   resting_on(project, flagged_pours(project))
