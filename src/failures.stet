@@ -1,9 +1,12 @@
 // Applies the project's limits to the lab's results.
+part harm
+
 import ./averages
 import ./name { Name }
 import ./project { Project }
-import ./records { Failure, Pour }
+import ./records { Average, Failure, Mix, Pour }
 import ./rules
+import ./strength { Strength }
 
 // Records each failure that's new. Failures are kept, and not worked out again for each report,
 // because a pour that's loaded late can break up a run whose average had failed.

@@ -1,0 +1,70 @@
+// The harm to rule out is weak concrete that nobody has to answer for. These claims say that no
+// saved project has any. They go by the results themselves, so they'd fail if `rules.has_failure`
+// left a case out.
+part of failures
+
+// The pour is flagged, or else an engineer has released it since it had this failure.
+spec fn is_answered_for(project: Project, name: Name, failure: Failure) -> Bool {
+  events = project.events(name)
+  any at in 0..events.size {
+    events[at] == :failed(failure)
+      and (project.is_flagged(name)
+        or any later in at + 1..events.size { events[later] is :decided(:accepted | :repaired, _) })
+  }
+}
+
+// Any 28-day result that is under its limit.
+pub proof fn no_weak_result_is_missed(project: Project, name: Name, sample: Name) {
+  require rules.are_limits_applied(project)
+
+  claim if project.pours.get(name) is some(pour)
+      and pour.final_samples.has(sample)
+      and project.mixes.get(pour.mix) is some(mix)
+      and project.results.get(sample) is some(lab)
+      and lab.strength < mix.min_result {
+    is_answered_for(project, name, :low_result(sample, lab.strength))
+  }
+}
+
+// Any run of pours, one after another, whose strengths add up to less than the limit asks for.
+pub proof fn no_weak_run_is_missed(
+  project: Project,
+  mix_name: Name,
+  mix: Mix,
+  order: List<Name>,
+  start: Size,
+  run: [Name],
+) {
+  require rules.are_limits_applied(project), project.mixes.get(mix_name) == mix
+  require rules.is_pouring_order(project.pours, mix_name, order), order.size <= Size.max_items()
+  require start + mix.average_of <= order.size, run == order[start..start + mix.average_of]
+  require every name in run { rules.final_strength(project, name) is not none }
+  require run.sum(name => rules.final_strength(project, name) else 0)
+    < mix.min_average.units * run.size
+
+  claim every name in run {
+    any low: Average { is_answered_for(project, name, :low_average(low)) }
+  }
+
+  before = rules.series_of(project, order[..start])
+  end = start + mix.average_of
+  prove order == order[..start] + run + order[end..]
+  prove rules.series_of(project, run) == run
+  series = rules.series_of(project, order)
+  prove series == before + run + rules.series_of(project, order[end..])
+  prove series[before.size..before.size + mix.average_of] == run
+  prove every name in run { (rules.final_strength(project, name) else 0) >= 0 }
+  average = rules.average_of(project, run) else 0
+  prove 0 <= average < mix.min_average.units
+  low = Average { first: run[0], last: run[run.size - 1], strength: Strength.units(average) }
+  prove every name in run { rules.is_in_low_run(project, mix, series, name, low) }
+  prove every name in run { rules.has_failure(project, name, :low_average(low)) }
+  prove every name in run { is_answered_for(project, name, :low_average(low)) } by {
+    recorded_is_answered_for(project, name, :low_average(low))
+  }
+}
+
+proof fn recorded_is_answered_for(project: Project, name: Name, failure: Failure) {
+  require project.events(name).has(:failed(failure))
+  claim is_answered_for(project, name, failure)
+}
