@@ -449,15 +449,29 @@ test "a link can be removed, unless a flag spreads through it" with scenarios {
   })
 }
 
+fn disagreement() -> CommandResult {
+  CommandResult {
+    exit_code: 2,
+    stderr: "concrete: can't use the project file: its records don't agree with each other\n",
+  }
+}
+
 test "a project file with a name changed by hand is refused" with scenarios {
   with_trouble(() => {
     saved = read_file("concrete.json") else panic("the project was saved")
     (before, after) = saved.cut_text(each(`"C30"`, `"P1"`, `"1C"`, `"ROOF"`))
     write_file("concrete.json", "{before}\"OTHER\"{after else ""}")
-    expect run_command("report") == CommandResult {
-      exit_code: 2,
-      stderr: "concrete: can't use the project file: its records don't agree with each other\n",
-    }
+    expect run_command("report") == disagreement()
+  })
+}
+
+test "a project file whose supports go round in a circle is refused" with scenarios {
+  with_pours(() => {
+    expect load_sheet("supports", ["support,carries", "P1,P2", "P2,P3"]).exit_code == 0
+    saved = read_file("concrete.json") else panic("the project was saved")
+    link = "\"carries\": \{\"P3\": [\"{each("P1", "P2", "P3")}\"],"
+    write_file("concrete.json", saved.replace(`"carries": {`, link))
+    expect run_command("report") == disagreement()
   })
 }
 

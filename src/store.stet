@@ -4,6 +4,7 @@ import json
 import ./failures
 import ./name { Name }
 import ./project { Project }
+import ./records { Event, Pour }
 import ./rules
 import ./structure
 
@@ -66,15 +67,37 @@ fn decode(saved: [u8]) -> Project {
 
 // The file is text, so someone may have edited it. The rest of the program takes these for granted.
 fn is_consistent(project: Project) -> Bool {
-  project.pours.all((name, pour) => {
-    project.mixes.has(pour.mix)
-      and pour.all_samples().all(sample => project.sampled_from.get(sample) == name)
-  })
-    and project.sampled_from.all((_, pour) => project.pours.has(pour))
-    and project.history.all((pour, _) => project.pours.has(pour))
+  project.pours.all((_, pour) => project.mixes.has(pour.mix))
+    and samples_agree(project)
+    and project.history.all((name, events) => {
+      project.pours.get(name) is some(pour) and events.all(event => fits(project, pour, event))
+    })
     and project.carries.all(
       (support, carried) => project.is_known(support)
         and carried.all(above => project.is_known(above))
     )
     and structure.find_circle(project) is none
+}
+
+// Each sample is listed once, by its own pour. A result under any other name would never be judged.
+fn samples_agree(project: Project) -> Bool {
+  var listed = Set<Name>()
+  for name, pour in project.pours {
+    for sample in pour.all_samples() {
+      if project.sampled_from.get(sample) != name or not listed.add(sample) { return false }
+    }
+  }
+
+  listed.size == project.sampled_from.size
+    and project.results.all((sample, _) => listed.has(sample))
+    and project.voided.all((sample, _) => listed.has(sample))
+}
+
+// Whether the names in an event of this pour are those of its samples, or of pours.
+fn fits(project: Project, pour: Pour, event: Event) -> Bool {
+  match event {
+    :failed(:low_result(sample, _)) => pour.final_samples.has(sample)
+    :failed(:low_average(low)) => project.pours.has(low.first) and project.pours.has(low.last)
+    :failed(:no_usable_result) | :decided(_, _) => true
+  }
 }

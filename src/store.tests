@@ -1,0 +1,41 @@
+import ./records { Work }
+import ./site { crush, day, finish, signed, site_with }
+
+// A project file with a name in every kind of record.
+fn saved_site() -> Text {
+  var site = site_with(3)
+  finish(edit site, [("P1", 26), ("P2", 28), ("P3", 28)])
+  crush(edit site, "P1A", 20)
+  site.void("P2A", signed)
+  site.set_work("DECK", Work { planned: day(50), description: "", is_done: false })
+  site.add_support("P3", "DECK")
+  expect decode(encode(site)) == site
+  encode(site).utf8_lossy()
+}
+
+fn is_refused(saved: Str) -> Bool {
+  _ = decode(saved) catch :damaged(_) { return true }
+  false
+}
+
+test "a name that's changed in any one place is noticed" {
+  name = each("C30", "P1", "P2", "P3", "P1A", "P1B", "P1C", "P2A", "DECK")
+  parts = saved_site().split_text("\"{name}\"").map(part => copy part)
+  expect parts.size > 2
+  for at in 1..parts.size {
+    (before, after) = (parts[..at].join("\"{name}\""), parts[at..].join("\"{name}\""))
+    expect is_refused("{before}\"OTHER\"{after}")
+  }
+}
+
+test "a sample can't be given a second result, a second test or no place in its pour" {
+  (place, added) = each(
+    (`"results": {`, `"P1C": {"tested": "2027-01-30", "strength": 40},`),
+    (`"final_samples": [`, `"P1A",`),
+    (`"sampled_from": {`, `"P1E": "P1",`),
+  )
+
+  (before, some(after)) = saved_site().cut_text(place) else panic("the file has that field")
+  expect not is_refused("{before}{place}{after}")
+  expect is_refused("{before}{place}{added}{after}")
+}
