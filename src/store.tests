@@ -1,5 +1,6 @@
-import ./records { Work }
-import ./site { crush, day, finish, signed, site_with }
+import ./project { Refusal }
+import ./records { LabResult, Verdict, Work }
+import ./site { crush, day, finish, pour_on, signed, site_with, today }
 
 // A project file with a name in every kind of record.
 fn saved_site() -> Text {
@@ -38,4 +39,41 @@ test "a sample can't be given a second result, a second test or no place in its 
   (before, some(after)) = saved_site().cut_text(place) else panic("the file has that field")
   expect not is_refused("{before}{place}{after}")
   expect is_refused("{before}{place}{added}{after}")
+}
+
+type Few = Int where 0 <= it < 4
+
+type Step =
+  | pour(name: Few, poured: Few, early: Few, final: Few, other_final: Few)
+  | result(sample: Few, is_low: Bool)
+  | void(sample: Few)
+  | decide(pour: Few, Verdict)
+
+fn sample(number: Int) -> Name { Name("S{number}") }
+
+// Pours draw their samples from a small pool and may be amended, so many steps are refused.
+fn take_step(edit site: Project, step: Step) {
+  match step {
+    :pour(name, poured, early, final, other_final) => {
+      early_samples: List<Name> = [sample(early)]
+      final_samples = Set.of([sample(final), sample(other_final)]).keys()
+      pour = Pour { ..pour_on("", poured), early_samples, final_samples }
+      site.add_pour(Name("P{name % 2}"), pour, today, may_amend: true)
+    }
+    :result(number, is_low) => {
+      lab = LabResult { tested: day(29), strength: if is_low { 20 } else { 40 } }
+      site.add_result(sample(number), lab, today)
+    }
+    :void(number) => site.void(sample(number), signed)
+    :decide(name, verdict) => site.decide(Name("P{name % 2}"), verdict, signed)
+  }
+}
+
+test "whatever is saved can be read back" (steps: List<Step>) {
+  var site = site_with(0)
+  for step in steps {
+    take_step(edit site, step) catch Refusal(_) { continue }
+    failures.record(edit site)
+    expect decode(encode(site)) == site
+  }
 }
