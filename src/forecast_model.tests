@@ -1,0 +1,125 @@
+// Compares gains and warnings with a slow, plain model of the rules in README.md and NOTES.md.
+// Strengths are in hundredths, and gains in thousandths.
+import random
+import ./forecast
+import ./gain
+import ./name { Name }
+import ./project { Project }
+import ./site { crush, signed, site_with }
+import ./strength { Strength }
+
+// With a gain near 1.4, these give forecasts on and around the limits of 26.50 and 30.00.
+const early_levels: [Int] = [1892, 1893, 2000, 2142, 2143, 2300, 2600]
+const final_levels: [Int] = [2650, 2999, 3000, 3000, 3001, 3200, 3640]
+
+data ModelSample { level: Int? = none, is_late: Bool = false, is_void: Bool = false }
+data ModelPour { name: Name, early: List<ModelSample>, final: List<ModelSample> }
+
+fn mean_of(levels: [Int]) -> Int? {
+  if levels.is_empty() { none } else { levels.sum() / levels.size }
+}
+
+fn trusted(samples: [ModelSample]) -> Int? {
+  mean_of(samples.filter(each => not each.is_void).filter_map(each => each.level))
+}
+
+fn counted(samples: [ModelSample]) -> Int? { trusted(samples.filter(each => not each.is_late)) }
+
+fn ModelPour.is_waiting(self) -> Bool {
+  @final.any(each => each.level is none and not each.is_void)
+}
+
+fn ModelPour.forecast(self, usual: Int) -> Int? {
+  if not @is_waiting() or counted(@final) is not none { return none }
+  early = try (counted(@early) else trusted(@early))
+  early * usual / 1000
+}
+
+fn ModelPour.expected(self, usual: Int) -> Int? { counted(@final) else @forecast(usual) }
+
+fn usual_gain(pours: [ModelPour]) -> Int {
+  var gains = List<Int>()
+  for pour in pours {
+    early = counted(pour.early) else continue
+    final = counted(pour.final) else continue
+    if not pour.is_waiting() { gains.push(final * 1000 / early) }
+  }
+
+  if gains.size < 3 { gains.push(1400) }
+  gains.sort()
+  while gains.size > 2 { gains = copy gains[1..gains.size - 1] }
+  gains[0]
+}
+
+// The lowest of the expected averages that the pour is in, if it's under the limit.
+fn low_average(pours: [ModelPour], name: Name, has_history: Bool) -> Int? {
+  usual = usual_gain(pours)
+  known = pours.filter(pour => pour.expected(usual) is not none)
+  var averages = List<Int>()
+  for start in 0..max(known.size - 2, 1) {
+    run = known[start..].first_items(3)
+    is_news = not has_history or run.any(pour => pour.is_waiting())
+    if is_news and run.any(pour => pour.name == name) {
+      averages.push(run.filter_map(pour => pour.expected(usual)).sum() / run.size)
+    }
+  }
+
+  averages.filter(average => average < 3000).min()
+}
+
+// Crushes or voids the sample, or both or neither.
+fn try_sample(
+  edit site: Project,
+  edit rng: random.Rng,
+  sample: Name,
+  levels: [Int],
+) -> ModelSample {
+  var model = ModelSample {}
+  if rng.below(3) > 0 {
+    level = levels[rng.below(levels.size)]
+    model = ModelSample { level, is_late: rng.below(6) == 0 }
+    crush(edit site, sample, Strength.units(level), days_late: if model.is_late { 3 } else { 0 })
+  }
+
+  if rng.below(8) == 0 {
+    site.void(sample, signed)
+    model.is_void = true
+  }
+
+  model
+}
+
+test "gains and warnings match the model" (seed: u64) {
+  var rng = random.new(seed), site = site_with(1 + rng.below(8)), pours = List<ModelPour>()
+  for name in site.pours.keys() {
+    var pour = ModelPour { name, early: [], final: [] }
+    for letter in ["A", "B"] {
+      pour.early.push(try_sample(edit site, edit rng, Name("{name}{letter}"), early_levels))
+    }
+
+    for letter in ["C", "D"] {
+      pour.final.push(try_sample(edit site, edit rng, Name("{name}{letter}"), final_levels))
+    }
+
+    if site.is_flagged(name) and rng.below(2) == 0 { site.decide(name, :accepted, signed) }
+    pours.push(pour)
+  }
+
+  usual = usual_gain(pours)
+  expect gain.usual(site, "C30").gain.units == usual
+
+  warnings = forecast.warnings(site)
+  for pour in pours {
+    warning = warnings.get(pour.name)
+    if site.is_flagged(pour.name) {
+      expect warning is none
+      continue
+    }
+
+    low: Int? = if pour.forecast(usual) is some(level) and level < 2650 { level } else { none }
+    average = low_average(pours, pour.name, has_history: not site.events(pour.name).is_empty())
+    expect warning?.low_forecast?.strength.units == low
+    expect warning?.low_average?.strength.units == average
+    expect (warning is none) == (low is none and average is none)
+  }
+}
