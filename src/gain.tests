@@ -34,3 +34,13 @@ test "nothing is learned from results that are late, void, zero, incomplete or a
   expect usual(site, "C30").pours == 0
   expect usual(site, "C40") == UsualGain { gain: 1.1, pours: 1 }
 }
+
+test "a gain says what it was learned from" {
+  expect [0, 1, 2, 3].map(count => usual(matured(List.filled(count, Reading(32))), "C30").source())
+    == [
+      "the starting gain",
+      "1 pour and the starting gain",
+      "2 pours and the starting gain",
+      "3 pours",
+    ]
+}

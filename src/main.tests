@@ -272,6 +272,7 @@ test "a decision is recorded for all of its pours or none, and says what it cove
     expect run_command("decide accepted P9 --engineer Ada --reason cores").exit_code == 1
     expect run_command("decide accepted P1 --engineer ' ' --reason cores").exit_code == 2
     expect run_command("decide accepted P1 --engineer Ada").exit_code == 2
+    expect run_command("decide accepted --engineer Ada --reason cores").exit_code == 2
 
     expect run_command("decide rejected p1 --engineer Ada --reason weak --today 2027-04-01").stdout
       == "Recorded P1 as rejected.\n  This covers: sample 1C gave 20.00, under 26.50\n"
@@ -297,6 +298,8 @@ test "supports need known names, and can't go round in a circle" with scenarios 
   with_pours(() => {
     expect load_sheet("supports", ["support,carries", "P1,P2", "P1,ROOF"])
       == refusal(["line 3: there's no pour or work ROOF", "nothing was loaded"])
+    expect load_sheet("supports", ["support,carries", "PI,P2"])
+      == refusal(["line 2: there's no pour or work PI", "nothing was loaded"])
     expect load_sheet("supports", ["support,carries", "P1,P1"])
       == refusal(["the supports go round in a circle: P1", "nothing was loaded"])
     expect load_sheet("supports", ["support,carries", "P1,P2", "P2,P3"]).exit_code == 0
@@ -436,6 +439,40 @@ test "--amend corrects a pour, but not twice in one sheet" with scenarios {
     expect load_sheet("work", ["work,planned", "P1,2027-03-05", "P1,2027-03-06"]) == twice
     expect load_sheet("pours --amend", rows[..2]).exit_code == 0
     expect run_command("show P1").stdout.starts_with("P1 (C30, poured 2027-03-05)")
+  })
+}
+
+test "--amend corrects a mix, but not twice in one sheet" with scenarios {
+  with_pours(() => {
+    rows = [mix_columns, "C30,27,31,4,1.3", "C30,20,21,4,1.3"]
+    expect load_sheet("mixes --amend", rows)
+      == refusal(["line 3: C30 is on an earlier line too", "nothing was loaded"])
+    expect load_sheet("mixes --amend", rows[..2]).exit_code == 0
+    expect run_command("mixes").stdout.contains("27.00       31.00 over 4 pours  1.300")
+  })
+}
+
+test "a pour may be loaded again, even once it has failed" with scenarios {
+  with_pours(() => {
+    expect load_sheet("results", [result_columns, "1C,2027-03-29,20"]).exit_code == 0
+    before = read_file("concrete.json")
+    expect load_sheet(each("pours", "pours --amend"), [pour_columns, "P1,C30,2027-03-01,1A,1C"])
+      == CommandResult { stdout: "Loaded 1 row.\n" }
+    expect read_file("concrete.json") == before
+  })
+}
+
+test "show says which samples weren't tested on time" with scenarios {
+  with_pours(() => {
+    (tested, note) = each(
+      ("2027-03-06", ", not tested on time"),
+      ("2027-03-07", ""),
+      ("2027-03-09", ""),
+      ("2027-03-10", ", not tested on time"),
+    )
+
+    expect load_sheet("results", [result_columns, "1A,{tested},24"]).exit_code == 0
+    expect run_command("show P1").stdout.contains("7-day sample 1A: 24.00 on {tested}{note}\n")
   })
 }
 

@@ -41,6 +41,16 @@ test "a pour can be amended until its first 28-day result, but keeps what was te
   expect site.add_pour("P1", pour, today, may_amend: true) fails Refusal { .. }
 }
 
+test "a pour with a 28-day result can't be moved to another day or mix" {
+  var site = site_with(1)
+  site.add_mix("C20", Mix { ..c30, min_result: 16.5 })
+  crush(edit site, "P1C", 30)
+  moved = each(pour_on("P1", 2), Pour { ..pour_on("P1", 1), mix: "C20" })
+  expect site.add_pour("P1", moved, today, may_amend: true) fails Refusal {
+    reason: "pour P1 has a 28-day result, so it can't be amended",
+  }
+}
+
 test "a mix's limits can be amended until its first 28-day result" {
   var site = site_with(1)
   crush(edit site, "P1A", 20)
@@ -48,4 +58,14 @@ test "a mix's limits can be amended until its first 28-day result" {
   crush(edit site, "P1C", 30)
   expect site.add_mix("C30", c30, may_amend: true) fails Refusal { .. }
   expect site.mixes["C30"].min_result == 27
+}
+
+test "a mix's limits are fixed by a result from any one of its pours, and not from another mix" {
+  var site = site_with(3)
+  site.add_mix("C40", c30)
+  crush(edit site, "P2C", 30)
+  eased = Mix { ..c30, min_average: 20 }
+  expect site.add_mix("C30", eased, may_amend: true) fails Refusal { .. }
+  site.add_mix("C40", eased, may_amend: true)
+  expect site.mixes["C40"] == eased
 }

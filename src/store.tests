@@ -10,6 +10,7 @@ fn saved_site() -> Text {
   site.void("P2A", signed)
   site.set_work("DECK", Work { planned: day(50), description: "", is_done: false })
   site.add_support("P3", "DECK")
+  site.add_support("P3", "P1")
   expect decode(encode(site)) == site
   encode(site).utf8_lossy()
 }
