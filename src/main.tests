@@ -282,6 +282,49 @@ test "a decision is recorded for all of its pours or none, and says what it cove
   })
 }
 
+test "whatever fails, results and the flags that they cause are saved together" with scenarios {
+  with_pours(() => {
+    write_file("low.csv", "{result_columns}\n3C,2027-03-31,28\n1C,2027-03-29,28\n2C,2027-03-30,20")
+    check_all_or_nothing("load results low.csv --today 2027-06-01")
+  })
+}
+
+test "a decision and a failure that arrive at once act as if they took turns" with scenarios {
+  with_pours(() => {
+    rows = [result_columns, "1C,2027-03-29,20", "2C,2027-03-30,30"]
+    expect load_sheet("results", rows).exit_code == 0
+    write_file("last.csv", "{result_columns}\n3C,2027-03-31,30")
+    check_concurrent(
+      "decide accepted P1 --engineer Ada --reason cores --today 2027-06-01",
+      "load results last.csv --today 2027-06-01",
+    )
+  })
+}
+
+test "the times on a sheet decide which pours are averaged together" with scenarios {
+  with_mix(() => {
+    expect load_sheet("pours", [
+      "{pour_columns},time",
+      "NOON,C30,2027-03-01,,1C,12:00",
+      "NEXT,C30,2027-03-02,,2C,",
+      "DAWN,C30,2027-03-01,,3C,06:00",
+      "DUSK,C30,2027-03-01,,4C,18:00",
+    ]).exit_code == 0
+    rows: List<Str> = [
+      "2C,2027-03-30,28", "4C,2027-03-29,28", "3C,2027-03-29,40", "1C,2027-03-29,28",
+    ]
+    expect load_sheet("results", [result_columns] + rows).exit_code == 0
+    expect run_command("pours").stdout == """
+      Pour  Mix  Poured      7-day  28-day  Average  Status
+      DAWN  C30  2027-03-01      -   40.00        -  accepted
+      NOON  C30  2027-03-01      -   28.00        -  FAILED
+      DUSK  C30  2027-03-01      -   28.00    32.00  FAILED
+      NEXT  C30  2027-03-02      -   28.00    28.00  FAILED
+
+      """
+  })
+}
+
 test "a voided sample is no longer due" with scenarios {
   with_pours(() => {
     command = "void 1A --by Bo --reason dropped --today 2027-03-08"

@@ -163,17 +163,24 @@ test "flags, holds and acceptance match the model after every step" (seed: u64) 
   }
 }
 
-fn after_results(results: [(Name, Reading)]) -> Project {
+data Arrival { sample: Name, strength: Reading, days_late: Int }
+
+fn after_results(results: [Arrival]) -> Project {
   var site = site_with(slots)
-  for (sample, strength) in results { crush(edit site, sample, strength) }
+  for each in results { crush(edit site, each.sample, each.strength, each.days_late) }
   site
 }
 
 test "the order in which results arrive changes nothing" (seed: u64) {
-  var rng = random.new(seed), results = List<(Name, Reading)>()
+  var rng = random.new(seed), results = List<Arrival>()
+
+  // Results that are too late to count can take a pour out of the averages.
+  late_in_ten = each(0, 4)
   for sample in site_with(slots).sampled_from.keys() {
     if rng.below(12) > 0 {
-      results.push((sample, Strength.units(levels[rng.below(levels.size)])))
+      strength = Strength.units(levels[rng.below(levels.size)])
+      days_late = if rng.below(10) < late_in_ten { 3 } else { 0 }
+      results.push(Arrival { sample, strength, days_late })
     }
   }
 
