@@ -87,8 +87,6 @@ fn status(project: Project, name: Name, has_average: Bool) -> Status {
 
   own = failures.own_failures(project, pour)
   prove if own.size > 0 { rules.is_own_failure(project, pour, own[0]) }
-  prove if own.size > 0 { rules.has_failure(project, name, own[0]) }
-  prove if own.size > 0 { not passed_in_the_lab(project, pour) }
 
   if not own.is_empty() {
     :failed

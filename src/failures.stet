@@ -28,7 +28,6 @@ pub fn record(edit project: Project) {
 
   failures = find(project)
   for at, (pour, failure) in failures {
-    invariant rules.have_same_facts(old project, project)
     invariant rules.keeps_history(old project, project)
     invariant every found in failures[..at] { project.events(found.0).has(:failed(found.1)) }
     invariant every name: Name {

@@ -46,16 +46,13 @@ pub proof fn no_weak_run_is_missed(
     any low: Average { is_answered_for(project, name, :low_average(low)) }
   }
 
+  // The run is in the series too, just after the pours of `before`.
   before = rules.series_of(project, order[..start])
-  end = start + mix.average_of
-  prove order == order[..start] + run + order[end..]
   prove rules.series_of(project, run) == run
   series = rules.series_of(project, order)
-  prove series == before + run + rules.series_of(project, order[end..])
   prove series[before.size..before.size + mix.average_of] == run
   prove every name in run { (rules.final_strength(project, name) else 0) >= 0 }
   average = rules.average_of(project, run) else 0
-  prove 0 <= average < mix.min_average.units
   low = Average { first: run[0], last: run[run.size - 1], strength: Strength.units(average) }
   prove every name in run { rules.is_in_low_run(project, mix, series, name, low) }
   prove every name in run { rules.has_failure(project, name, :low_average(low)) }

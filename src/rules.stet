@@ -13,7 +13,7 @@ pub spec fn is_complete(project: Project, pour: Pour) -> Bool {
 }
 
 // A 28-day sample's result counts if it's from day 26 to 30, and the sample wasn't voided.
-pub spec fn counts(project: Project, pour: Pour, sample: Name) -> Bool {
+spec fn counts(project: Project, pour: Pour, sample: Name) -> Bool {
   project.results.get(sample) is some(lab)
     and 26 <= lab.tested.day_number() - pour.date.day_number() <= 30
     and not project.voided.has(sample)
@@ -42,12 +42,13 @@ spec fn is_earlier(first: Pour, second: Pour) -> Bool {
 }
 
 // Of two pours with the same date and time, the one that was loaded first comes first.
-pub spec fn comes_before(pours: Map<Name, Pour>, first: Name, second: Name) -> Bool {
+spec fn comes_before(pours: Map<Name, Pour>, first: Name, second: Name) -> Bool {
   pours.get(first) is some(a)
     and pours.get(second) is some(b)
     and (is_earlier(a, b) or (not is_earlier(b, a) and appears_before(pours.keys(), first, second)))
 }
 
+// `order` has each of the mix's pours once, and no others, earliest first.
 pub spec fn is_pouring_order(pours: Map<Name, Pour>, mix: Name, order: [Name]) -> Bool {
   (every name, pour in pours { order.has(name) == (pour.mix == mix) })
     and (every name in order { pours.has(name) })
@@ -57,7 +58,7 @@ pub spec fn is_pouring_order(pours: Map<Name, Pour>, mix: Name, order: [Name]) -
 }
 
 // A pour is left out of the averages only once it's known that none of its results will count.
-pub spec fn is_in_series(project: Project, name: Name) -> Bool {
+spec fn is_in_series(project: Project, name: Name) -> Bool {
   project.pours.get(name) is some(pour)
     and (not is_complete(project, pour) or has_counted_result(project, pour))
 }
@@ -123,6 +124,7 @@ pub spec fn has_failure(project: Project, name: Name, failure: Failure) -> Bool 
   }
 }
 
+// Each failure that the results give is in its pour's history.
 pub spec fn are_limits_applied(project: Project) -> Bool {
   every name: Name, failure: Failure {
     if has_failure(project, name, failure) { project.events(name).has(:failed(failure)) }
@@ -151,6 +153,7 @@ pub spec fn passes_at(project: Project, mix: Mix, series: [Name], at: Int) -> Bo
     or (series.size >= length and passes(project, mix, series[..length]))
 }
 
+// The pour has a place in its mix's series, and passes there.
 pub spec fn has_passing_average(project: Project, name: Name) -> Bool {
   pour = project.pours.get(name) else return false
   project.mixes.get(pour.mix) is some(mix) and any order: List<Name> {

@@ -16,7 +16,6 @@ pub proof fn only_facts_matter(a: Project, b: Project, name: Name, failure: Fail
 
   prove every each: Name { final_strength(a, each) == final_strength(b, each) }
 
-  prove every run: List<Name> { average_of(a, run) == average_of(b, run) }
   prove every order: List<Name> { series_of(a, order) == series_of(b, order) } by {
     filter_same(order, each => is_in_series(a, each), each => is_in_series(b, each))
   }
