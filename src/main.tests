@@ -571,3 +571,29 @@ test "the help names each kind of sheet and verdict" with scenarios {
     expect run_command("decide --help").stdout.contains("accepted or repaired")
   })
 }
+
+test "a pour that was released to await a spare sample fails again if that's lost" with scenarios {
+  with_pours(() => {
+    expect run_command("void 1C --by Bo --reason lost").stdout.contains("Newly FAILED: P1.")
+    expect load_sheet("pours --amend", [pour_columns, "P1,C30,2027-03-01,1A,1C 1D"]).exit_code == 0
+    expect run_command("decide accepted P1 --engineer Ada --reason spare").exit_code == 0
+    expect run_command("void 1D --by Bo --reason lost").stdout
+      == "Voided 1D.\nNewly FAILED: P1. See the report.\n"
+    expect run_command("show P1").stdout.contains("Status: FAILED")
+  })
+}
+
+test "a low average that comes back flags its pours again, and is listed once" with scenarios {
+  with_pours(() => {
+    rows = [result_columns, "1C,2027-03-29,28", "2C,2027-03-30,28", "3C,2027-03-31,28"]
+    expect load_sheet("results", rows).exit_code == 0
+
+    // P1 is released while the run is broken up by a pour that was loaded late.
+    expect load_sheet("pours", [pour_columns, "LATE,C30,2027-03-02,,4C"]).exit_code == 0
+    expect run_command("decide accepted P1 --engineer Ada --reason 'wrong run'").exit_code == 0
+    expect run_command("void 4C --by Bo --reason lost").stdout
+      == "Voided 4C.\nNewly FAILED: P1, LATE. See the report.\n"
+    expect run_command("show P1").stdout.contains("Status: FAILED")
+    expect run_command("show P2").stdout.count("History:") == 1
+  })
+}
