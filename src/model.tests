@@ -21,7 +21,8 @@ data ModelPour {
   results: List<Int?> = [none, none],
   is_late: List<Bool> = [false, false],
   is_void: List<Bool> = [false, false],
-  failures: Set<Text> = Set(),
+  failures: Set<Text> = Set(),  // those that the results give as they stand
+  has_failed: Bool = false,
   is_flagged: Bool = false,
 }
 
@@ -34,10 +35,6 @@ fn ModelPour.is_waiting(self) -> Bool {
 fn ModelPour.strength(self) -> Int? {
   counted = [0, 1].filter_map(at => if @is_late[at] or @is_void[at] { none } else { @results[at] })
   if @is_waiting() or counted.is_empty() { none } else { counted.sum() / counted.size }
-}
-
-fn ModelPour.flag(edit self, why: Text) {
-  if @failures.add(why) { @is_flagged = true }
 }
 
 // The positions of the mix's pours that have a strength or may get one, a day at a time.
@@ -60,12 +57,14 @@ fn Model.average(self, run: [Int]) -> Int? {
 }
 
 fn Model.judge(edit self) {
+  before = @pours.map(pour => pour.failures)
   for edit pour in @pours {
+    pour.failures = Set()
     for at in 0..2 {
-      if pour.results[at] is some(level) and level < 2650 { pour.flag("sample {at}") }
+      if pour.results[at] is some(level) and level < 2650 { pour.failures.add("sample {at}") }
     }
 
-    if not pour.is_waiting() and pour.strength() is none { pour.flag("no result") }
+    if not pour.is_waiting() and pour.strength() is none { pour.failures.add("no result") }
   }
 
   for mix in 0..2 {
@@ -73,9 +72,15 @@ fn Model.judge(edit self) {
     for last in 2..series.size {
       run = series[last - 2..last + 1]
       if @average(run) is some(average) and average < 3000 {
-        for at in run { @pours[at].flag("{run[0]} to {run[2]}: {average}") }
+        for at in run { @pours[at].failures.add("{run[0]} to {run[2]}: {average}") }
       }
     }
+  }
+
+  for at, edit pour in @pours {
+    if before[at].has_all(pour.failures) { continue }
+    pour.is_flagged = true
+    pour.has_failed = true
   }
 }
 
@@ -84,7 +89,7 @@ fn Model.is_accepted(self, at: Int) -> Bool {
   place = series.find(at) else return false
   passes = (@average(series[max(place - 2, 0)..place + 1]) else 0) >= 3000
     or (place < 2 and series.size > 2 and (@average(series[..3]) else 0) >= 3000)
-  passes and @pours[at].failures.is_empty()
+  passes and not @pours[at].has_failed
 }
 
 fn Model.is_held(self, at: Int) -> Bool {

@@ -131,6 +131,15 @@ pub spec fn are_limits_applied(project: Project) -> Bool {
   }
 }
 
+// A pour is flagged if it has a failure that it didn't have a moment ago, whatever its history.
+pub spec fn flags_fresh_failures(was: Project, now: Project) -> Bool {
+  every name: Name, failure: Failure {
+    if has_failure(now, name, failure) and not has_failure(was, name, failure) {
+      now.is_flagged(name)
+    }
+  }
+}
+
 // The two differ in nothing that the limits are applied to.
 pub spec fn have_same_facts(a: Project, b: Project) -> Bool {
   identical(a.mixes, b.mixes)

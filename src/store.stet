@@ -36,6 +36,13 @@ pub fn change<E>(
       }
     }
 
+    // **No decision covers what happens after it.**
+    claim before encode(now) {
+      if contents is some(saved) {
+        last decode(saved) returned was and rules.flags_fresh_failures(was, now)
+      }
+    }
+
     if contents is none and not may_create { fail Unusable.missing }
     var project = if contents is some(saved) { decode(saved) } else { Project.new() }
     apply(edit project)
