@@ -20,7 +20,7 @@
 - Pours of one mix with the same date and time are in the order they were loaded. One with no time is the first of its day.
 - An average is judged only when every pour in it has all its 28-day results. A pour with no result that counts is flagged, and is left out of the averages.
 - A pour is accepted when its own results pass and so does the average that ends with it. For the first pours of a mix, the average of the pours so far will do, or else the first full one.
-- A failure stays on record even if a voided sample, or a pour that was loaded late, changes the average that caused it.
+- A failure stays on record even if a voided sample, or a pour that was loaded late, changes the average that caused it. One that goes away and then comes back is a new failure, and needs a new decision.
 - A void sample's result doesn't count toward any strength, but still fails its pour if it's under the limit. Voiding can't be undone.
 - An engineer can reject a pour at any time, but can accept or repair it only if it's flagged or has all its 28-day results. A released pour's strength stays in the averages.
 - A decision on a pour doesn't lift the hold from a failed pour below it.

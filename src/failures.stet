@@ -8,31 +8,40 @@ import ./records { Average, Failure, Mix, Pour }
 import ./rules
 import ./strength { Strength }
 
-// Records each failure that's new. Failures are kept, and not worked out again for each report,
-// because a pour that's loaded late can break up a run whose average had failed.
-pub fn record(edit project: Project) {
+// Records each failure that's new since the project was as in `was`. Failures are kept, and not
+// worked out again for each report, because a pour that's loaded late can break up a run whose
+// average had failed.
+pub fn record(edit project: Project, was: Project) {
   // **Failures are recorded.** Each low result and low running average is in its pours' histories.
   claim rules.are_limits_applied(project)
 
   // A failure that's new flags its pour.
   claim every name: Name {
-    if has_new_failure(old project, name) { project.is_flagged(name) }
+    if has_new_failure(was, old project, name) { project.is_flagged(name) }
   }
 
   // No other pour's history changes, so nothing is flagged without cause.
   claim every name: Name {
-    has_new_failure(old project, name) or project.events(name) == (old project).events(name)
+    has_new_failure(was, old project, name) or project.events(name) == (old project).events(name)
   }
 
+  claim rules.flags_fresh_failures(was, project)
   claim rules.have_same_facts(old project, project) and rules.keeps_history(old project, project)
 
-  failures = find(project)
+  standing = Set.of(find(was))
+  failures = find(project).filter(((pour, failure)) => {
+    not standing.has((pour, failure)) or not project.events(pour).has(:failed(failure))
+  })
+
   for at, (pour, failure) in failures {
     invariant rules.keeps_history(old project, project)
-    invariant every found in failures[..at] { project.events(found.0).has(:failed(found.1)) }
+    invariant every found in failures[..at] {
+      project.is_flagged(found.0) and project.events(found.0).has(:failed(found.1))
+    }
+
     invariant every name: Name {
       project.events(name) == (old project).events(name)
-        or (project.is_flagged(name) and has_new_failure(old project, name))
+        or (project.is_flagged(name) and has_new_failure(was, old project, name))
     }
 
     project.add_failure(pour, failure)
@@ -45,9 +54,11 @@ pub fn record(edit project: Project) {
   }
 }
 
-spec fn has_new_failure(project: Project, name: Name) -> Bool {
+// A failure that went away and has come back is new too.
+spec fn has_new_failure(was: Project, project: Project, name: Name) -> Bool {
   any failure: Failure {
-    rules.has_failure(project, name, failure) and not project.events(name).has(:failed(failure))
+    rules.has_failure(project, name, failure)
+      and not (rules.has_failure(was, name, failure) and project.events(name).has(:failed(failure)))
   }
 }
 

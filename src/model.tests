@@ -149,8 +149,9 @@ test "flags, holds and acceptance match the model after every step" (seed: u64) 
   var site = site_with(0), model = Model {}, rng = random.new(seed)
   site.add_mix("OTHER", c30)
   for _ in 0..70 {
+    was = copy site
     step(edit site, edit model, edit rng)
-    failures.record(edit site)
+    failures.record(edit site, was)
     model.judge()
 
     statuses = acceptance.statuses(site)

@@ -200,14 +200,13 @@ pub fn Project.is_flagged(self, pour: Name) -> Bool {
   @events(pour).last() is some(event) and event.leaves_flag()
 }
 
-// Does nothing if the pour has had this failure before, so a decision isn't undone by what it
-// has already covered.
+// Does nothing if this failure already awaits a decision.
 pub fn Project.add_failure(edit self, pour: Name, failure: Failure) {
-  // A failure that no engineer has seen flags its pour, whatever was decided before.
-  claim if not (old self).events(pour).has(:failed(failure)) { @is_flagged(pour) }
-  claim @events(pour).has(:failed(failure))
+  // A failure flags its pour, whatever was decided before.
+  claim @is_flagged(pour) and @events(pour).has(:failed(failure))
 
-  @history.get_or_insert(pour, []).push_unique(:failed(failure))
+  if @undecided(pour).has(:failed(failure)) { return }
+  @history.get_or_insert(pour, []).push(:failed(failure))
 }
 
 // An engineer may reject a pour at any time, but can't accept one in advance of its results unless

@@ -42,8 +42,9 @@ pub fn crush(edit site: Project, sample: Name, strength: Reading, days_late: Int
   pour = site.pours[site.sampled_from[sample]]
   due = pour.test_date(if pour.early_samples.has(sample) { :early } else { :final })
   tested = due.plus_days(days_late) else panic("the day is in the calendar")
+  was = copy site
   site.add_result(sample, LabResult { tested, strength }, today)
-  failures.record(edit site)
+  failures.record(edit site, was)
 }
 
 // Gives both 28-day samples of each pour the same result.

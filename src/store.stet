@@ -45,9 +45,10 @@ pub fn change<E>(
 
     if contents is none and not may_create { fail Unusable.missing }
     var project = if contents is some(saved) { decode(saved) } else { Project.new() }
+    before = copy project
     apply(edit project)
     earlier = copy project.history
-    failures.record(edit project)
+    failures.record(edit project, before)
     newly_failed =
       project.pours.keys().filter(name => project.history.get(name) != earlier.get(name))
     encode(project)

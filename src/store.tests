@@ -73,8 +73,9 @@ fn take_step(edit site: Project, step: Step) {
 test "whatever is saved can be read back" (steps: List<Step>) {
   var site = site_with(0)
   for step in steps {
+    was = copy site
     take_step(edit site, step) catch Refusal(_) { continue }
-    failures.record(edit site)
+    failures.record(edit site, was)
     expect decode(encode(site)) == site
   }
 }
