@@ -597,3 +597,22 @@ test "a low average that comes back flags its pours again, and is listed once" w
     expect run_command("show P2").stdout.count("History:") == 1
   })
 }
+
+// Nothing but an editor can correct a result that was typed too high, or a limit that was too low.
+test "a result or a limit that's corrected by hand flags and holds at once" with scenarios {
+  with_pours(() => {
+    expect load_sheet("work", ["work,planned", "DECK,2027-06-02"]).exit_code == 0
+    expect load_sheet("supports", ["support,carries", "P1,DECK"]).exit_code == 0
+    expect load_sheet("results", [result_columns, "1C,2027-03-29,40"]).exit_code == 0
+    saved = read_file("concrete.json") else panic("the project was saved")
+    (typed, corrected) = each(("40.00", "20.00"), ("26.50", "46.50"))
+    write_file("concrete.json", saved.replace(typed, corrected))
+
+    expect run_command("report").stdout.contains("DECK  HELD   failed P1")
+    expect run_command("show DECK").stdout.contains("Failed pours below: P1")
+    expect run_command("unlink P1 DECK").exit_code == 1
+    expect run_command("decide repaired P1 --engineer Ada --reason jacketed").stdout
+      .contains("This covers: sample 1C")
+    expect run_command("report").stdout.contains("Failed pours: none")
+  })
+}
