@@ -68,11 +68,13 @@ fn decode(saved: [u8]) -> Project {
   // **The limits are applied to all that's read,** whoever wrote the file.
   claim if succeeds { rules.are_limits_applied(result) }
 
-  project = json.decode_saved<Project>(saved) catch e { fail Unusable.damaged("{e}") }
-  if not is_consistent(project) {
+  written = json.decode_saved<Project>(saved) catch e { fail Unusable.damaged("{e}") }
+  if not is_consistent(written) {
     fail Unusable.damaged("its records don't agree with each other")
   }
 
+  var project = copy written
+  failures.record(edit project, written)
   project
 }
 
