@@ -616,3 +616,25 @@ test "a result or a limit that's corrected by hand flags and holds at once" with
     expect run_command("report").stdout.contains("Failed pours: none")
   })
 }
+
+test "a pour can't miss its planned work's links by a name that only looks the same"
+    with scenarios {
+  with_pours(() => {
+    (planned, poured, spellings) = each(
+      ("da\u{308}ck", "D\u{c4}CK", "D<U+00C4>CK looks like DA<U+0308>CK"),
+      ("DECK\u{200b}", "DECK", "DECK looks like DECK<U+200B>"),
+    )
+
+    plan: List<Str> = ["work,planned", "ROOF,2027-06-02"]
+    expect load_sheet("work", plan + ["{planned},2027-03-05"]).exit_code == 0
+    expect load_sheet("supports", ["support,carries", "{planned},ROOF"]).exit_code == 0
+    expect load_sheet("pours", [pour_columns, "{poured},C30,2027-03-05,,4C"]) == refusal([
+      "line 2: {spellings}, but isn't the same. Copy the name from where it was first given",
+      "nothing was loaded",
+    ])
+
+    expect load_sheet("pours", [pour_columns, "{planned},C30,2027-03-05,,4C"]).exit_code == 0
+    expect load_sheet("results", [result_columns, "4C,2027-04-02,20"]).exit_code == 0
+    expect run_command("report").stdout.contains("ROOF  HELD")
+  })
+}
