@@ -31,4 +31,4 @@
 - Work is upcoming until it's marked as done or a pour of its name is loaded, even when its date has passed. A row of work replaces the whole of the earlier one.
 - The report names up to three of the pours that something rests on, and `show` names them all. `--today` doesn't hide what was recorded after that date.
 - A pour or a result can't be dated after today, and a result has to be from after its pour's day. A pour needs a 28-day sample. Supports can't go round in a circle.
-- Names ignore case, and have no spaces, commas or semicolons. A sample's name is unique in the project. Strengths are from 0 to 100,000, and a starting gain from 1 to 10.
+- Names ignore case, and have no spaces, commas or semicolons. A sample's name is unique in the project. A new name is refused if it differs from a recorded one only by invisible characters, or by how an accent was typed. Strengths are from 0 to 100,000, and a starting gain from 1 to 10.

@@ -5,6 +5,7 @@ import ./name { Name, list_of }
 import ./project { Project, Refusal }
 import ./records { LabResult, Mix, Pour, PourCount, PourDate, StartingGain, Work }
 import ./rules
+import ./spellings
 import ./strength { Reading }
 import ./structure
 
@@ -49,20 +50,24 @@ pub fn load(
 ) -> Int {
   claim rules.keeps_records(old project, project)
 
-  var seen = Set<Name>()
+  var seen = Set<Name>(), names = spellings.of(project)
   match kind {
     :mixes => each_row<MixRow>(text, row => {
       invariant rules.keeps_records(old project, project)
 
       MixRow { mix, min_result, min_average, average_of, starting_gain } = row
       if may_amend { check_once(edit seen, mix) }
+      names.add(mix)
       project.add_mix(mix, Mix { min_result, min_average, average_of, starting_gain }, may_amend)
     })
     :pours => each_row<PourRow>(text, row => {
       invariant rules.keeps_records(old project, project)
 
       if may_amend { check_once(edit seen, row.pour) }
-      project.add_pour(row.pour, row.details(), today, may_amend)
+      pour = row.details()
+      names.add(row.pour)
+      for sample in pour.all_samples() { names.add(sample) }
+      project.add_pour(row.pour, pour, today, may_amend)
     })
     :results => each_row<ResultRow>(text, row => {
       invariant rules.keeps_records(old project, project)
@@ -74,6 +79,7 @@ pub fn load(
       invariant rules.keeps_records(old project, project)
 
       check_once(edit seen, row.work)
+      names.add(row.work)
       project.set_work(row.work, row.details())
     })
     :supports => load_supports(edit project, text)
