@@ -63,3 +63,24 @@ test "a released pour is warned of only if results still to come may fail it aga
   crush(edit site, "P4A", 20)
   expect Set.of(warnings(site).keys()) == Set.of([Name("P2"), "P3", "P4"])
 }
+
+test "a released pour's warning doesn't go away when the bad news is confirmed" {
+  var site = site_with(2)
+  finish(edit site, [("P1", 26)])
+  site.decide("P1", :accepted, signed)
+  expect warnings(site).is_empty()
+  crush(edit site, "P2A", 20)
+  expect warnings(site).keys() == ["P1", "P2"]
+  finish(edit site, [("P2", 28)])
+  expect warnings(site).keys() == ["P1", "P2"]
+  site.decide("P2", :accepted, signed)
+  expect warnings(site).is_empty()
+}
+
+test "a pour that was released for its own result is warned of a low average across a gap" {
+  var site = site_with(4)
+  finish(edit site, [("P1", 26)])
+  site.decide("P1", :accepted, signed)
+  finish(edit site, [("P3", 28), ("P4", 28)])
+  expect warnings(site).keys() == ["P1", "P3", "P4"]
+}
