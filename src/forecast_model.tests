@@ -1,6 +1,7 @@
 // Compares gains and warnings with a slow, plain model of the rules in README.md and NOTES.md.
 // Strengths are in hundredths, and gains in thousandths.
 import random
+import ./failures
 import ./forecast
 import ./gain
 import ./name { Name }
@@ -10,10 +11,16 @@ import ./strength { Strength }
 
 // With a gain near 1.4, these give forecasts on and around the limits of 26.50 and 30.00.
 const early_levels: [Int] = [1892, 1893, 2000, 2142, 2143, 2300, 2600]
-const final_levels: [Int] = [2650, 2999, 3000, 3000, 3001, 3200, 3640]
+const final_levels: [Int] = [2649, 2650, 2999, 3000, 3000, 3001, 3200, 3640]
 
 data ModelSample { level: Int? = none, is_late: Bool = false, is_void: Bool = false }
-data ModelPour { name: Name, early: List<ModelSample>, final: List<ModelSample> }
+
+data ModelPour {
+  name: Name,
+  early: List<ModelSample>,
+  final: List<ModelSample>,
+  is_released: Bool = false,
+}
 
 fn mean_of(levels: [Int]) -> Int? {
   if levels.is_empty() { none } else { levels.sum() / levels.size }
@@ -51,15 +58,26 @@ fn usual_gain(pours: [ModelPour]) -> Int {
   gains[0]
 }
 
+// Whether these are three pours with all their results and none awaited between them, whose average
+// has been judged, or else pours with all their results that an engineer has answered for.
+fn is_dealt_with(pours: [ModelPour], run: [ModelPour]) -> Bool {
+  if run.any(pour => pour.is_waiting()) { return false }
+  series = pours.filter(pour => pour.is_waiting() or counted(pour.final) is not none)
+  for end in 3..=series.size {
+    if series[end - 3..end] == run { return true }
+  }
+
+  run.all(pour => pour.is_released)
+}
+
 // The lowest of the expected averages that the pour is in, if it's under the limit.
-fn low_average(pours: [ModelPour], name: Name, has_history: Bool) -> Int? {
+fn low_average(pours: [ModelPour], name: Name) -> Int? {
   usual = usual_gain(pours)
   known = pours.filter(pour => pour.expected(usual) is not none)
   var averages = List<Int>()
   for start in 0..max(known.size - 2, 1) {
     run = known[start..].first_items(3)
-    is_news = not has_history or run.any(pour => pour.is_waiting())
-    if is_news and run.any(pour => pour.name == name) {
+    if run.any(pour => pour.name == name) and not is_dealt_with(pours, run) {
       averages.push(run.filter_map(pour => pour.expected(usual)).sum() / run.size)
     }
   }
@@ -82,7 +100,9 @@ fn try_sample(
   }
 
   if rng.below(8) == 0 {
+    was = copy site
     site.void(sample, signed)
+    failures.record(edit site, was)
     model.is_void = true
   }
 
@@ -105,6 +125,14 @@ test "gains and warnings match the model" (seed: u64) {
     pours.push(pour)
   }
 
+  for edit pour in pours {
+    if site.is_flagged(pour.name) and rng.below(2) == 0 {
+      site.decide(pour.name, :accepted, signed)
+    }
+
+    pour.is_released = site.events(pour.name).last() is some(:decided(_, _))
+  }
+
   usual = usual_gain(pours)
   expect gain.usual(site, "C30").gain.units == usual
 
@@ -117,7 +145,7 @@ test "gains and warnings match the model" (seed: u64) {
     }
 
     low: Int? = if pour.forecast(usual) is some(level) and level < 2650 { level } else { none }
-    average = low_average(pours, pour.name, has_history: not site.events(pour.name).is_empty())
+    average = low_average(pours, pour.name)
     expect warning?.low_forecast?.strength.units == low
     expect warning?.low_average?.strength.units == average
     expect (warning is none) == (low is none and average is none)
