@@ -27,6 +27,7 @@
 - Until three pours of a mix have had both tests, the starting gain counts as one more pour. Of two middle gains, the lower is used.
 - A 7-day sample from the wrong day teaches nothing about the gain, but is used for its pour's forecast if there's no other.
 - A pour is likely to fall short if its forecast is under the limit on single results, or it's in an average of results and forecasts that's under the limit on averages. Those averages skip pours that have no results yet, and a new mix's is taken over the pours so far.
+- A flagged pour gets no warning. Nor does an average of results alone, once it has failed its pours or an engineer has ruled on them all.
 - A 28-day result that counts takes the place of the forecast.
 - Work is upcoming until it's marked as done or a pour of its name is loaded, even when its date has passed. A row of work replaces the whole of the earlier one.
 - The report names up to three of the pours that something rests on, and `show` names them all. `--today` doesn't hide what was recorded after that date.

@@ -58,17 +58,22 @@ fn warn_of_averages(edit found: Map<Name, Warning>, project: Project, series: [E
   for end in length..=series.size {
     run = series[end - length..end]
     average = averages.average(run) else continue
-    if average.strength >= mix.min_average { continue }
+    if average.strength >= mix.min_average or is_dealt_with(project, run, average) { continue }
 
-    is_measured = run.all(entry => not project.awaits_final(project.pours[entry.pour]))
     for entry in run {
-      // If these results have flagged the pour, or an engineer has ruled on it, they aren't news.
-      if is_measured and not project.events(entry.pour).is_empty() { continue }
       edit warning = found.get_or_insert(entry.pour, Warning {})
       if warning.low_average is some(lowest) and lowest.strength <= average.strength { continue }
       warning.low_average = average
     }
   }
+}
+
+// An average of results alone isn't news if it has failed its pours, or an engineer has ruled on
+// them all.
+fn is_dealt_with(project: Project, run: [Entry], average: Average) -> Bool {
+  if run.any(entry => project.awaits_final(project.pours[entry.pour])) { return false }
+  run.all(entry => project.events(entry.pour).has(:failed(:low_average(average))))
+    or run.all(entry => project.events(entry.pour).last() is some(:decided(_, _)))
 }
 
 pub fn Forecast.describe(self) -> Text {
