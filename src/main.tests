@@ -638,3 +638,12 @@ test "a pour can't miss its planned work's links by a name that only looks the s
     expect run_command("report").stdout.contains("ROOF  HELD")
   })
 }
+
+test "a forecast doesn't pass off a sample from another day as a 7-day strength" with scenarios {
+  with_pours(() => {
+    tested = each("2027-03-03", "2027-03-27")
+    expect load_sheet("results", [result_columns, "1A,{tested},12"]).exit_code == 0
+    expect run_command(each("report", "show P1")).stdout
+      .contains("forecast 16.80 (12.00 not tested on time, times 1.400)")
+  })
+}
