@@ -7,7 +7,7 @@ import ./gain
 import ./name { Name }
 import ./project { Project }
 import ./site { crush, signed, site_with }
-import ./strength { Strength }
+import ./strength { Gain, Strength }
 
 // With a gain near 1.4, these give forecasts on and around the limits of 26.50 and 30.00.
 const early_levels: [Int] = [1892, 1893, 2000, 2142, 2143, 2300, 2600]
@@ -138,6 +138,10 @@ test "gains and warnings match the model" (seed: u64) {
 
   warnings = forecast.warnings(site)
   for pour in pours {
+    if forecast.of_pour(site, site.pours[pour.name], Gain.units(usual)) is some(expected) {
+      expect expected.describe().contains("at 7 days") == (counted(pour.early) is not none)
+    }
+
     warning = warnings.get(pour.name)
     if site.is_flagged(pour.name) {
       expect warning is none
