@@ -6,7 +6,7 @@ import ./project { Project }
 import ./records { Average, Mix, Pour }
 import ./strength { Gain, Strength, mean }
 
-pub data Forecast { early: Strength, gain: Gain, strength: Strength }
+pub data Forecast { early: Strength, is_on_time: Bool, gain: Gain, strength: Strength }
 
 // At least one of the two is there. If several averages look low, this has the lowest.
 pub data Warning { low_forecast: Forecast? = none, low_average: Average? = none }
@@ -14,15 +14,15 @@ pub data Warning { low_forecast: Forecast? = none, low_average: Average? = none 
 // Returns none once the pour has a 28-day result that counts, or has none to wait for.
 pub fn of_pour(project: Project, pour: Pour, gain: Gain) -> Forecast? {
   if not project.awaits_final(pour) or project.strength(pour, :final) is not none { return none }
-  early = try early_strength(project, pour)
+  on_time = project.strength(pour, :early)
+  early = try (on_time else rough_early_strength(project, pour))
   strength = early.mul(gain, :down) else panic("a Reading times a learned gain fits")
-  Forecast { early, gain, strength }
+  Forecast { early, is_on_time: on_time is not none, gain, strength }
 }
 
 // A sample that was crushed on the wrong day is too rough to learn from, but if there's no other,
 // it's better to warn by it than to say nothing.
-fn early_strength(project: Project, pour: Pour) -> Strength? {
-  if project.strength(pour, :early) is some(on_time) { return on_time }
+fn rough_early_strength(project: Project, pour: Pour) -> Strength? {
   trusted = pour.early_samples.filter(sample => not project.voided.has(sample))
   mean(trusted.filter_map(sample => project.results.get(sample)?.strength))
 }
@@ -77,7 +77,8 @@ fn is_dealt_with(project: Project, run: [Entry], average: Average) -> Bool {
 }
 
 pub fn Forecast.describe(self) -> Text {
-  "forecast {@strength} ({@early} at 7 days, times {@gain})"
+  when: Str = if @is_on_time { "at 7 days" } else { "not tested on time" }
+  "forecast {@strength} ({@early} {when}, times {@gain})"
 }
 
 pub fn Warning.describe(self, mix: Mix) -> List<Text> {

@@ -5,8 +5,10 @@ test "a weak 7-day result warns, until a 28-day result takes its place" {
   finish(edit site, [("P1", 40), ("P2", 40)])
   crush(edit site, "P3A", 18.92)
   expect warnings(site).keys() == ["P3"]
-  expect warnings(site)["P3"]
-    == Warning { low_forecast: Forecast { early: 18.92, gain: 1.4, strength: 26.48 } }
+  expect warnings(site)["P3"] == Warning {
+    low_forecast: Forecast { early: 18.92, is_on_time: true, gain: 1.4, strength: 26.48 },
+  }
+
   expect not site.is_flagged("P3")
   crush(edit site, "P3C", 27)
   expect warnings(site).is_empty()
@@ -27,7 +29,8 @@ test "the forecast follows what the mix has done so far" {
   }
 
   crush(edit site, "P4A", 24)
-  expect warnings(site)["P4"].low_forecast == Forecast { early: 24, gain: 1.1, strength: 26.4 }
+  expect warnings(site)["P4"].low_forecast
+    == Forecast { early: 24, is_on_time: true, gain: 1.1, strength: 26.4 }
 }
 
 test "an average that looks low warns of all its pours, even across a gap" {
