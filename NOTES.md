@@ -5,6 +5,12 @@
 - **Does every decision lift a flag?** No. A decision that a pour is accepted or repaired does. A rejection keeps the pour flagged, with all that it supports, until a later decision.
 - **What is averaged?** One strength for each pour, within one mix. The limit on single results applies to each 28-day sample, and not to the pour's mean.
 - **How late may a sample be crushed?** The spec gives no tolerance. A result counts if it's from day 6 to 8, or day 26 to 30. A 28-day sample that's under the limit fails its pour whenever it was crushed.
+- **Should a pour's strength be rounded before it's averaged?** It's rounded down to 0.01, so an average that's exactly on the limit can fail. Pours of 30, 30, 29.5 and 30, 30, 30.5 and 30, 30, 30 give 29.99, and all three fail a limit of 30. The alternative is to average the exact means.
+- **May anyone void a sample that has a result?** Yes, and that can get a pour accepted with no engineer. A first pour with 27 and 31 is under a limit of 30 on averages, and is accepted once the 27 is voided. The alternative is to ask for an engineer's decision.
+- **What if the lab corrects a result?** The correction is refused, even after a void. So if 35 should have been 25, the pour doesn't fail unless an engineer rejects it. The alternative is to keep both, and apply the limit to each.
+- **Should a very late 7-day sample give a forecast?** It does, with the whole gain, so 22 on day 26 forecasts 30.80 and doesn't warn. The alternative is to apply no gain to a late sample.
+- **Does a mix with too few pours for a full average ever fail on it?** No. If its pours so far average under the limit, they're warned of and not accepted, but nothing is held. The alternative is to fail them.
+- **Who may decide, and as of when?** Anyone who can write the project file, under any name, and `--today` can give the decision any date. They could also edit the file, say to remove links. The alternative is signed records.
 
 ## Rules that must always hold
 1. A pour is never accepted on a prediction. The lab's 28-day results accept it, or an engineer does.
@@ -32,4 +38,5 @@
 - Work is upcoming until it's marked as done or a pour of its name is loaded, even when its date has passed. A row of work replaces the whole of the earlier one.
 - The report names up to three of the pours that something rests on, and `show` names them all. `--today` doesn't hide what was recorded after that date.
 - A pour or a result can't be dated after today, and a result has to be from after its pour's day. A pour needs a 28-day sample. Supports can't go round in a circle.
+- Amendments are made a row at a time, so a sample has to leave one pour before it joins another. To swap two samples, first give one a temporary name.
 - Names ignore case, and have no spaces, commas or semicolons. A sample's name is unique in the project. A new name is refused if it differs from a recorded one only by invisible characters, or by how an accent was typed. Strengths are from 0 to 100,000, and a starting gain from 1 to 10.
