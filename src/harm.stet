@@ -54,6 +54,8 @@ pub proof fn no_weak_run_is_missed(
   prove every name in run { (rules.final_strength(project, name) else 0) >= 0 }
   average = rules.average_of(project, run) else 0
   low = Average { first: run[0], last: run[run.size - 1], strength: Strength.units(average) }
+
+  // So it's a low run, which is a failure of each of its pours.
   prove every name in run { rules.is_in_low_run(project, mix, series, name, low) }
   prove every name in run { rules.has_failure(project, name, :low_average(low)) }
   prove every name in run { is_answered_for(project, name, :low_average(low)) } by {
