@@ -647,3 +647,118 @@ test "a forecast doesn't pass off a sample from another day as a 7-day strength"
       .contains("forecast 16.80 (12.00 not tested on time, times 1.400)")
   })
 }
+
+// P1 was poured on March 1, has the 28-day samples 1A and 1B, and carries W1.
+fn with_columns_planned(scene: fn()) {
+  with_mix(() => {
+    expect load_sheet("pours", [pour_columns, "P1,C30,2027-03-01,1E,1A 1B"]).exit_code == 0
+    expect load_sheet("work", ["work,planned", "W1,2027-06-02"]).exit_code == 0
+    expect load_sheet("supports", ["support,carries", "P1,W1"]).exit_code == 0
+    scene()
+  })
+}
+
+const p1_failed: Str = "Newly FAILED: P1. See the report.\n"
+
+fn void_sample(sample: Str) -> Text { run_command("void {sample} --by Bo --reason odd").stdout }
+
+fn decide_on(pour: Str, verdict: Str) -> Text {
+  run_command("decide {verdict} {pour} --engineer Ada --reason cores").stdout
+}
+
+test "a voided result fails its pour, whichever came first and whenever it was crushed"
+    with scenarios {
+  with_columns_planned(() => {
+    rows: List<Text> = ["1A,{each("2027-03-29", "2027-04-20")},27", "1B,2027-03-29,31"]
+    if each(true, false) {
+      expect load_sheet("results", [result_columns, rows[0], rows[1]]).stdout == "Loaded 2 rows.\n"
+      expect void_sample("1A") == "Voided 1A.\n{p1_failed}"
+    } else {
+      expect void_sample("1A") == "Voided 1A.\n"
+      expect load_sheet("results", [result_columns, rows[0], rows[1]]).stdout
+        == "Loaded 2 rows.\n{p1_failed}"
+    }
+
+    report = run_command("report").stdout
+    expect report.contains("2027-03-01)\n    sample 1A gave 27.00, and was voided\n\n")
+    expect report.contains("W1    HELD   failed P1")
+    expect run_command("pours").stdout.contains("31.00        -  FAILED")
+    expect decide_on("P1", "accepted")
+      == "Recorded P1 as accepted.\n  This covers: sample 1A gave 27.00, and was voided\n"
+    expect run_command("report").stdout.contains("Failed pours: none")
+  })
+}
+
+test "a lab's correction is refused, and voiding the first result needs a decision" with scenarios {
+  with_columns_planned(() => {
+    rows = [result_columns, "1A,2027-03-29,35", "1B,2027-03-29,34"]
+    expect load_sheet("results", rows).exit_code == 0
+    expect load_sheet("results", [result_columns, "1A,2027-03-29,25"]) == refusal([
+      "line 2: sample 1A already has a result, 35.00 on 2027-03-29. If that's wrong, void the sample",
+      "nothing was loaded",
+    ])
+    expect void_sample("1A") == "Voided 1A.\n{p1_failed}"
+  })
+}
+
+test "voiding fails a released pour again, but not for a low result or a 7-day one" with scenarios {
+  with_columns_planned(() => {
+    rows = [result_columns, "1E,2027-03-08,25", "1A,2027-03-29,26.49", "1B,2027-03-29,26.5"]
+    expect load_sheet("results", rows).exit_code == 0
+    expect decide_on("P1", "accepted").starts_with("Recorded")
+    expect void_sample("1E") == "Voided 1E.\n"
+    expect void_sample("1A") == "Voided 1A.\n"
+    expect void_sample("1B") == "Voided 1B.\n{p1_failed}"
+    expect decide_on("P1", "rejected") == """
+      Recorded P1 as rejected.
+        This covers: sample 1B gave 26.50, and was voided
+        This covers: no 28-day sample gave a result that counts
+
+      """
+  })
+}
+
+// Puts entries in an empty part of the project file, as an earlier version would have written them.
+fn write_as_earlier(part: Str, entries: Str) {
+  saved = read_file("concrete.json") else panic("the project was saved")
+  (before, some(after)) = saved.cut_text("\"{part}\": \{}") else panic("that part is empty")
+  write_file("concrete.json", "{before}\"{part}\": \{{entries}}{after}")
+}
+
+const old_signature: Str = `{"by": "Ada", "reason": "cores", "date": "2027-04-01"}`
+
+// An earlier version voided 1A's result, and recorded no failure.
+fn with_old_void(scene: fn()) {
+  with_columns_planned(() => {
+    rows = [result_columns, "1A,2027-03-29,27", "1B,2027-03-29,31"]
+    expect load_sheet("results", rows).exit_code == 0
+    write_as_earlier("voided", "\"1A\": {old_signature}")
+    if each(false, true) {
+      write_as_earlier("history", "\"P1\": [\{\"decided\": [\"accepted\", {old_signature}]}]")
+    }
+
+    scene()
+  })
+}
+
+test "a result that an earlier version voided holds at once, and is announced once" with scenarios {
+  with_old_void(() => {
+    report = run_command("report").stdout
+    expect report.contains("sample 1A gave 27.00, and was voided")
+    expect report.contains("W1    HELD   failed P1")
+    expect run_command("unlink P1 W1").exit_code == 1
+
+    rows = ["work,planned", "W2,2027-06-03"]
+    expect load_sheet("work", rows).stdout == "Loaded 1 row.\n{p1_failed}"
+    expect load_sheet("work", rows).stdout == "Loaded 1 row.\n"
+  })
+}
+
+test "a decision covers a result that an earlier version voided" with scenarios {
+  with_old_void(() => {
+    verdict = each("accepted", "rejected")
+    expect decide_on("P1", verdict)
+      == "Recorded P1 as {verdict}.\n  This covers: sample 1A gave 27.00, and was voided\n"
+    expect run_command("report").stdout.contains("Failed pours: none") == (verdict == "accepted")
+  })
+}
