@@ -19,13 +19,13 @@ pub fn Status.describe(self, is_held: Bool) -> Text {
   if is_held { "HELD by a failed pour below; itself {@label}" } else { @label }
 }
 
-// Each 28-day sample has a result that meets the limit, or was voided and gave none. At least one
-// has a result that counts.
+// Each 28-day sample has a result that meets the limit and wasn't voided, or was voided and gave
+// none. At least one has a result that counts.
 spec fn passed_in_the_lab(project: Project, pour: Pour) -> Bool {
   project.mixes.get(pour.mix) is some(mix)
     and every sample in pour.final_samples {
       if project.results.get(sample) is some(lab) {
-        lab.strength >= mix.min_result
+        lab.strength >= mix.min_result and not project.voided.has(sample)
       } else {
         project.voided.has(sample)
       }

@@ -26,6 +26,19 @@ pub proof fn no_weak_result_is_missed(project: Project, name: Name, sample: Name
   }
 }
 
+// Any 28-day result that someone has set aside, whatever it was.
+pub proof fn no_voided_result_is_missed(project: Project, name: Name, sample: Name) {
+  require rules.are_limits_applied(project)
+
+  claim if project.pours.get(name) is some(pour)
+      and pour.final_samples.has(sample)
+      and project.mixes.has(pour.mix)
+      and project.results.has(sample)
+      and project.voided.has(sample) {
+    any failure: Failure { is_answered_for(project, name, failure) }
+  }
+}
+
 // Any run of pours, one after another, whose strengths add up to less than the limit asks for.
 pub proof fn no_weak_run_is_missed(
   project: Project,

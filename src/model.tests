@@ -61,7 +61,8 @@ fn Model.judge(edit self) {
   for edit pour in @pours {
     pour.failures = Set()
     for at in 0..2 {
-      if pour.results[at] is some(level) and level < 2650 { pour.failures.add("sample {at}") }
+      level = pour.results[at] else continue
+      if level < 2650 or pour.is_void[at] { pour.failures.add("sample {at}") }
     }
 
     if not pour.is_waiting() and pour.strength() is none { pour.failures.add("no result") }
