@@ -6,8 +6,6 @@
 - **What is averaged?** One strength for each pour, within one mix. The limit on single results applies to each 28-day sample, and not to the pour's mean.
 - **How late may a sample be crushed?** The spec gives no tolerance. A result counts if it's from day 6 to 8, or day 26 to 30. A 28-day sample that's under the limit fails its pour whenever it was crushed.
 - **Should a pour's strength be rounded before it's averaged?** It's rounded down to 0.01, so an average that's exactly on the limit can fail. Pours of 30, 30, 29.5 and 30, 30, 30.5 and 30, 30, 30 give 29.99, and all three fail a limit of 30. The alternative is to average the exact means.
-- **May anyone void a sample that has a result?** Yes, and that can get a pour accepted with no engineer. A first pour with 27 and 31 is under a limit of 30 on averages, and is accepted once the 27 is voided. The alternative is to ask for an engineer's decision.
-- **What if the lab corrects a result?** The correction is refused, even after a void. So if 35 should have been 25, the pour doesn't fail unless an engineer rejects it. The alternative is to keep both, and apply the limit to each.
 - **Should a very late 7-day sample give a forecast?** It does, with the whole gain, so 22 on day 26 forecasts 30.80 and doesn't warn. The alternative is to apply no gain to a late sample.
 - **Does a mix with too few pours for a full average ever fail on it?** No. If its pours so far average under the limit, they're warned of and not accepted, but nothing is held. The alternative is to fail them.
 - **Who may decide, and as of when?** Anyone who can write the project file, under any name, and `--today` can give the decision any date. They could also edit the file, say to remove links. The alternative is signed records.
@@ -20,6 +18,7 @@
 5. Everything that rests on a flagged pour is flagged too, however far up it is.
 6. Running averages follow the order of pouring, whatever order the results arrive in.
 7. A command records all that it was given or none of it, and loses nothing that was recorded before.
+8. A pour with a voided 28-day result stays flagged until an engineer has released it.
 
 ## Other rules that a user would notice
 - A pour's strength is the mean of its results that count. Strengths, averages and forecasts are rounded down to 0.01.
@@ -27,7 +26,9 @@
 - An average is judged only when every pour in it has all its 28-day results. A pour with no result that counts is flagged, and is left out of the averages.
 - A pour is accepted when its own results pass and so does the average that ends with it. For the first pours of a mix, the average of the pours so far will do, or else the first full one.
 - A failure stays on record even if a voided sample, or a pour that was loaded late, changes the average that caused it. One that goes away and then comes back is a new failure, and needs a new decision.
-- A void sample's result doesn't count toward any strength, but still fails its pour if it's under the limit. Voiding can't be undone.
+- A void sample's result doesn't count toward any strength. A void 28-day sample that has a result is a failure of its pour, whichever came first and whenever it was crushed, even if the pour was released. If the result is under the limit, that's its only failure. Voiding can't be undone.
+- A result that an earlier version voided flags its pour as soon as the file is read. The first command that saves announces it, unless it's a decision on that pour.
+- A second, different result for a sample is refused, even after a void. If the first is wrong, void the sample, and an engineer decides.
 - An engineer can reject a pour at any time, but can accept or repair it only if it's flagged or has all its 28-day results. A released pour's strength stays in the averages.
 - A decision on a pour doesn't lift the hold from a failed pour below it.
 - Until three pours of a mix have had both tests, the starting gain counts as one more pour. Of two middle gains, the lower is used.

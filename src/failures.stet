@@ -105,7 +105,8 @@ fn low_averages(project: Project) -> List<(Name, Failure)> {
   found
 }
 
-// A low result fails its pour even if it doesn't count toward the pour's strength.
+// A low result fails its pour even if it doesn't count toward the pour's strength. Any other result
+// fails it by being void, since setting one aside is for an engineer to approve.
 pub fn own_failures(project: Project, pour: Pour) -> List<Failure> {
   claim every failure: Failure {
     result.has(failure) == rules.is_own_failure(project, pour, failure)
@@ -114,7 +115,8 @@ pub fn own_failures(project: Project, pour: Pour) -> List<Failure> {
   limit = project.mixes[pour.mix].min_result
   var found = pour.final_samples.filter_map(sample => {
     lab = try project.results.get(sample)
-    if lab.strength < limit { Failure.low_result(sample, lab.strength) } else { none }
+    if lab.strength < limit { return Failure.low_result(sample, lab.strength) }
+    if project.voided.has(sample) { Failure.voided_result(sample, lab.strength) } else { none }
   })
 
   if not project.awaits_final(pour) and project.strength(pour, :final) is none {

@@ -33,9 +33,10 @@ pub proof fn no_voided_result_is_missed(project: Project, name: Name, sample: Na
   claim if project.pours.get(name) is some(pour)
       and pour.final_samples.has(sample)
       and project.mixes.has(pour.mix)
-      and project.results.has(sample)
+      and project.results.get(sample) is some(lab)
       and project.voided.has(sample) {
-    any failure: Failure { is_answered_for(project, name, failure) }
+    is_answered_for(project, name, :voided_result(sample, lab.strength))
+      or is_answered_for(project, name, :low_result(sample, lab.strength))
   }
 }
 

@@ -211,7 +211,7 @@ test "results that can't be right are refused" with scenarios {
       "2A,2027-03-09,-1",
     ])
       == refusal([
-        "line 3: sample 1A already has a result, 24.00 on 2027-03-08",
+        "line 3: sample 1A already has a result, 24.00 on 2027-03-08. If that's wrong, void the sample",
         "line 4: there's no sample 9A",
         "line 5: the test of 2A has to be after its pour, on 2027-03-02",
         "line 6: the test of 2A is dated after today",

@@ -133,9 +133,8 @@ pub fn Project.add_result(edit self, sample: Name, lab: LabResult, today: time.D
   pour = @pours[@pour_of(sample)]
   if @results.get(sample) is some(known) {
     if known == lab { return }
-    fail Refusal {
-      reason: "sample {sample} already has a result, {known.strength} on {known.tested}",
-    }
+    recorded = "sample {sample} already has a result, {known.strength} on {known.tested}"
+    fail Refusal { reason: "{recorded}. If that's wrong, void the sample" }
   }
 
   if lab.tested > today {

@@ -71,6 +71,7 @@ pub type Failure =
   | low_result(sample: Name, strength: Strength)
   | low_average(Average)
   | no_usable_result
+  | voided_result(sample: Name, strength: Strength)
 
 pub type Filled = Text where not unicode.trim(it).is_empty(), "can't be blank"
 
@@ -95,6 +96,7 @@ fn Failure.describe(self, mix: Mix) -> Text {
     :low_average(average) =>
       "the average {average.span()} is {average.strength}, under {mix.min_average}"
     :no_usable_result => "no 28-day sample gave a result that counts"
+    :voided_result(sample, strength) => "sample {sample} gave {strength}, and was voided"
   }
 }
 

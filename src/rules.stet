@@ -109,6 +109,10 @@ pub spec fn is_own_failure(project: Project, pour: Pour, failure: Failure) -> Bo
     :low_result(sample, strength) => pour.final_samples.has(sample)
       and project.results.get(sample)?.strength == strength
       and strength < mix.min_result
+    :voided_result(sample, strength) => pour.final_samples.has(sample)
+      and project.results.get(sample)?.strength == strength
+      and strength >= mix.min_result
+      and project.voided.has(sample)
     :no_usable_result => is_complete(project, pour) and not has_counted_result(project, pour)
     :low_average(_) => false
   }

@@ -32,29 +32,38 @@ pub fn change<E>(
     // **Nothing is lost.** What's saved keeps the records that the file had.
     claim before encode(now) {
       if contents is some(saved) {
-        last decode(saved) returned was and rules.keeps_records(was, now)
+        last parse(saved) returned was and rules.keeps_records(was, now)
       }
     }
 
     // **No decision covers what happens after it.**
     claim before encode(now) {
       if contents is some(saved) {
-        last decode(saved) returned was and rules.flags_fresh_failures(was, now)
+        last parse(saved) returned was and rules.flags_fresh_failures(was, now)
       }
     }
 
     if contents is none and not may_create { fail Unusable.missing }
-    var project = if contents is some(saved) { decode(saved) } else { Project.new() }
-    before = copy project
+    written = if contents is some(saved) { parse(saved) } else { Project.new() }
+    var project = judged(written)
     apply(edit project)
     earlier = copy project.history
-    failures.record(edit project, before)
-    newly_failed =
-      project.pours.keys().filter(name => project.history.get(name) != earlier.get(name))
+    failures.record(edit project, written)
+    newly_failed = project.pours.keys().filter(name => {
+      project.history.get(name) != earlier.get(name) or has_unannounced_void(written, project, name)
+    })
+
     encode(project)
   })
 
   newly_failed
+}
+
+// Earlier versions recorded no failure for a voided result, so the first save announces it.
+fn has_unannounced_void(written: Project, project: Project, name: Name) -> Bool {
+  project.undecided(name).any(event => {
+    event is :failed(:voided_result(_, _)) and not written.events(name).has(event)
+  })
 }
 
 fn encode(project: Project) -> List<u8> {
@@ -68,14 +77,24 @@ fn decode(saved: [u8]) -> Project {
   // **The limits are applied to all that's read,** whoever wrote the file.
   claim if succeeds { rules.are_limits_applied(result) }
 
+  judged(parse(saved))
+}
+
+fn judged(written: Project) -> Project {
+  claim rules.are_limits_applied(result) and rules.keeps_records(written, result)
+
+  var project = copy written
+  failures.record(edit project, written)
+  project
+}
+
+fn parse(saved: [u8]) -> Project {
   written = json.decode_saved<Project>(saved) catch e { fail Unusable.damaged("{e}") }
   if not is_consistent(written) {
     fail Unusable.damaged("its records don't agree with each other")
   }
 
-  var project = copy written
-  failures.record(edit project, written)
-  project
+  written
 }
 
 // The file is text, so someone may have edited it. The rest of the program takes these for granted.
@@ -109,7 +128,7 @@ fn samples_agree(project: Project) -> Bool {
 // Whether the names in an event of this pour are those of its samples, or of pours.
 fn fits(project: Project, pour: Pour, event: Event) -> Bool {
   match event {
-    :failed(:low_result(sample, _)) => pour.final_samples.has(sample)
+    :failed(:low_result(sample, _) | :voided_result(sample, _)) => pour.final_samples.has(sample)
     :failed(:low_average(low)) => project.pours.has(low.first) and project.pours.has(low.last)
     :failed(:no_usable_result) | :decided(_, _) => true
   }

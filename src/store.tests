@@ -7,7 +7,9 @@ fn saved_site() -> Text {
   var site = site_with(3)
   finish(edit site, [("P1", 26), ("P2", 28), ("P3", 28)])
   crush(edit site, "P1A", 20)
-  site.void("P2A", signed)
+  was = copy site
+  for sample in ["P2A", "P2C"] { site.void(Name(sample), signed) }
+  failures.record(edit site, was)
   site.set_work("DECK", Work { planned: day(50), description: "", is_done: false })
   site.add_support("P3", "DECK")
   site.add_support("P3", "P1")
@@ -21,7 +23,7 @@ fn is_refused(saved: Str) -> Bool {
 }
 
 test "a name that's changed in any one place is noticed" {
-  name = each("C30", "P1", "P2", "P3", "P1A", "P1B", "P1C", "P2A", "DECK")
+  name = each("C30", "P1", "P2", "P3", "P1A", "P1B", "P1C", "P2A", "P2C", "DECK")
   parts = saved_site().split_text("\"{name}\"").map(part => copy part)
   expect parts.size > 2
   for at in 1..parts.size {
