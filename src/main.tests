@@ -641,10 +641,13 @@ test "a pour can't miss its planned work's links by a name that only looks the s
 
 test "a forecast doesn't pass off a sample from another day as a 7-day strength" with scenarios {
   with_pours(() => {
-    tested = each("2027-03-03", "2027-03-27")
+    (tested, expected) = each(
+      ("2027-03-03", "forecast 16.80 (12.00 not tested on time, times 1.400)"),
+      ("2027-03-27", "forecast 12.00 (12.00 not tested on time, times 1.000)"),
+    )
+
     expect load_sheet("results", [result_columns, "1A,{tested},12"]).exit_code == 0
-    expect run_command(each("report", "show P1")).stdout
-      .contains("forecast 16.80 (12.00 not tested on time, times 1.400)")
+    expect run_command(each("report", "show P1")).stdout.contains(expected)
   })
 }
 
@@ -760,5 +763,19 @@ test "a decision covers a result that an earlier version voided" with scenarios 
     expect decide_on("P1", verdict)
       == "Recorded P1 as {verdict}.\n  This covers: sample 1A gave 27.00, and was voided\n"
     expect run_command("report").stdout.contains("Failed pours: none") == (verdict == "accepted")
+  })
+}
+
+test "a late 7-day sample doesn't hide a weak pour" with scenarios {
+  with_pours(() => {
+    tested = each("2027-03-10", "2027-03-27")
+    expect load_sheet("results", [result_columns, "1A,{tested},22"]).exit_code == 0
+    expect run_command("report").stdout.contains("""
+      Pours likely to fall short:
+        P1 (C30, poured 2027-03-01)
+          forecast 22.00 (22.00 not tested on time, times 1.000), under 26.50
+          expected average 22.00 of P1 alone, under 30.00
+
+      """)
   })
 }
