@@ -87,3 +87,16 @@ test "a pour that was released for its own result is warned of a low average acr
   finish(edit site, [("P3", 28), ("P4", 28)])
   expect warnings(site).keys() == ["P1", "P3", "P4"]
 }
+
+test "a forecast has no gain just when it's made from a sample that was crushed after day 8" {
+  var site = site_with(1)
+  days = [each(1, 5, 6, 8, 9, 26), each(1, 5, 6, 8, 9, 26)]
+  crush(edit site, "P1A", 20, days_late: days[0] - 7)
+  crush(edit site, "P1B", 20, days_late: days[1] - 7)
+  is_second_void = each(false, true)
+  if is_second_void { site.void("P1B", signed) }
+
+  trusted = days[..if is_second_void { 1 } else { 2 }]
+  is_late = not trusted.any(day => 6 <= day <= 8) and trusted.any(day => day > 8)
+  expect of_pour(site, site.pours["P1"], 1.4)?.strength == if is_late { 20 } else { 28 }
+}

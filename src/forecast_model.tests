@@ -13,7 +13,15 @@ import ./strength { Gain, Strength }
 const early_levels: [Int] = [1892, 1893, 2000, 2142, 2143, 2300, 2600]
 const final_levels: [Int] = [2649, 2650, 2999, 3000, 3000, 3001, 3200, 3640]
 
-data ModelSample { level: Int? = none, is_late: Bool = false, is_void: Bool = false }
+// How many days after it was due a sample is crushed. The first three are on time for either test.
+const delays: [Int] = [-1, 0, 1, -6, -3, -2, 2, 3, 19]
+
+data ModelSample {
+  level: Int? = none,
+  day: Int = 0,  // counted from the pour
+  is_on_time: Bool = false,
+  is_void: Bool = false,
+}
 
 data ModelPour {
   name: Name,
@@ -30,7 +38,7 @@ fn trusted(samples: [ModelSample]) -> Int? {
   mean_of(samples.filter(each => not each.is_void).filter_map(each => each.level))
 }
 
-fn counted(samples: [ModelSample]) -> Int? { trusted(samples.filter(each => not each.is_late)) }
+fn counted(samples: [ModelSample]) -> Int? { trusted(samples.filter(each => each.is_on_time)) }
 
 fn ModelPour.is_waiting(self) -> Bool {
   @final.any(each => each.level is none and not each.is_void)
@@ -38,8 +46,9 @@ fn ModelPour.is_waiting(self) -> Bool {
 
 fn ModelPour.forecast(self, usual: Int) -> Int? {
   if not @is_waiting() or counted(@final) is not none { return none }
-  early = try (counted(@early) else trusted(@early))
-  early * usual / 1000
+  if counted(@early) is some(early) { return early * usual / 1000 }
+  rough = try trusted(@early)
+  if @early.any(each => each.day > 8 and not each.is_void) { rough } else { rough * usual / 1000 }
 }
 
 fn ModelPour.expected(self, usual: Int) -> Int? { counted(@final) else @forecast(usual) }
@@ -90,13 +99,21 @@ fn try_sample(
   edit site: Project,
   edit rng: random.Rng,
   sample: Name,
+  due: Int,
   levels: [Int],
 ) -> ModelSample {
   var model = ModelSample {}
   if rng.below(3) > 0 {
     level = levels[rng.below(levels.size)]
-    model = ModelSample { level, is_late: rng.below(6) == 0 }
-    crush(edit site, sample, Strength.units(level), days_late: if model.is_late { 3 } else { 0 })
+    days_late = delays[rng.below(if rng.below(3) == 0 { delays.size } else { 3 })]
+    day = due + days_late
+    model = ModelSample {
+      level,
+      day,
+      is_on_time: if due == 7 { 6 <= day <= 8 } else { 26 <= day <= 30 },
+    }
+
+    crush(edit site, sample, Strength.units(level), days_late)
   }
 
   if rng.below(8) == 0 {
@@ -114,11 +131,11 @@ test "gains and warnings match the model" (seed: u64) {
   for name in site.pours.keys() {
     var pour = ModelPour { name, early: [], final: [] }
     for letter in ["A", "B"] {
-      pour.early.push(try_sample(edit site, edit rng, Name("{name}{letter}"), early_levels))
+      pour.early.push(try_sample(edit site, edit rng, Name("{name}{letter}"), 7, early_levels))
     }
 
     for letter in ["C", "D"] {
-      pour.final.push(try_sample(edit site, edit rng, Name("{name}{letter}"), final_levels))
+      pour.final.push(try_sample(edit site, edit rng, Name("{name}{letter}"), 28, final_levels))
     }
 
     if site.is_flagged(name) and rng.below(2) == 0 { site.decide(name, :accepted, signed) }
@@ -139,6 +156,7 @@ test "gains and warnings match the model" (seed: u64) {
   warnings = forecast.warnings(site)
   for pour in pours {
     if forecast.of_pour(site, site.pours[pour.name], Gain.units(usual)) is some(expected) {
+      expect expected.strength.units == pour.forecast(usual)
       expect expected.describe().contains("at 7 days") == (counted(pour.early) is not none)
     }
 
