@@ -6,7 +6,6 @@
 - **What is averaged?** One strength for each pour, within one mix. The limit on single results applies to each 28-day sample, and not to the pour's mean.
 - **How late may a sample be crushed?** The spec gives no tolerance. A result counts if it's from day 6 to 8, or day 26 to 30. A 28-day sample that's under the limit fails its pour whenever it was crushed.
 - **Should a pour's strength be rounded before it's averaged?** It's rounded down to 0.01, so an average that's exactly on the limit can fail. Pours of 30, 30, 29.5 and 30, 30, 30.5 and 30, 30, 30 give 29.99, and all three fail a limit of 30. The alternative is to average the exact means.
-- **Should a very late 7-day sample give a forecast?** It does, with the whole gain, so 22 on day 26 forecasts 30.80 and doesn't warn. The alternative is to apply no gain to a late sample.
 - **Does a mix with too few pours for a full average ever fail on it?** No. If its pours so far average under the limit, they're warned of and not accepted, but nothing is held. The alternative is to fail them.
 - **Who may decide, and as of when?** Anyone who can write the project file, under any name, and `--today` can give the decision any date. They could also edit the file, say to remove links. The alternative is signed records.
 
@@ -32,7 +31,7 @@
 - An engineer can reject a pour at any time, but can accept or repair it only if it's flagged or has all its 28-day results. A released pour's strength stays in the averages.
 - A decision on a pour doesn't lift the hold from a failed pour below it.
 - Until three pours of a mix have had both tests, the starting gain counts as one more pour. Of two middle gains, the lower is used.
-- A 7-day sample from the wrong day teaches nothing about the gain, but is used for its pour's forecast if there's no other. The forecast then says so.
+- A 7-day sample from the wrong day teaches nothing about the gain, but is used for its pour's forecast if there's no other. The forecast then says so, and has no gain if any sample that it's made from was crushed after day 8. Samples that were crushed early keep the whole gain.
 - A pour is likely to fall short if its forecast is under the limit on single results, or it's in an average of results and forecasts that's under the limit on averages. Those averages skip pours that have no results yet, and a new mix's is taken over the pours so far.
 - A flagged pour gets no warning. Nor does an average of results alone, once it has failed its pours or an engineer has ruled on them all.
 - A 28-day result that counts takes the place of the forecast.

@@ -12,19 +12,24 @@ pub data Forecast { early: Strength, is_on_time: Bool, gain: Gain, strength: Str
 pub data Warning { low_forecast: Forecast? = none, low_average: Average? = none }
 
 // Returns none once the pour has a 28-day result that counts, or has none to wait for.
-pub fn of_pour(project: Project, pour: Pour, gain: Gain) -> Forecast? {
+pub fn of_pour(project: Project, pour: Pour, usual: Gain) -> Forecast? {
   if not project.awaits_final(pour) or project.strength(pour, :final) is not none { return none }
-  on_time = project.strength(pour, :early)
-  early = try (on_time else rough_early_strength(project, pour))
-  strength = early.mul(gain, :down) else panic("a Reading times a learned gain fits")
-  Forecast { early, is_on_time: on_time is not none, gain, strength }
+  if project.strength(pour, :early) is some(early) {
+    return Forecast(early, is_on_time: true, gain: usual)
+  }
+
+  // A sample that was crushed on the wrong day is too rough to learn from, but if there's no other,
+  // it's better to warn by it than to say nothing. A late one may have made all of its gain.
+  trusted = pour.early_samples.filter(sample => not project.voided.has(sample))
+  rough = trusted.filter_map(sample => project.results.get(sample))
+  early = try mean(rough.map(lab => lab.strength))
+  is_late = rough.any(lab => pour.is_late(:early, lab))
+  Forecast(early, is_on_time: false, gain: if is_late { 1 } else { usual })
 }
 
-// A sample that was crushed on the wrong day is too rough to learn from, but if there's no other,
-// it's better to warn by it than to say nothing.
-fn rough_early_strength(project: Project, pour: Pour) -> Strength? {
-  trusted = pour.early_samples.filter(sample => not project.voided.has(sample))
-  mean(trusted.filter_map(sample => project.results.get(sample)?.strength))
+fn Forecast.new(early: Strength, is_on_time: Bool, gain: Gain) -> Forecast {
+  strength = early.mul(gain, :down) else panic("a Reading times a learned gain fits")
+  Forecast { early, is_on_time, gain, strength }
 }
 
 // Flagged pours get no warning, since they're past being warned of.

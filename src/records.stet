@@ -60,6 +60,10 @@ pub fn Pour.is_on_time(self, age: Age, lab: LabResult) -> Bool {
   (time.days_between(@date, lab.tested) - age.days).abs() <= age.tolerance
 }
 
+pub fn Pour.is_late(self, age: Age, lab: LabResult) -> Bool {
+  time.days_between(@date, lab.tested) - age.days > age.tolerance
+}
+
 // The average strength of the consecutive pours from `first` to `last`.
 pub data Average { first: Name, last: Name, strength: Strength }
 
