@@ -779,3 +779,57 @@ test "a late 7-day sample doesn't hide a weak pour" with scenarios {
       """)
   })
 }
+
+// P1, P2 and P3 were poured on March 1, 2 and 3, and each has the 28-day samples A, B and C.
+fn with_three_samples_each(scene: fn()) {
+  with_mix(() => {
+    expect load_sheet("pours", [
+      pour_columns,
+      "P1,C30,2027-03-01,,1A 1B 1C",
+      "P2,C30,2027-03-02,,2A 2B 2C",
+      "P3,C30,2027-03-03,3E,3A 3B 3C",
+    ]).exit_code == 0
+    scene()
+  })
+}
+
+// Loads those samples' results, in order from 1A.
+fn load_strengths(strengths: Str) -> Text {
+  var rows: List<Text> = [result_columns]
+  for at, strength in strengths.words().list() {
+    rows.push("{1 + at / 3}{["A", "B", "C"][at % 3]},2027-03-30,{strength}")
+  }
+
+  load_sheet("results", rows.map(row => row[..])).stdout
+}
+
+test "an average that's exactly on the limit passes" with scenarios {
+  with_three_samples_each(() => {
+    expect load_strengths("30 30 29.5  30 30 30.5  30 30 30") == "Loaded 9 rows.\n"
+    expect run_command("pours").stdout == """
+      Pour  Mix  Poured      7-day  28-day  Average  Status
+      P1    C30  2027-03-01      -   29.83        -  accepted
+      P2    C30  2027-03-02      -   30.16        -  accepted
+      P3    C30  2027-03-03      -   30.00    30.00  accepted
+
+      """
+  })
+}
+
+test "an average that's under the limit by the least amount fails" with scenarios {
+  with_three_samples_each(() => {
+    expect load_strengths("30 30 29.5  30 30 30.5  30 30 29.99").contains("FAILED: P1, P2, P3.")
+    expect run_command("report").stdout.contains("the average from P1 to P3 is 29.99, under 30.00")
+  })
+}
+
+test "an expected average that's exactly on the limit doesn't warn" with scenarios {
+  with_three_samples_each(() => {
+    expect load_strengths("30 30 29.5  30 30 30.5") == "Loaded 6 rows.\n"
+    expect run_command("report").stdout.contains("Pours likely to fall short: none")
+
+    // This forecasts 30.00, which is 30.002 rounded down.
+    expect load_sheet("results", [result_columns, "3E,2027-03-10,21.43"]).exit_code == 0
+    expect run_command("report").stdout.contains("Pours likely to fall short: none")
+  })
+}
