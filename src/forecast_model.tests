@@ -51,7 +51,11 @@ fn ModelPour.forecast(self, usual: Int) -> Int? {
   if @early.any(each => each.day > 8 and not each.is_void) { rough } else { rough * usual / 1000 }
 }
 
-fn ModelPour.expected(self, usual: Int) -> Int? { counted(@final) else @forecast(usual) }
+// In halves of a hundredth, so that the mean of two 28-day results is exact.
+fn ModelPour.expected(self, usual: Int) -> Int? {
+  doubled = @final.map(each => ModelSample { ..each, level: each.level.map(level => 2 * level) })
+  counted(doubled) else @forecast(usual).map(level => 2 * level)
+}
 
 fn usual_gain(pours: [ModelPour]) -> Int {
   var gains = List<Int>()
@@ -87,7 +91,7 @@ fn low_average(pours: [ModelPour], name: Name) -> Int? {
   for start in 0..max(known.size - 2, 1) {
     run = known[start..].first_items(3)
     if run.any(pour => pour.name == name) and not is_dealt_with(pours, run) {
-      averages.push(run.filter_map(pour => pour.expected(usual)).sum() / run.size)
+      averages.push(run.filter_map(pour => pour.expected(usual)).sum() / (2 * run.size))
     }
   }
 

@@ -32,9 +32,10 @@ fn ModelPour.is_waiting(self) -> Bool {
   [0, 1].any(at => @results[at] is none and not @is_void[at])
 }
 
+// In halves of a hundredth, so that it's exact.
 fn ModelPour.strength(self) -> Int? {
   counted = [0, 1].filter_map(at => if @is_late[at] or @is_void[at] { none } else { @results[at] })
-  if @is_waiting() or counted.is_empty() { none } else { counted.sum() / counted.size }
+  if @is_waiting() or counted.is_empty() { none } else { 2 * counted.sum() / counted.size }
 }
 
 // The positions of the mix's pours that have a strength or may get one, a day at a time.
@@ -53,7 +54,7 @@ fn Model.series(self, mix: Int) -> List<Int> {
 fn Model.average(self, run: [Int]) -> Int? {
   var total = 0
   for at in run { total += try @pours[at].strength() }
-  total / run.size
+  total / (2 * run.size)
 }
 
 fn Model.judge(edit self) {
