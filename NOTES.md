@@ -5,7 +5,6 @@
 - **Does every decision lift a flag?** No. A decision that a pour is accepted or repaired does. A rejection keeps the pour flagged, with all that it supports, until a later decision.
 - **What is averaged?** One strength for each pour, within one mix. The limit on single results applies to each 28-day sample, and not to the pour's mean.
 - **How late may a sample be crushed?** The spec gives no tolerance. A result counts if it's from day 6 to 8, or day 26 to 30. A 28-day sample that's under the limit fails its pour whenever it was crushed.
-- **Should a pour's strength be rounded before it's averaged?** It's rounded down to 0.01, so an average that's exactly on the limit can fail. Pours of 30, 30, 29.5 and 30, 30, 30.5 and 30, 30, 30 give 29.99, and all three fail a limit of 30. The alternative is to average the exact means.
 - **Does a mix with too few pours for a full average ever fail on it?** No. If its pours so far average under the limit, they're warned of and not accepted, but nothing is held. The alternative is to fail them.
 - **Who may decide, and as of when?** Anyone who can write the project file, under any name, and `--today` can give the decision any date. They could also edit the file, say to remove links. The alternative is signed records.
 
@@ -18,9 +17,10 @@
 6. Running averages follow the order of pouring, whatever order the results arrive in.
 7. A command records all that it was given or none of it, and loses nothing that was recorded before.
 8. A pour with a voided 28-day result stays flagged until an engineer has released it.
+9. An average fails exactly when its true value is under the limit.
 
 ## Other rules that a user would notice
-- A pour's strength is the mean of its results that count. Strengths, averages and forecasts are rounded down to 0.01.
+- A pour's strength is the mean of its results that count. Every average, expected ones too, uses the exact mean of a pour's 28-day results. Figures are printed rounded down to 0.01. Gains and forecasts are worked out from the rounded strengths, and are rounded down themselves.
 - Pours of one mix with the same date and time are in the order they were loaded. One with no time is the first of its day.
 - An average is judged only when every pour in it has all its 28-day results. A pour with no result that counts is flagged, and is left out of the averages.
 - A pour is accepted when its own results pass and so does the average that ends with it. For the first pours of a mix, the average of the pours so far will do, or else the first full one.

@@ -1,14 +1,15 @@
 // Running averages, over the pours of one mix in the order of pouring.
 part proofs/averages
 
+import ./fractions { Fraction }
 import ./name { Name }
 import ./project { Project }
 import ./records { Average, Mix, Pour, PourCount }
 import ./rules
-import ./strength { Strength, mean }
+import ./strength { Mean, Strength, average_of }
 
 // A pour's place in its mix's series. It has no strength while a result is awaited.
-pub data Entry { pour: Name, strength: Strength? }
+pub data Entry { pour: Name, strength: Mean? }
 
 // A pour with no time counts as the first of its day.
 fn poured_at(pour: Pour) -> (Int, Int) {
@@ -29,7 +30,7 @@ pub fn in_pouring_order(project: Project, mix: Name) -> List<Name> {
 // Whether the entries have the strengths that the lab's results give.
 pub spec fn is_measured(project: Project, series: [Entry]) -> Bool {
   every entry in series {
-    entry.strength?.units == rules.final_strength(project, entry.pour)
+    entry.strength?.fraction() == rules.final_strength(project, entry.pour)
   }
 }
 
@@ -51,7 +52,7 @@ pub fn measured_series(project: Project, mix: Name) -> List<Entry> {
   in_pouring_order(project, mix).filter_map(name => {
     pour = project.pours[name]
     if project.awaits_final(pour) { return Entry { pour: name, strength: none } }
-    Entry { pour: name, strength: try project.strength(pour, :final) }
+    Entry { pour: name, strength: try project.exact_strength(pour, :final) }
   })
 }
 
@@ -61,7 +62,7 @@ pub fn average(run: [Entry]) -> Average? {
   claim if result is some(found) { is_average(run, found) }
 
   if run.any(entry => entry.strength is none) { return none }
-  strength = try mean(run.filter_map(entry => entry.strength))
+  strength = try average_of(run.filter_map(entry => entry.strength))
   Average { first: run[0].pour, last: run[run.size - 1].pour, strength }
 }
 
@@ -109,7 +110,11 @@ spec fn is_average(run: [Entry], found: Average) -> Bool {
     and (every entry in run { entry.strength is not none })
     and found.first == run[0].pour
     and found.last == run[run.size - 1].pour
-    and found.strength.units == run.sum(entry => entry.strength?.units else 0) / run.size
+    and found.strength.units == fractions.average(strengths_of(run))
+}
+
+spec fn strengths_of(run: [Entry]) -> [Fraction] {
+  run.filter_map(entry => entry.strength).map(each => each.fraction())
 }
 
 // Returns each pour of the mix that's in a low running average, with that average.

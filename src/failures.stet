@@ -2,6 +2,7 @@
 part harm
 
 import ./averages
+import ./fractions
 import ./name { Name }
 import ./project { Project }
 import ./records { Average, Failure, Mix, Pour }

@@ -4,7 +4,7 @@ import ./gain
 import ./name { Name }
 import ./project { Project }
 import ./records { Average, Mix, Pour }
-import ./strength { Gain, Strength, mean }
+import ./strength { Gain, Mean, Strength, mean }
 
 pub data Forecast { early: Strength, is_on_time: Bool, gain: Gain, strength: Strength }
 
@@ -46,7 +46,12 @@ pub fn warnings(project: Project) -> Map<Name, Warning> {
         found[pour] = Warning { low_forecast: low }
       }
 
-      strength = forecast?.strength else project.strength(project.pours[pour], :final)
+      strength = if forecast is some(expected) {
+        Mean.of([expected.strength])
+      } else {
+        project.exact_strength(project.pours[pour], :final)
+      }
+
       if strength is not none { series.push(Entry { pour, strength }) }
     }
 

@@ -40,7 +40,14 @@ pub proof fn no_voided_result_is_missed(project: Project, name: Name, sample: Na
   }
 }
 
-// Any run of pours, one after another, whose strengths add up to less than the limit asks for.
+// Whether the pours' exact strengths add up to less than the limit asks for. Any common denominator
+// will do as `scale`, and nothing is rounded.
+spec fn is_weak(project: Project, mix: Mix, run: [Name], scale: Int) -> Bool {
+  fractions.scaled_sum(rules.final_strengths(project, run), scale)
+    < mix.min_average.units * run.size * scale
+}
+
+// Any run of pours, one after another, whose true average is under the limit.
 pub proof fn no_weak_run_is_missed(
   project: Project,
   mix_name: Name,
@@ -48,13 +55,14 @@ pub proof fn no_weak_run_is_missed(
   order: List<Name>,
   start: Size,
   run: [Name],
+  scale: Int,
 ) {
   require rules.are_limits_applied(project), project.mixes.get(mix_name) == mix
   require rules.is_pouring_order(project.pours, mix_name, order), order.size <= Size.max_items()
   require start + mix.average_of <= order.size, run == order[start..start + mix.average_of]
   require every name in run { rules.final_strength(project, name) is not none }
-  require run.sum(name => rules.final_strength(project, name) else 0)
-    < mix.min_average.units * run.size
+  require fractions.is_common_denominator(rules.final_strengths(project, run), scale)
+  require is_weak(project, mix, run, scale)
 
   claim every name in run {
     any low: Average { is_answered_for(project, name, :low_average(low)) }
@@ -65,7 +73,6 @@ pub proof fn no_weak_run_is_missed(
   prove rules.series_of(project, run) == run
   series = rules.series_of(project, order)
   prove series[before.size..before.size + mix.average_of] == run
-  prove every name in run { (rules.final_strength(project, name) else 0) >= 0 }
   average = rules.average_of(project, run) else 0
   low = Average { first: run[0], last: run[run.size - 1], strength: Strength.units(average) }
 

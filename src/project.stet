@@ -4,7 +4,7 @@ import time
 import ./name { Name }
 import ./records { Age, Event, Failure, LabResult, Mix, Pour, Signature, Verdict, Work }
 import ./rules
-import ./strength { Strength, mean }
+import ./strength { Mean, Strength }
 import ./structure
 
 pub type Project {
@@ -173,17 +173,30 @@ pub fn Project.awaits_final(self, pour: Pour) -> Bool {
   pour.final_samples.any(sample => @is_awaited(sample))
 }
 
-// The mean of the results that count, of those that have arrived.
+// As it's printed, and as gains and forecasts use it.
 pub fn Project.strength(self, pour: Pour, age: Age) -> Strength? {
   claim if age is :final { (result is not none) == rules.has_counted_result(self, pour) }
-  claim if age is :final and result is some(found) { found.units == rules.strength_of(self, pour) }
+  claim if age is :final and result is some(found) {
+    exact = rules.strength_of(self, pour)
+    found.units == exact.total / exact.count
+  }
+
+  @exact_strength(pour, age)?.rounded()
+}
+
+// The mean of the results that count, of those that have arrived.
+pub fn Project.exact_strength(self, pour: Pour, age: Age) -> Mean? {
+  claim if age is :final { (result is not none) == rules.has_counted_result(self, pour) }
+  claim if age is :final and result is some(found) {
+    found.fraction() == rules.strength_of(self, pour)
+  }
 
   counted = pour.samples(age).filter_map(sample => @counted_result(pour, age, sample))
   prove if age is :final {
     counted == pour.final_samples.filter_map(sample => rules.counted_result(self, pour, sample))
   }
 
-  mean(counted)
+  Mean.of(counted)
 }
 
 fn Project.counted_result(self, pour: Pour, age: Age, sample: Name) -> Strength? {

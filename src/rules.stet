@@ -2,6 +2,7 @@
 // calling the code that it judges, or one slip would change both.
 part proofs/rules
 
+import ./fractions { Fraction }
 import ./name { Name }
 import ./project { Project }
 import ./records { Average, Failure, Mix, Pour }
@@ -27,10 +28,10 @@ pub spec fn counted_result(project: Project, pour: Pour, sample: Name) -> Streng
   if counts(project, pour, sample) { project.results.get(sample)?.strength } else { none }
 }
 
-// The mean of the 28-day results that count, in hundredths and rounded down.
-pub spec fn strength_of(project: Project, pour: Pour) -> Int {
+// The exact mean of the 28-day results that count, in hundredths.
+pub spec fn strength_of(project: Project, pour: Pour) -> Fraction {
   counted = pour.final_samples.filter_map(sample => counted_result(project, pour, sample))
-  if counted.size == 0 { 0 } else { counted.sum(each => each.units) / counted.size }
+  Fraction { total: counted.sum(each => each.units), count: max(counted.size, 1) }
 }
 
 // By date, and then by time. A pour with no time is before any of its day that has one.
@@ -68,7 +69,7 @@ pub spec fn series_of(project: Project, order: [Name]) -> [Name] {
 }
 
 // A pour's strength in hundredths, once all of its 28-day results are in.
-pub spec fn final_strength(project: Project, name: Name) -> Int? {
+pub spec fn final_strength(project: Project, name: Name) -> Fraction? {
   pour = project.pours.get(name) else return none
   if is_complete(project, pour) and has_counted_result(project, pour) {
     strength_of(project, pour)
@@ -77,10 +78,14 @@ pub spec fn final_strength(project: Project, name: Name) -> Int? {
   }
 }
 
-// The average of some pours in hundredths, rounded down, once each has its final strength.
+pub spec fn final_strengths(project: Project, run: [Name]) -> [Fraction] {
+  run.filter_map(name => final_strength(project, name))
+}
+
+// The true average of some pours in hundredths, rounded down, once each has its final strength.
 pub spec fn average_of(project: Project, run: [Name]) -> Int? {
   if run.size == 0 or any name in run { final_strength(project, name) is none } { return none }
-  run.sum(name => final_strength(project, name) else 0) / run.size
+  fractions.average(final_strengths(project, run))
 }
 
 pub spec fn is_average_of(project: Project, run: [Name], average: Average) -> Bool {

@@ -1,5 +1,7 @@
 // Strengths, in whichever one unit the project uses. They're exact, so that a result that equals
 // its limit is never taken to be under it.
+import big
+import ./fractions { Fraction }
 
 pub type Strength = Decimal(2)
 
@@ -9,17 +11,53 @@ pub type Reading = Strength where 0 <= it <= 100_000
 // The strength at 28 days, divided by the strength at 7 days.
 pub type Gain = Decimal(3)
 
+// The mean of some strengths, before any rounding. The total is in hundredths.
+pub data Mean { total: i128, count: Size } where count >= 1
+
+pub spec fn Mean.fraction(self) -> Fraction { Fraction { total: @total, count: @count } }
+
+pub fn Mean.of(strengths: [Strength]) -> Mean? {
+  claim (result is none) == strengths.is_empty()
+  claim if result is some(found) {
+    found.total == strengths.sum(each => each.units) and found.count == strengths.size
+  }
+
+  if strengths.is_empty() { return none }
+  Mean { total: strengths.sum(strength => i128(strength.units)), count: strengths.size }
+}
+
 // Rounds down, so that rounding never lifts a pour over a limit.
+pub fn Mean.rounded(self) -> Strength { Strength.units(Int(@total / @count)) }
+
 pub fn mean(strengths: [Strength]) -> Strength? {
   claim (result is none) == strengths.is_empty()
   claim if result is some(found) {
     found.units == strengths.sum(each => each.units) / strengths.size
   }
 
-  if strengths.is_empty() { return none }
-  total = strengths.sum(strength => i128(strength.units))
-  Strength.units(Int(total / strengths.size))
+  Mean.of(strengths)?.rounded()
+}
+
+// Only the answer is rounded down, so it's under a limit just when its true value is.
+pub fn average_of(means: [Mean]) -> Strength? {
+  claim (result is none) == means.is_empty()
+  claim if result is some(found) {
+    found.units == fractions.average(means.map(each => each.fraction()))
+  }
+
+  // The means with each count are added together, so the denominator grows only once for each.
+  var numerator = big.Integer.from_int(0), denominator = big.Integer.from_int(1), rest = copy means
+  while rest.first()?.count is some(count) {
+    total = rest.sum(each => if each.count == count { each.total } else { 0 })
+    numerator = numerator.mul_int(count).add(denominator.mul(big.Integer.from_i128(total)))
+    denominator = denominator.mul_int(count)
+    rest.retain(each => each.count != count)
+  }
+
+  division = try numerator.div_rem_floor(denominator.mul_int(means.size))
+  Strength.units(division.quotient.to_int() else panic("an average of Strengths is a Strength"))
 }
 
 expect mean([30, 30, 29.99]) == 29.99
 expect mean([]) is none
+expect average_of([]) is none

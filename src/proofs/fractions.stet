@@ -1,0 +1,2 @@
+// Lemmas about fractions.
+part of fractions
