@@ -25,6 +25,7 @@
 - An average is judged only when every pour in it has all its 28-day results. A pour with no result that counts is flagged, and is left out of the averages.
 - A pour is accepted when its own results pass and so does the average that ends with it. For the first pours of a mix, the average of the pours so far will do, or else the first full one.
 - A failure stays on record even if a voided sample, or a pour that was loaded late, changes the average that caused it. One that goes away and then comes back is a new failure, and needs a new decision.
+- Earlier versions rounded each pour's strength before averaging. A failure that they recorded stays, with its figure, even if the exact average passes. It's no new failure or warning that the exact figure is 0.01 higher.
 - A void sample's result doesn't count toward any strength. A void 28-day sample that has a result is a failure of its pour, whichever came first and whenever it was crushed, even if the pour was released. If the result is under the limit, that's its only failure. Voiding can't be undone.
 - A result that an earlier version voided flags its pour as soon as the file is read. The first command that saves announces it, unless it's a decision on that pour.
 - A second, different result for a sample is refused, even after a void. If the first is wrong, void the sample, and an engineer decides.

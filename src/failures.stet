@@ -2,6 +2,7 @@
 part harm
 
 import ./averages
+import ./former
 import ./fractions
 import ./name { Name }
 import ./project { Project }
@@ -29,11 +30,7 @@ pub fn record(edit project: Project, was: Project) {
   claim rules.flags_fresh_failures(was, project)
   claim rules.have_same_facts(old project, project) and rules.keeps_history(old project, project)
 
-  standing = Set.of(find(was))
-  failures = find(project).filter(((pour, failure)) => {
-    not standing.has((pour, failure)) or not project.events(pour).has(:failed(failure))
-  })
-
+  failures = unrecorded(project, was)
   for at, (pour, failure) in failures {
     invariant rules.keeps_history(old project, project)
     invariant every found in failures[..at] {
@@ -59,8 +56,29 @@ pub fn record(edit project: Project, was: Project) {
 spec fn has_new_failure(was: Project, project: Project, name: Name) -> Bool {
   any failure: Failure {
     rules.has_failure(project, name, failure)
-      and not (rules.has_failure(was, name, failure) and project.events(name).has(:failed(failure)))
+      and not (rules.has_failure(was, name, failure)
+        and rules.is_listed(project, project.events(name), failure))
   }
+}
+
+// Leaves out each failure that stood before and is on record, or that already awaits a decision.
+fn unrecorded(project: Project, was: Project) -> List<(Name, Failure)> {
+  standing = Set.of(find(was))
+  found = find(project).filter(((pour, failure)) => {
+    not standing.has((pour, failure)) or not project.events(pour).has(:failed(failure))
+  })
+
+  if found.is_empty() { return found }
+  figures = former.figures(project)
+  found.filter(((pour, failure)) => {
+    events = if standing.has((pour, failure)) {
+      project.events(pour)
+    } else {
+      project.undecided(pour)
+    }
+
+    not former.is_listed(figures, events, failure)
+  })
 }
 
 fn find(project: Project) -> List<(Name, Failure)> {

@@ -1,5 +1,6 @@
 // Warns of pours that are likely to fall short. A forecast is never saved, and can only warn.
 import ./averages { Entry }
+import ./former
 import ./gain
 import ./name { Name }
 import ./project { Project }
@@ -82,7 +83,8 @@ fn warn_of_averages(edit found: Map<Name, Warning>, project: Project, series: [E
 // them all.
 fn is_dealt_with(project: Project, run: [Entry], average: Average) -> Bool {
   if run.any(entry => project.awaits_final(project.pours[entry.pour])) { return false }
-  run.all(entry => project.events(entry.pour).has(:failed(:low_average(average))))
+  figures = [average, former.figure(run, average)]
+  run.all(entry => figures.any(low => project.events(entry.pour).has(:failed(:low_average(low)))))
     or run.all(entry => project.events(entry.pour).last() is some(:decided(_, _)))
 }
 

@@ -27,3 +27,9 @@ pub spec fn average(fractions: [Fraction]) -> Int {
   scale = common_denominator(fractions)
   scaled_sum(fractions, scale).floor_div(scale * fractions.size)
 }
+
+// The average of their whole parts, rounded down.
+pub spec fn rounded_average(fractions: [Fraction]) -> Int {
+  if fractions.size == 0 { return 0 }
+  fractions.sum(each => each.total / each.count) / fractions.size
+}

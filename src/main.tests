@@ -833,3 +833,67 @@ test "an expected average that's exactly on the limit doesn't warn" with scenari
     expect run_command("report").stdout.contains("Pours likely to fall short: none")
   })
 }
+
+// These results average exactly 29, which an earlier version recorded as 28.99. An engineer has
+// released P1, and the other two still await a decision.
+fn with_old_average(scene: fn()) {
+  with_three_samples_each(() => {
+    expect load_strengths("29 29 28.5  29 29 29.5  29 29 29").contains("FAILED: P1, P2, P3.")
+    expect decide_on("P1", "accepted").contains("the average from P1 to P3 is 29.00")
+    edit_project("\"P3\",\n            \"strength\": 29.00", `"P3", "strength": 28.99`)
+    scene()
+  })
+}
+
+fn edit_project(text: Str, replacement: Str) {
+  saved = read_file("concrete.json") else panic("the project was saved")
+  expect saved.contains(text)
+  write_file("concrete.json", saved.replace(text, replacement))
+}
+
+test "an average that an earlier version rounded is no new failure or warning" with scenarios {
+  with_old_average(() => {
+    expect load_sheet("work", ["work,planned", "W1,2027-06-02"]).stdout == "Loaded 1 row.\n"
+    expect run_command("report").stdout.contains("Pours likely to fall short: none")
+    expect decide_on("P2", "accepted")
+      == "Recorded P2 as accepted.\n  This covers: the average from P1 to P3 is 28.99, under 30.00\n"
+    expect run_command("pours").stdout == """
+      Pour  Mix  Poured      7-day  28-day  Average  Status
+      P1    C30  2027-03-01      -   28.83        -  released by an engineer
+      P2    C30  2027-03-02      -   29.16        -  released by an engineer
+      P3    C30  2027-03-03      -   29.00    29.00  FAILED
+
+      """
+  })
+}
+
+test "an average that an earlier version rounded fails anew if its results change" with scenarios {
+  with_old_average(() => {
+    if each(false, true) {
+      expect void_sample("2C") == "Voided 2C.\nNewly FAILED: P1, P2, P3. See the report.\n"
+    } else {
+      // The figure is still 29.00, but no version would give 28.99 for these results.
+      edit_project(": 28.50", ": 29.00")
+      edit_project(": 29.50", ": 29.00")
+    }
+
+    expect run_command("show P1").stdout.contains("Status: FAILED")
+  })
+}
+
+test "an average that an earlier version rounded is listed once if it comes back" with scenarios {
+  with_old_average(() => {
+    expect load_sheet("pours", [pour_columns, "LATE,C30,2027-03-02,,4C"]).exit_code == 0
+    expect void_sample("4C") == "Voided 4C.\nNewly FAILED: P1, LATE. See the report.\n"
+    expect run_command("show P2").stdout.count("History:") == 1
+  })
+}
+
+test "a failure stays on record if an earlier version's rounding caused it" with scenarios {
+  with_three_samples_each(() => {
+    expect load_strengths("30 30 29.5  30 30 30.5  30 30 30") == "Loaded 9 rows.\n"
+    low = `{"failed": {"low_average": {"first": "P1", "last": "P3", "strength": 29.99}}}`
+    write_as_earlier("history", "\"P1\": [{low}], \"P2\": [{low}], \"P3\": [{low}]")
+    expect run_command("pours").stdout.count("FAILED") == 3
+  })
+}

@@ -5,7 +5,7 @@ part proofs/rules
 import ./fractions { Fraction }
 import ./name { Name }
 import ./project { Project }
-import ./records { Average, Failure, Mix, Pour }
+import ./records { Average, Event, Failure, Mix, Pour }
 import ./strength { Strength }
 
 // Each 28-day sample has a result, or was voided.
@@ -133,10 +133,35 @@ pub spec fn has_failure(project: Project, name: Name, failure: Failure) -> Bool 
   }
 }
 
+// Earlier versions rounded each pour's strength down before they averaged it.
+pub spec fn is_former_figure(project: Project, run: [Name], now: Average, was: Average) -> Bool {
+  is_average_of(project, run, now)
+    and (was.first, was.last) == (now.first, now.last)
+    and was.strength.units == fractions.rounded_average(final_strengths(project, run))
+}
+
+// An earlier version would have given this mix's running average `now` as `was`.
+pub spec fn was_given_as(project: Project, name: Name, now: Average, was: Average) -> Bool {
+  project.mixes.get(name) is some(mix) and any order: List<Name> {
+    series = series_of(project, order)
+    is_pouring_order(project.pours, name, order) and any end in mix.average_of..series.size + 1 {
+      is_former_figure(project, series[end - mix.average_of..end], now, was)
+    }
+  }
+}
+
+// The events have this failure, as this version or an earlier one would record it.
+pub spec fn is_listed(project: Project, events: [Event], failure: Failure) -> Bool {
+  events.has(:failed(failure))
+    or (failure is :low_average(now) and any event in events {
+      event is :failed(:low_average(was)) and any mix: Name { was_given_as(project, mix, now, was) }
+    })
+}
+
 // Each failure that the results give is in its pour's history.
 pub spec fn are_limits_applied(project: Project) -> Bool {
   every name: Name, failure: Failure {
-    if has_failure(project, name, failure) { project.events(name).has(:failed(failure)) }
+    if has_failure(project, name, failure) { is_listed(project, project.events(name), failure) }
   }
 }
 
