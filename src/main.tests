@@ -897,3 +897,32 @@ test "a failure stays on record if an earlier version's rounding caused it" with
     expect run_command("pours").stdout.count("FAILED") == 3
   })
 }
+
+test "a release after a rejection says what it covers" with scenarios {
+  with_columns_planned(() => {
+    rows = [result_columns, "1A,2027-03-29,25", "1B,2027-03-29,36"]
+    expect load_sheet("results", rows).exit_code == 0
+    for verdict in ["rejected", "rejected", "repaired"] {
+      expect decide_on("P1", verdict)
+        == "Recorded P1 as {verdict}.\n  This covers: sample 1A gave 25.00, under 26.50\n"
+    }
+
+    expect decide_on("P1", "accepted") == "Recorded P1 as accepted.\n"
+  })
+}
+
+test "a decision lists a failure once, even if it came back after a rejection" with scenarios {
+  with_pours(() => {
+    expect void_sample("1C") == "Voided 1C.\n{p1_failed}"
+    expect load_sheet("pours --amend", [pour_columns, "P1,C30,2027-03-01,1A,1C 1D"]).exit_code == 0
+    expect decide_on("P1", "rejected").starts_with("Recorded")
+    expect void_sample("1D") == "Voided 1D.\n{p1_failed}"
+    expect load_sheet("results", [result_columns, "1D,2027-03-29,30"]).exit_code == 0
+    expect decide_on("P1", "repaired") == """
+      Recorded P1 as repaired.
+        This covers: no 28-day sample gave a result that counts
+        This covers: sample 1D gave 30.00, and was voided
+
+      """
+  })
+}
