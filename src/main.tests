@@ -1,4 +1,5 @@
 // These tests run the real main on a simulated machine.
+import random
 import server/scenarios {
   CommandResult, check_all_or_nothing, check_concurrent, read_file, run_command, start_command,
   write_file,
@@ -924,5 +925,29 @@ test "a decision lists a failure once, even if it came back after a rejection" w
         This covers: sample 1D gave 30.00, and was voided
 
       """
+  })
+}
+
+test "each decision lists the failures since the last release, in any history" (seed: u64)
+    with scenarios {
+  with_columns_planned(() => {
+    var rng = random.new(seed), events = List<Text>(), open = List<Text>()
+    for _ in 0..rng.below(9) {
+      if rng.below(2) == 0 {
+        strength = 20 + rng.below(3)
+        events.push("\{\"failed\": \{\"low_result\": [\"1A\", {strength}]}}")
+        open.push_unique("  This covers: sample 1A gave {strength}.00, under 26.50\n")
+      } else {
+        verdict = ["accepted", "repaired", "rejected", "rejected"][rng.below(4)]
+        events.push("\{\"decided\": [\"{verdict}\", {old_signature}]}")
+        if verdict != "rejected" { open.clear() }
+      }
+    }
+
+    rows = [result_columns, "1A,2027-03-29,40", "1B,2027-03-29,40"]
+    expect load_sheet("results", rows).exit_code == 0
+    write_as_earlier("history", "\"P1\": [{events.join(", ")}]")
+    verdict = Verdict.all[rng.below(3)].name
+    expect decide_on("P1", verdict) == "Recorded P1 as {verdict}.\n{open.join("")}"
   })
 }
