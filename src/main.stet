@@ -133,11 +133,11 @@ fn decide(path: Path, request: Decide, today: time.Date) -> Text {
     for name in Set.of(request.pours) {
       invariant rules.keeps_records(was, project)
 
-      covered = copy project.undecided(name)
+      covered = project.unreleased_failures(name)
       project.decide(name, request.verdict, signature)
       mix = project.mixes[project.pours[name].mix]
       output += "Recorded {name} as {request.verdict.name}.\n"
-      for event in covered { output += "  This covers: {event.describe(mix)}\n" }
+      for failure in covered { output += "  This covers: {failure.describe(mix)}\n" }
     }
   })
 

@@ -245,7 +245,19 @@ pub fn Project.decide(edit self, name: Name, verdict: Verdict, signature: Signat
   @history.get_or_insert(name, []).push(:decided(verdict, signature))
 }
 
-// The failures that a decision made now would cover.
+// The failures that a decision made now would cover: those since the pour was last released, oldest
+// first and each once.
+pub fn Project.unreleased_failures(self, pour: Name) -> List<Failure> {
+  var failures = List<Failure>()
+  for event in @events(pour) {
+    if event is :failed(failure) { failures.push_unique(failure) }
+    if not event.leaves_flag() { failures.clear() }
+  }
+
+  failures
+}
+
+// The failures since the last decision of any kind.
 pub fn Project.undecided(self, pour: Name) -> [Event] {
   events = @events(pour)
   decision = events.find_last_where(event => event is :decided(_, _)) else return events

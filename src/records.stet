@@ -94,7 +94,7 @@ pub fn Event.leaves_flag(self) -> Bool {
   }
 }
 
-fn Failure.describe(self, mix: Mix) -> Text {
+pub fn Failure.describe(self, mix: Mix) -> Text {
   match self {
     :low_result(sample, strength) => "sample {sample} gave {strength}, under {mix.min_result}"
     :low_average(average) =>
