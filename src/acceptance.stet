@@ -141,6 +141,8 @@ fn passes(run: [Entry], mix: Mix) -> Bool {
     if averages.is_measured(project, run) {
       result == rules.passes(project, mix, averages.pours_of(run))
     }
+  } by {
+    averages.same_strengths(project, run)
   }
 
   averages.average(run) is some(average) and average.strength >= mix.min_average

@@ -105,7 +105,7 @@ spec fn is_in_run(run: [Entry], pour: Name, found: Average) -> Bool {
   is_average(run, found) and any entry in run { entry.pour == pour }
 }
 
-spec fn is_average(run: [Entry], found: Average) -> Bool {
+pub spec fn is_average(run: [Entry], found: Average) -> Bool {
   run.size > 0
     and (every entry in run { entry.strength is not none })
     and found.first == run[0].pour
@@ -113,7 +113,7 @@ spec fn is_average(run: [Entry], found: Average) -> Bool {
     and found.strength.units == fractions.average(strengths_of(run))
 }
 
-spec fn strengths_of(run: [Entry]) -> [Fraction] {
+pub spec fn strengths_of(run: [Entry]) -> [Fraction] {
   run.filter_map(entry => entry.strength).map(each => each.fraction())
 }
 

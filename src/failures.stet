@@ -50,19 +50,37 @@ pub fn record(edit project: Project, was: Project) {
   } by {
     rules.only_facts_matter(old project, project, name, failure)
   }
+
+  prove every name: Name, failure: Failure {
+    if rules.is_listed(old project, (old project).events(name), failure) {
+      rules.is_listed(project, project.events(name), failure)
+    }
+  } by {
+    rules.stays_listed(old project, project, name, failure)
+  }
+}
+
+spec fn has_new_failure(was: Project, project: Project, name: Name) -> Bool {
+  any failure: Failure { is_new(was, project, name, failure) }
 }
 
 // A failure that went away and has come back is new too.
-spec fn has_new_failure(was: Project, project: Project, name: Name) -> Bool {
-  any failure: Failure {
-    rules.has_failure(project, name, failure)
-      and not (rules.has_failure(was, name, failure)
-        and rules.is_listed(project, project.events(name), failure))
-  }
+spec fn is_new(was: Project, project: Project, name: Name, failure: Failure) -> Bool {
+  rules.has_failure(project, name, failure)
+    and not (rules.has_failure(was, name, failure)
+      and rules.is_listed(project, project.events(name), failure))
 }
 
 // Leaves out each failure that stood before and is on record, or that already awaits a decision.
 fn unrecorded(project: Project, was: Project) -> List<(Name, Failure)> {
+  claim every name: Name, failure: Failure {
+    if result.has((name, failure)) {
+      is_new(was, project, name, failure)
+    } else if is_new(was, project, name, failure) {
+      project.is_flagged(name) and rules.is_listed(project, project.events(name), failure)
+    }
+  }
+
   standing = Set.of(find(was))
   found = find(project).filter(((pour, failure)) => {
     not standing.has((pour, failure)) or not project.events(pour).has(:failed(failure))
@@ -70,6 +88,12 @@ fn unrecorded(project: Project, was: Project) -> List<(Name, Failure)> {
 
   if found.is_empty() { return found }
   figures = former.figures(project)
+  prove every name: Name, failure: Failure {
+    if former.is_listed(figures, project.undecided(name), failure) {
+      rules.is_listed(project, project.events(name), failure)
+    }
+  }
+
   found.filter(((pour, failure)) => {
     events = if standing.has((pour, failure)) {
       project.events(pour)

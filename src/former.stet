@@ -1,8 +1,11 @@
 // Recognizes the low averages that earlier versions recorded. They rounded each pour's strength
 // down before averaging it, so a history may have the same failure with a figure that's 0.01 lower.
 import ./averages { Entry }
+import ./fractions
+import ./name { Name }
 import ./project { Project }
 import ./records { Average, Event, Failure }
+import ./rules
 import ./strength { mean }
 
 // Each running average, paired with what an earlier version gave for it.
@@ -10,25 +13,76 @@ pub type Figures = Set<(Average, Average)>
 
 // What an earlier version gave for this run, whose average is `now`.
 pub fn figure(run: [Entry], now: Average) -> Average {
+  claim (result.first, result.last) == (now.first, now.last)
+  claim result.strength.units == fractions.rounded_average(averages.strengths_of(run))
+
   rounded = run.filter_map(entry => entry.strength).map(each => each.rounded())
   Average { ..now, strength: mean(rounded) else panic("a run with an average has strengths") }
 }
 
+spec fn are_figures_of(project: Project, figures: Figures) -> Bool {
+  every now: Average, was: Average {
+    figures.has((now, was)) == any mix: Name { rules.was_given_as(project, mix, now, was) }
+  }
+}
+
 pub fn figures(project: Project) -> Figures {
+  claim are_figures_of(project, result)
+
   var found = Figures()
-  for name, mix in project.mixes {
-    series = averages.measured_series(project, name)
-    for end in mix.average_of..series.size + 1 {
-      run = series[end - mix.average_of..end]
-      if averages.average(run) is some(now) { found.add((now, figure(run, now))) }
+  for name, _ in project.mixes {
+    invariant every now: Average, was: Average {
+      found.has((now, was)) == any mix: Name {
+        rules.was_given_as(project, mix, now, was) and not _rest.has(mix)
+      }
     }
+
+    found.extend(figures_of_mix(project, name))
   }
 
   found
 }
 
+fn figures_of_mix(project: Project, name: Name) -> List<(Average, Average)> {
+  claim every now: Average, was: Average {
+    result.has((now, was)) == rules.was_given_as(project, name, now, was)
+  }
+
+  length = project.mixes[name].average_of
+  series = averages.measured_series(project, name)
+  spec names = averages.pours_of(series)
+  var found = List<(Average, Average)>()
+  for end in length..series.size + 1 {
+    invariant every now: Average, was: Average {
+      found.has((now, was)) == any done in length..end {
+        rules.is_former_figure(project, names[done - length..done], now, was)
+      }
+    }
+
+    run = series[end - length..end]
+    prove names[end - length..end] == averages.pours_of(run)
+    proof averages.same_strengths(project, run)
+    prove every now: Average {
+      averages.is_average(run, now) == rules.is_average_of(project, averages.pours_of(run), now)
+    } by {
+      averages.same_average(project, run, now)
+    }
+
+    if averages.average(run) is some(now) { found.push((now, figure(run, now))) }
+  }
+
+  proof averages.only_one_series(project, name, series)
+  found
+}
+
 // Whether the events have this failure under its former figure.
 pub fn is_listed(figures: Figures, events: [Event], failure: Failure) -> Bool {
+  claim every project: Project {
+    if are_figures_of(project, figures) {
+      rules.is_listed(project, events, failure) == (result or events.has(:failed(failure)))
+    }
+  }
+
   :low_average(now) = failure else return false
   events.any(event => event is :failed(:low_average(was)) and figures.has((now, was)))
 }

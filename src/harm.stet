@@ -73,14 +73,42 @@ pub proof fn no_weak_run_is_missed(
   prove rules.series_of(project, run) == run
   series = rules.series_of(project, order)
   prove series[before.size..before.size + mix.average_of] == run
-  average = rules.average_of(project, run) else 0
+  strengths = rules.final_strengths(project, run)
+  prove strengths.size == run.size
+  prove every each in strengths { each.total >= 0 }
+  fractions.is_under_when_truly_under(strengths, scale, mix.min_average.units)
+  fractions.is_not_negative(strengths)
+  average = fractions.average(strengths)
   low = Average { first: run[0], last: run[run.size - 1], strength: Strength.units(average) }
 
   // So it's a low run, which is a failure of each of its pours.
   prove every name in run { rules.is_in_low_run(project, mix, series, name, low) }
   prove every name in run { rules.has_failure(project, name, :low_average(low)) }
-  prove every name in run { is_answered_for(project, name, :low_average(low)) } by {
-    recorded_is_answered_for(project, name, :low_average(low))
+  prove every name in run {
+    any found: Average { is_answered_for(project, name, :low_average(found)) }
+  } by {
+    listed_is_answered_for(project, name, low)
+  }
+}
+
+// The other harm is sound concrete that's failed. No average fails unless it's truly too low.
+pub proof fn no_sound_run_fails(project: Project, mix: Mix, run: [Name], low: Average, scale: Int) {
+  require rules.is_average_of(project, run, low), low.strength < mix.min_average
+  require fractions.is_common_denominator(rules.final_strengths(project, run), scale)
+  claim is_weak(project, mix, run, scale)
+
+  strengths = rules.final_strengths(project, run)
+  prove strengths.size == run.size
+  fractions.is_under_when_truly_under(strengths, scale, mix.min_average.units)
+}
+
+proof fn listed_is_answered_for(project: Project, name: Name, low: Average) {
+  require rules.is_listed(project, project.events(name), :low_average(low))
+  claim any found: Average { is_answered_for(project, name, :low_average(found)) }
+
+  if project.events(name).first_where(event => event is :failed(:low_average(_)))
+      is some(:failed(:low_average(found))) {
+    recorded_is_answered_for(project, name, :low_average(found))
   }
 }
 

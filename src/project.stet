@@ -259,6 +259,8 @@ pub fn Project.unreleased_failures(self, pour: Name) -> List<Failure> {
 
 // The failures since the last decision of any kind.
 pub fn Project.undecided(self, pour: Name) -> [Event] {
+  claim every event in result { @events(pour).has(event) and @is_flagged(pour) }
+
   events = @events(pour)
   decision = events.find_last_where(event => event is :decided(_, _)) else return events
   events[decision + 1..]

@@ -142,6 +142,8 @@ pub spec fn is_former_figure(project: Project, run: [Name], now: Average, was: A
 
 // An earlier version would have given this mix's running average `now` as `was`.
 pub spec fn was_given_as(project: Project, name: Name, now: Average, was: Average) -> Bool {
+  opaque
+
   project.mixes.get(name) is some(mix) and any order: List<Name> {
     series = series_of(project, order)
     is_pouring_order(project.pours, name, order) and any end in mix.average_of..series.size + 1 {

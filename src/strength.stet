@@ -1,5 +1,7 @@
 // Strengths, in whichever one unit the project uses. They're exact, so that a result that equals
 // its limit is never taken to be under it.
+part proofs/strength
+
 import big
 import ./fractions { Fraction }
 
@@ -47,14 +49,34 @@ pub fn average_of(means: [Mean]) -> Strength? {
 
   // The means with each count are added together, so the denominator grows only once for each.
   var numerator = big.Integer.from_int(0), denominator = big.Integer.from_int(1), rest = copy means
+  spec exact = means.map(each => each.fraction())
+  spec scale = fractions.common_denominator(exact)
+  proof fractions.has_common_denominator(exact)
+  prove fractions.scaled_sum(exact, scale) == scaled(means, scale)
   while rest.first()?.count is some(count) {
+    invariant denominator.value() >= 1 and every each in rest { scale % each.count == 0 }
+    invariant numerator.value() * scale
+      == denominator.value() * (scaled(means, scale) - scaled(rest, scale))
+
     total = rest.sum(each => if each.count == count { each.total } else { 0 })
+    proof {
+      splits_by_count(rest, count, scale)
+      done = scaled(means, scale) - scaled(rest, scale)
+      fractions.adds_up(numerator.value(), denominator.value(), done, scale, total, count)
+    }
+
     numerator = numerator.mul_int(count).add(denominator.mul(big.Integer.from_i128(total)))
     denominator = denominator.mul_int(count)
     rest.retain(each => each.count != count)
   }
 
   division = try numerator.div_rem_floor(denominator.mul_int(means.size))
+  proof fractions.quotient_is_average(
+    exact,
+    numerator.value(),
+    denominator.value(),
+    division.quotient.value(),
+  )
   Strength.units(division.quotient.to_int() else panic("an average of Strengths is a Strength"))
 }
 

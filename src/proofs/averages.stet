@@ -1,9 +1,16 @@
 // Lemmas that tie a series of entries to the rules, which speak of pours and their results.
 part of averages
 
-proof fn same_average(project: Project, run: [Entry], found: Average) {
+pub proof fn same_strengths(project: Project, run: [Entry]) {
+  require is_measured(project, run)
+  claim strengths_of(run) == rules.final_strengths(project, pours_of(run))
+}
+
+pub proof fn same_average(project: Project, run: [Entry], found: Average) {
   require is_measured(project, run)
   claim is_average(run, found) == rules.is_average_of(project, pours_of(run), found)
+
+  same_strengths(project, run)
 }
 
 proof fn same_low_runs(project: Project, mix: Mix, series: [Entry], pour: Name, low: Average) {

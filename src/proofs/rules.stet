@@ -14,14 +14,52 @@ pub proof fn only_facts_matter(a: Project, b: Project, name: Name, failure: Fail
   require have_same_facts(a, b)
   claim has_failure(a, name, failure) == has_failure(b, name, failure)
 
-  prove every each: Name { final_strength(a, each) == final_strength(b, each) }
-
-  prove every order: List<Name> { series_of(a, order) == series_of(b, order) } by {
-    filter_same(order, each => is_in_series(a, each), each => is_in_series(b, each))
-  }
-
+  same_facts_same_runs(a, b)
   prove every order: List<Name>, mix: Mix, low: Average {
     is_in_low_run(a, mix, series_of(a, order), name, low)
       == is_in_low_run(b, mix, series_of(b, order), name, low)
   }
+}
+
+proof fn same_facts_same_runs(a: Project, b: Project) {
+  require have_same_facts(a, b)
+  claim every order: List<Name> { series_of(a, order) == series_of(b, order) } by {
+    filter_same(order, each => is_in_series(a, each), each => is_in_series(b, each))
+  }
+
+  claim every run: List<Name> {
+    final_strengths(a, run) == final_strengths(b, run) and average_of(a, run) == average_of(b, run)
+  } by {
+    same_facts_same_strengths(a, b, run)
+  }
+}
+
+proof fn same_facts_same_strengths(a: Project, b: Project, run: [Name]) {
+  require have_same_facts(a, b)
+  claim final_strengths(a, run) == final_strengths(b, run)
+  claim average_of(a, run) == average_of(b, run)
+
+  prove every each: Name { final_strength(a, each) == final_strength(b, each) }
+}
+
+// Nor can it take another off the record.
+pub proof fn stays_listed(a: Project, b: Project, name: Name, failure: Failure) {
+  require have_same_facts(a, b), keeps_history(a, b)
+  claim if is_listed(a, a.events(name), failure) { is_listed(b, b.events(name), failure) }
+
+  prove every event in a.events(name) { b.events(name).has(event) }
+  prove every mix: Name, now: Average, was: Average {
+    was_given_as(a, mix, now, was) == was_given_as(b, mix, now, was)
+  } by {
+    same_facts_same_figures(a, b, mix, now, was)
+  }
+}
+
+proof fn same_facts_same_figures(a: Project, b: Project, mix: Name, now: Average, was: Average) {
+  require have_same_facts(a, b)
+  claim was_given_as(a, mix, now, was) == was_given_as(b, mix, now, was)
+
+  same_facts_same_runs(a, b)
+  unfold was_given_as(a, mix, now, was)
+  unfold was_given_as(b, mix, now, was)
 }
