@@ -18,6 +18,7 @@
 7. A command records all that it was given or none of it, and loses nothing that was recorded before.
 8. A pour with a voided 28-day result stays flagged until an engineer has released it.
 9. An average fails exactly when its true value is under the limit.
+10. A released pour stays released until it has a new failure, or an engineer rejects it.
 
 ## Other rules that a user would notice
 - A pour's strength is the mean of its results that count. Every average, expected ones too, uses the exact mean of a pour's 28-day results. Figures are printed rounded down to 0.01. Gains and forecasts are worked out from the rounded strengths, and are rounded down themselves.

@@ -6,6 +6,7 @@ import system
 import time
 import zone
 import ./details
+import ./failures
 import ./listings
 import ./name { Name, list_of }
 import ./project { Project, Refusal }
@@ -22,6 +23,9 @@ claim never uses files except [files.read, store.change]
 // command can lift a flag, or pass off a forecast as a result.
 claim never uses Project.decide except [decide]
 claim never uses Project.add_result except [sheets.load]
+
+// Only applying the limits records a failure, and that leaves alone a pour that has no new one.
+claim never uses Project.add_failure except [failures.record]
 
 // Follows concrete pours through their strength tests.
 data Options {

@@ -27,6 +27,9 @@ pub type Project {
     }
   }
 
+  // **Releases stay.** Only a failure or a decision adds to a history.
+  claim every method except [add_failure, decide] { identical(@history, old @history) }
+
   // No failure or decision is ever taken out of a pour's history, or moved within it.
   claim every method { rules.keeps_history(old self, self) }
 
@@ -224,9 +227,7 @@ pub fn Project.add_failure(edit self, pour: Name, failure: Failure) {
 // An engineer may reject a pour at any time, but can't accept one in advance of its results unless
 // it's flagged.
 pub fn Project.decide(edit self, name: Name, verdict: Verdict, signature: Signature) {
-  claim every other: Name {
-    other == name or @is_flagged(other) == (old self).is_flagged(other)
-  }
+  claim every other: Name { other == name or @events(other) == (old self).events(other) }
 
   claim if fails { identical(self, old self) }
   claim if succeeds {
