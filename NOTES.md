@@ -1,12 +1,7 @@
 # Notes
 
 ## Open questions about the spec
-- **Which pours does a low running average fail?** All the pours in it, even one that is strong by itself. That is the safer reading, but it means that an accepted pour can still be failed by the results of the next few pours of its mix.
-- **Does every decision lift a flag?** No. A decision that a pour is accepted or repaired does. A rejection keeps the pour flagged, with all that it supports, until a later decision.
-- **What is averaged?** One strength for each pour, within one mix. The limit on single results applies to each 28-day sample, and not to the pour's mean.
-- **How late may a sample be crushed?** The spec gives no tolerance. A result counts if it's from day 6 to 8, or day 26 to 30. A 28-day sample that's under the limit fails its pour whenever it was crushed.
-- **Does a mix with too few pours for a full average ever fail on it?** No. If its pours so far average under the limit, they're warned of and not accepted, but nothing is held. The alternative is to fail them.
-- **Who may decide, and as of when?** Anyone who can write the project file, under any name, and `--today` can give the decision any date. They could also edit the file, say to remove links. The alternative is signed records.
+- **May an engineer reject a pour that was released?** Yes, as they may any pour, and that flags it with no new failure. The alternative is to refuse, which would leave no way to take back a mistaken release.
 
 ## Rules that must always hold
 1. A pour is never accepted on a prediction. The lab's 28-day results accept it, or an engineer does.
@@ -22,15 +17,20 @@
 
 ## Other rules that a user would notice
 - A pour's strength is the mean of its results that count. Every average, expected ones too, uses the exact mean of a pour's 28-day results. Figures are printed rounded down to 0.01. Gains and forecasts are worked out from the rounded strengths, and are rounded down themselves.
+- A result counts if it's from day 6 to 8, or day 26 to 30. The limit on single results applies to each 28-day sample, whenever it was crushed, and not to the pour's mean.
+- Averages are of pours' means, within one mix. A low average fails every pour in it, even one that's strong by itself, so the next few pours can still fail one that was accepted.
+- If a mix has too few pours for a full average, and they average under the limit, they're warned of and not accepted. They don't fail on it, so nothing is held.
 - Pours of one mix with the same date and time are in the order they were loaded. One with no time is the first of its day.
 - An average is judged only when every pour in it has all its 28-day results. A pour with no result that counts is flagged, and is left out of the averages.
 - A pour is accepted when its own results pass and so does the average that ends with it. For the first pours of a mix, the average of the pours so far will do, or else the first full one.
 - A failure stays on record even if a voided sample, or a pour that was loaded late, changes the average that caused it. One that goes away and then comes back is a new failure, and needs a new decision.
 - Earlier versions rounded each pour's strength before averaging. A failure that they recorded stays, with its figure, even if the exact average passes. It's no new failure or warning that the exact figure is 0.01 higher.
-- A void sample's result doesn't count toward any strength. A void 28-day sample that has a result is a failure of its pour, whichever came first and whenever it was crushed, even if the pour was released. If the result is under the limit, that's its only failure. Voiding can't be undone.
+- A void sample's result doesn't count toward any strength. A void 28-day sample that has a result is a failure of its pour, whichever came first and whenever it was crushed, even if the pour was released. A result that's under the limit has failed already, and doesn't fail twice. Voiding can't be undone.
 - A result that an earlier version voided flags its pour as soon as the file is read. The first command that saves announces it, unless it's a decision on that pour.
 - A second, different result for a sample is refused, even after a void. If the first is wrong, void the sample, and an engineer decides.
 - An engineer can reject a pour at any time, but can accept or repair it only if it's flagged or has all its 28-day results. A released pour's strength stays in the averages.
+- A rejection keeps the pour flagged, with all that it supports, until a later decision releases it.
+- Names and dates on decisions are taken as given.
 - A decision on a pour doesn't lift the hold from a failed pour below it.
 - Until three pours of a mix have had both tests, the starting gain counts as one more pour. Of two middle gains, the lower is used.
 - A 7-day sample from the wrong day teaches nothing about the gain, but is used for its pour's forecast if there's no other. The forecast then says so, and has no gain if any sample that it's made from was crushed after day 8. Samples that were crushed early keep the whole gain.
