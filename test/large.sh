@@ -58,3 +58,6 @@ concrete decide repaired $(seq -f 'P%g' 10 10 19000) --engineer Ada --reason jac
 concrete pours > out
 expect_count 0 'HELD'
 expect_count 1900 'released'
+
+concrete void 1C --by Bo --reason chipped > out
+expect_count 1 'Newly FAILED: P1\.'
