@@ -1,8 +1,6 @@
 // Exact arithmetic on fractions, as the claims use it. Nothing here runs.
 part proofs/fractions
 
-import big
-
 pub spec data Fraction { total: Int, count: Int } where count >= 1
 
 pub spec fn is_common_denominator(fractions: [Fraction], scale: Int) -> Bool {

@@ -98,21 +98,10 @@ pub proof fn no_sound_run_fails(project: Project, mix: Mix, run: [Name], low: Av
   claim is_weak(project, mix, run, scale)
 
   strengths = rules.final_strengths(project, run)
-  prove strengths.size == run.size
   fractions.is_under_when_truly_under(strengths, scale, mix.min_average.units)
 }
 
 proof fn listed_is_answered_for(project: Project, name: Name, low: Average) {
   require rules.is_listed(project, project.events(name), :low_average(low))
   claim any found: Average { is_answered_for(project, name, :low_average(found)) }
-
-  if project.events(name).first_where(event => event is :failed(:low_average(_)))
-      is some(:failed(:low_average(found))) {
-    recorded_is_answered_for(project, name, :low_average(found))
-  }
-}
-
-proof fn recorded_is_answered_for(project: Project, name: Name, failure: Failure) {
-  require project.events(name).has(:failed(failure))
-  claim is_answered_for(project, name, failure)
 }

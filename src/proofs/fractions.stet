@@ -7,20 +7,7 @@ pub proof fn has_common_denominator(fractions: [Fraction]) {
   if fractions.last() is some(last) {
     before = fractions[..fractions.size - 1]
     has_common_denominator(before)
-    scale = common_denominator(before)
-    prove every each in before { (scale * last.count) % each.count == 0 } by {
-      multiple_divides(scale, each.count, last.count)
-    }
-
-    multiple_divides(last.count, last.count, scale)
   }
-}
-
-proof fn multiple_divides(scale: Int, count: Int, factor: Int) {
-  require scale >= 1, count >= 1, factor >= 1, scale % count == 0
-  claim (scale * factor) % count == 0 and (scale * factor) / count == (scale / count) * factor
-
-  big.division_is_unique(scale * factor, count, (scale / count) * factor, 0)
 }
 
 // Any two common denominators give the same sum.
@@ -30,10 +17,6 @@ proof fn scale_is_immaterial(fractions: [Fraction], a: Int, b: Int) {
 
   prove every each in fractions {
     b * (each.total * (a / each.count)) == a * (each.total * (b / each.count))
-  } by {
-    multiple_divides(a, each.count, b)
-    multiple_divides(b, each.count, a)
-    big.multiply_both_sides(each.total, (a / each.count) * b, (b / each.count) * a)
   }
 
   sum_scaled(
@@ -59,22 +42,12 @@ proof fn compares_as(fractions: [Fraction], numerator: Int, denominator: Int, li
 
   scale = common_denominator(fractions)
   total = scaled_sum(fractions, scale)
-  unfold average(fractions)
-  floor_is_under(total, scale * fractions.size, limit)
   same_ratio(total, scale, numerator, denominator, limit * fractions.size)
-}
-
-proof fn floor_is_under(total: Int, divisor: Int, limit: Int) {
-  require divisor >= 1
-  claim (total.floor_div(divisor) < limit) == (total < limit * divisor)
 }
 
 proof fn same_ratio(a: Int, b: Int, c: Int, d: Int, limit: Int) {
   require b >= 1, d >= 1, c * b == d * a
   claim (a < limit * b) == (c < limit * d)
-
-  prove (a < limit * b) == (d * a < d * (limit * b))
-  prove (c < limit * d) == (c * b < (limit * d) * b)
 }
 
 // Rounding the average down never moves it across a limit.
@@ -93,9 +66,7 @@ pub proof fn is_not_negative(fractions: [Fraction]) {
   claim average(fractions) >= 0
 
   scale = common_denominator(fractions)
-  prove every each in fractions { each.total * (scale / each.count) >= 0 }
   prove scaled_sum(fractions, scale) >= 0
-  unfold average(fractions)
 }
 
 pub proof fn quotient_is_average(
@@ -126,7 +97,4 @@ pub proof fn adds_up(
   require count >= 1, scale >= 1, scale % count == 0, numerator * scale == denominator * done
   claim (numerator * count + denominator * total) * scale
     == (denominator * count) * (done + total * (scale / count))
-
-  big.multiply_both_sides(count, numerator * scale, denominator * done)
-  big.multiply_both_sides(denominator * total, scale, count * (scale / count))
 }

@@ -15,10 +15,6 @@ pub proof fn only_facts_matter(a: Project, b: Project, name: Name, failure: Fail
   claim has_failure(a, name, failure) == has_failure(b, name, failure)
 
   same_facts_same_runs(a, b)
-  prove every order: List<Name>, mix: Mix, low: Average {
-    is_in_low_run(a, mix, series_of(a, order), name, low)
-      == is_in_low_run(b, mix, series_of(b, order), name, low)
-  }
 }
 
 proof fn same_facts_same_runs(a: Project, b: Project) {
@@ -47,7 +43,6 @@ pub proof fn stays_listed(a: Project, b: Project, name: Name, failure: Failure) 
   require have_same_facts(a, b), keeps_history(a, b)
   claim if is_listed(a, a.events(name), failure) { is_listed(b, b.events(name), failure) }
 
-  prove every event in a.events(name) { b.events(name).has(event) }
   prove every mix: Name, now: Average, was: Average {
     was_given_as(a, mix, now, was) == was_given_as(b, mix, now, was)
   } by {
@@ -60,6 +55,4 @@ proof fn same_facts_same_figures(a: Project, b: Project, mix: Name, now: Average
   claim was_given_as(a, mix, now, was) == was_given_as(b, mix, now, was)
 
   same_facts_same_runs(a, b)
-  unfold was_given_as(a, mix, now, was)
-  unfold was_given_as(b, mix, now, was)
 }
