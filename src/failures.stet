@@ -71,7 +71,9 @@ spec fn is_new(was: Project, project: Project, name: Name, failure: Failure) -> 
       and rules.is_listed(project, project.events(name), failure))
 }
 
-// Leaves out each failure that stood before and is on record, or that already awaits a decision.
+// Leaves out each failure that stood before and is on record. One that has come back is left out
+// too if it still awaits a decision under its former figure, which `add_failure` wouldn't
+// recognize.
 fn unrecorded(project: Project, was: Project) -> List<(Name, Failure)> {
   claim every name: Name, failure: Failure {
     if result.has((name, failure)) {
