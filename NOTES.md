@@ -1,7 +1,8 @@
 # Notes
 
 ## Open questions about the spec
-- **May an engineer reject a pour that was released?** Yes, as they may any pour, and that flags it with no new failure. The alternative is to refuse, which would leave no way to take back a mistaken release.
+- **May extra samples be added to a pour that has a 28-day result?** No, since they're amended like 7-day samples. So if such a pour is under a need and has no sample left, only an engineer's permit or a lower need lets the work go ahead.
+- **Should lowering a need, or removing its link, take a signature?** It takes none, like any other change to the supports. So a sheet can make waiting work READY, and the earlier figure isn't kept.
 
 ## Rules that must always hold
 1. A pour is never accepted on a prediction. The lab's 28-day results accept it, or an engineer does.
@@ -14,6 +15,10 @@
 8. A pour with a voided 28-day result stays flagged until an engineer has released it.
 9. An average fails exactly when its true value is under the limit.
 10. A released pour stays released until it has a new failure, or an engineer rejects it.
+11. Only the lab's results meet a need, never a forecast.
+12. Held work is never READY or PERMITTED.
+13. A withdrawn permit never comes back. Someone has to sign again.
+14. Extra samples never change a pour's status, flag, forecast or averages, or a mix's gain.
 
 ## Other rules that a user would notice
 - A pour's strength is the mean of its results that count. Every average, expected ones too, uses the exact mean of a pour's 28-day results. Figures are printed rounded down to 0.01. Gains and forecasts are worked out from the rounded strengths, and are rounded down themselves.
@@ -28,9 +33,9 @@
 - A void sample's result doesn't count toward any strength. A void 28-day sample that has a result is a failure of its pour, whichever came first and whenever it was crushed, even if the pour was released. A result that's under the limit has failed already, and doesn't fail twice. Voiding can't be undone.
 - A result that an earlier version voided flags its pour as soon as the file is read. The first command that saves announces it, unless it's a decision on that pour.
 - A second, different result for a sample is refused, even after a void. If the first is wrong, void the sample, and an engineer decides.
-- An engineer can reject a pour at any time, but can accept or repair it only if it's flagged or has all its 28-day results. A released pour's strength stays in the averages.
+- An engineer can reject a pour at any time, even one that was released, but can accept or repair it only if it's flagged or has all its 28-day results. A released pour's strength stays in the averages.
 - A rejection keeps the pour flagged, with all that it supports, until a later decision releases it.
-- Names and dates on decisions are taken as given.
+- Names and dates on decisions and permits are taken as given.
 - A decision on a pour doesn't lift the hold from a failed pour below it.
 - Until three pours of a mix have had both tests, the starting gain counts as one more pour. Of two middle gains, the lower is used.
 - A 7-day sample from the wrong day teaches nothing about the gain, but is used for its pour's forecast if there's no other. The forecast then says so, and has no gain if any sample that it's made from was crushed after day 8. Samples that were crushed early keep the whole gain.
@@ -42,3 +47,14 @@
 - A pour or a result can't be dated after today, and a result has to be from after its pour's day. A pour needs a 28-day sample. Supports can't go round in a circle.
 - Amendments are made a row at a time, so a sample has to leave one pour before it joins another. To swap two samples, first give one a temporary name.
 - Names ignore case, and have no spaces, commas or semicolons. A sample's name is unique in the project. A new name is refused if it differs from a recorded one only by invisible characters, or by how an accent was typed. Strengths are from 0 to 100,000, and a starting gain from 1 to 10.
+- Extra samples may be crushed on any day after the pour's, and are never due. They're among a pour's details, so a row that leaves them out differs from the recorded one.
+- A pour has shown the lowest result from its latest day of testing, among all its samples that aren't void, on time or not. Work that's done, and isn't a pour, has shown nothing.
+- A link's need is replaced by a figure, left by a blank, and removed with the link. Two different figures for one link refuse the sheet.
+- Held work has one reason for each flagged pour below it, and no others. Other work waits for what's directly below it and is upcoming, or is under the link's need, or is a pour that's neither accepted nor released on a link with no need. It also waits for any pour below, however far, that's likely to fall short or still awaits a 28-day result after day 30.
+- A need applies even to a pour that's accepted or released. A need of 0 is always met, so its link doesn't wait for acceptance either.
+- Reasons of one kind are in order of name, character by character, so P10 is before P2.
+- Anyone may permit READY work, and an engineer may also permit work that's at WAIT, however far ahead it's planned. A permit covers the reasons that the work had then, and decides nothing about any pour.
+- A permit on upcoming work stops standing when the work is held, or has a reason that the permit didn't cover, word for word. So a better result that's still under the need withdraws it too.
+- The command that causes a withdrawal records it. If time alone causes it, `ready` shows that at once, and the next command that saves records it, even one that cures the reason or marks the work as done. Until then `show` doesn't list it.
+- A withdrawal is dated by the command that records it, and keeps the first reason that wasn't covered. It's announced unless that command permits the work again.
+- A permit isn't withdrawn once its work is done or poured. If the work is marked as not done again, the permit is judged by the reasons that the work has then.
