@@ -51,6 +51,10 @@ fn strengths(project: Project, pour: Pour) -> List<Text> {
     }
   }
 
+  for sample in pour.extra_samples {
+    lines.push("Extra sample {sample}: {outcome(project, pour, none, sample)}")
+  }
+
   if forecast.of_pour(project, pour, gain.usual(project, pour.mix).gain) is some(expected) {
     lines.push("At 28 days: {expected.describe()}")
   }
@@ -58,12 +62,16 @@ fn strengths(project: Project, pour: Pour) -> List<Text> {
   lines
 }
 
-fn outcome(project: Project, pour: Pour, age: Age, sample: Name) -> Text {
-  if project.is_awaited(sample) { return "due on {pour.test_date(age)}" }
+// An extra sample has no age at which it's due.
+fn outcome(project: Project, pour: Pour, age: Age?, sample: Name) -> Text {
+  if project.is_awaited(sample) {
+    return if age is some(due) { "due on {pour.test_date(due)}" } else { "not tested" }
+  }
+
   var facts = List<Text>()
   if project.results.get(sample) is some(lab) {
     facts.push("{lab.strength} on {lab.tested}")
-    if not pour.is_on_time(age, lab) { facts.push("not tested on time") }
+    if age is some(due) and not pour.is_on_time(due, lab) { facts.push("not tested on time") }
   }
 
   if project.voided.get(sample) is some(signature) { facts.push("voided {signature.describe()}") }

@@ -951,3 +951,56 @@ test "each decision lists the failures since the last release, in any history" (
     expect decide_on("P1", verdict) == "Recorded P1 as {verdict}.\n{open.join("")}"
   })
 }
+
+const extra_columns: Str = "pour,mix,date,samples_7,samples_28,samples_extra"
+
+// As `with_pours`, and P1 has the extra samples 1X, 1Y and 1Z.
+fn with_extra_samples(scene: fn()) {
+  with_pours(() => {
+    expect load_sheet("pours --amend", [extra_columns, "P1,C30,2027-03-01,1A,1C,1x 1Y 1Z"])
+      == CommandResult { stdout: "Loaded 1 row.\n" }
+    scene()
+  })
+}
+
+test "extra samples are tested on any day, voided and shown, but are never due" with scenarios {
+  with_extra_samples(() => {
+    rows = [result_columns, "1X,2027-03-03,9", "1Y,2027-03-29,12"]
+    expect load_sheet("results", rows).stdout == "Loaded 2 rows.\n"
+    expect run_command("void 1Y --by Bo --reason odd --today 2027-04-01").stdout == "Voided 1Y.\n"
+    expect not run_command("report --today 2027-06-01").stdout.contains("1Z")
+    expect run_command("show P1").stdout == """
+      P1 (C30, poured 2027-03-01)
+        Status: awaiting results
+        7-day sample 1A: due on 2027-03-08
+        28-day sample 1C: due on 2027-03-29
+        Extra sample 1X: 9.00 on 2027-03-03
+        Extra sample 1Y: 12.00 on 2027-03-29, voided by Bo on 2027-04-01: odd
+        Extra sample 1Z: not tested
+
+      """
+  })
+}
+
+test "extra samples are named and amended as 7-day samples are" with scenarios {
+  with_extra_samples(() => {
+    rows = [result_columns, "1X,2027-03-03,9", "3C,2027-03-31,40"]
+    expect load_sheet("results", rows).exit_code == 0
+    expect void_sample("1Y") == "Voided 1Y.\n"
+    (row, problem) = each(
+      ("P1,C30,2027-03-01,1A,1C,1Y", "sample 1X is tested or void, so it has to stay as it is"),
+      ("P1,C30,2027-03-01,1A,1C 1Y,1X", "sample 1Y is tested or void, so it has to stay as it is"),
+      ("P1,C30,2027-03-01,1X,1C,1Y", "sample 1X is tested or void, so it has to stay as it is"),
+      ("P1,C30,2027-03-03,1A,1C,1X 1Y", "pour P1 has to be before the test of 1X, on 2027-03-03"),
+      ("P2,C30,2027-03-02,2A,2C,1Z", "sample 1Z was taken from pour P1"),
+      ("P2,C30,2027-03-02,2A,2C,2C", "sample 2C is listed twice"),
+      ("P3,C30,2027-03-03,3A,3C,3X", "pour P3 has a 28-day result, so it can't be amended"),
+    )
+
+    expect load_sheet("pours --amend", [extra_columns, row])
+      == refusal(["line 2: {problem}", "nothing was loaded"])
+    expect load_sheet("pours --amend", [extra_columns, "P1,C30,2027-03-01,1A,1C,1X 1Y"]).exit_code
+      == 0
+    expect load_sheet("results", [result_columns, "1Z,2027-03-03,9"]).exit_code == 1
+  })
+}

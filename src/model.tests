@@ -3,9 +3,11 @@ import random
 import ./acceptance
 import ./failures
 import ./forecast
+import ./listings
 import ./name { Name }
 import ./project { Project, Refusal }
 import ./records { LabResult, Pour, Verdict }
+import ./report
 import ./site { c30, crush, day, pour_on, signed, site_with, today }
 import ./strength { Reading, Strength }
 import ./structure
@@ -200,4 +202,43 @@ test "the order in which results arrive changes nothing" (seed: u64) {
   for name, _ in in_order.pours {
     expect Set.of(shuffled.events(name)) == Set.of(in_order.events(name))
   }
+}
+
+// Sends the same results to two sites, of which one also has extra samples.
+test "extra samples change no status, flag, forecast, average or gain" (seed: u64) {
+  var rng = random.new(seed), plain = site_with(slots), site = site_with(0)
+  for name, pour in plain.pours {
+    extra_samples: List<Name> = [Name("{name}X"), Name("{name}Y")]
+    site.add_pour(name, Pour { ..pour, extra_samples }, today)
+  }
+
+  var samples = site.sampled_from.keys()
+  rng.shuffle(edit samples)
+  for sample in samples {
+    pour = site.pours[site.sampled_from[sample]]
+    age = if pour.early_samples.has(sample) { 7 } else { 28 }
+    days = if pour.extra_samples.has(sample) { [1, 7, 15, 28, 40][rng.below(5)] } else { age }
+    tested = pour.date.plus_days(days) else panic("the day is in the calendar")
+    lab = LabResult { tested, strength: Reading(15 + rng.below(30)) }
+    (is_tested, is_void) = (rng.below(8) > 0, rng.below(8) == 0)
+    deal_with(edit site, sample, if is_tested { lab } else { none }, is_void)
+    if plain.sampled_from.has(sample) {
+      deal_with(edit plain, sample, if is_tested { lab } else { none }, is_void)
+    }
+
+    expect site.history == plain.history
+    expect listings.pours(site) == listings.pours(plain)
+    expect listings.mixes(site) == listings.mixes(plain)
+    expect report.daily(site, today, 7) == report.daily(plain, today, 7)
+    for name, each in site.pours {
+      expect forecast.of_pour(site, each, 1.4) == forecast.of_pour(plain, plain.pours[name], 1.4)
+    }
+  }
+}
+
+fn deal_with(edit site: Project, sample: Name, lab: LabResult?, is_void: Bool) {
+  was = copy site
+  if lab is some(found) { site.add_result(sample, found, today) }
+  if is_void { site.void(sample, signed) }
+  failures.record(edit site, was)
 }

@@ -104,16 +104,21 @@ fn Project.check_amendment(self, name: Name, known: Pour, amended: Pour) {
   }
 
   for age in Age.all {
-    for sample in known.samples(age) {
-      if not @is_awaited(sample) and not amended.samples(age).has(sample) {
-        fail Refusal { reason: "sample {sample} is tested or void, so it has to stay as it is" }
-      }
+    @check_kept(name, known.samples(age), amended.samples(age), amended.date)
+  }
 
-      if @results.get(sample) is some(lab) and lab.tested <= amended.date {
-        fail Refusal {
-          reason: "pour {name} has to be before the test of {sample}, on {lab.tested}",
-        }
-      }
+  @check_kept(name, known.extra_samples, amended.extra_samples, amended.date)
+}
+
+// `known` and `amended` are the pour's samples of one kind.
+fn Project.check_kept(self, name: Name, known: [Name], amended: [Name], poured: time.Date) {
+  for sample in known {
+    if not @is_awaited(sample) and not amended.has(sample) {
+      fail Refusal { reason: "sample {sample} is tested or void, so it has to stay as it is" }
+    }
+
+    if @results.get(sample) is some(lab) and lab.tested <= poured {
+      fail Refusal { reason: "pour {name} has to be before the test of {sample}, on {lab.tested}" }
     }
   }
 }

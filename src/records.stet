@@ -31,6 +31,7 @@ pub data Pour {
   location: Text,
   early_samples: List<Name>,
   final_samples: List<Name>,
+  extra_samples: List<Name> = [],  // crushed on any day, only to show strength
 }
 
 pub fn Pour.samples(self, age: Age) -> [Name] {
@@ -40,7 +41,7 @@ pub fn Pour.samples(self, age: Age) -> [Name] {
   }
 }
 
-pub fn Pour.all_samples(self) -> List<Name> { @early_samples + @final_samples }
+pub fn Pour.all_samples(self) -> List<Name> { @early_samples + @final_samples + @extra_samples }
 
 pub fn Pour.test_date(self, age: Age) -> time.Date {
   @date.plus_days(age.days) else panic("a PourDate leaves room for its tests")

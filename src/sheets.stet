@@ -30,6 +30,7 @@ data PourRow is csv.Csv {
   location: Text?,
   samples_7: Text,
   samples_28: Text,
+  samples_extra: Text?,
 }
 
 data ResultRow is csv.Csv { sample: Name, tested: time.Date, strength: Reading }
@@ -37,7 +38,7 @@ data ResultRow is csv.Csv { sample: Name, tested: time.Date, strength: Reading }
 data WorkRow is csv.Csv { work: Name, planned: time.Date, description: Text?, done: Text? }
 data SupportRow is csv.Csv { support: Name, carries: Name }
 
-const optional_columns: [Str] = ["time", "location", "description", "done"]
+const optional_columns: [Str] = ["time", "location", "samples_extra", "description", "done"]
 
 // Returns the number of rows. After a failure the project holds the good rows, and mustn't be
 // saved.
@@ -118,6 +119,7 @@ fn PourRow.details(self) -> Pour {
     location: @location else "",
     early_samples: sample_names(@samples_7),
     final_samples: sample_names(@samples_28),
+    extra_samples: sample_names(@samples_extra else ""),
   }
 }
 

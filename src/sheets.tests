@@ -19,7 +19,7 @@ const letters: [Str] = [
 ]
 
 // Each place in a sheet that brings in a new name.
-type Place = mix | pour | work | early_sample | final_sample
+type Place = mix | pour | work | early_sample | final_sample | extra_sample
 
 // `tag` keeps the row's other names apart from those of other rows.
 fn is_loaded(edit site: Project, place: Place, name: Str, tag: Str) -> Bool {
@@ -30,6 +30,7 @@ fn is_loaded(edit site: Project, place: Place, name: Str, tag: Str) -> Bool {
     :work => (:work, "work,planned\n{name},2027-01-01")
     :early_sample => (:pours, "{pours}\n{tag},C30,2027-01-01,{name},{tag}C")
     :final_sample => (:pours, "{pours}\n{tag},C30,2027-01-01,,{name}")
+    :extra_sample => (:pours, "{pours},samples_extra\n{tag},C30,2027-01-01,,{tag}C,{name}")
   }
 
   _ = load(edit site, kind, sheet, today, may_amend: false) catch BadSheet(_) { return false }
