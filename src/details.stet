@@ -36,6 +36,11 @@ pub fn show(project: Project, name: Name) -> Text {
     below.filter(each => warnings.has(each)),
   )
   add_names(edit details, "Supports, directly or not", structure.resting_on(project, [name]).keys())
+  for link, need in project.needs {
+    if link.above == name { details.push("Needs {link.support} to show {need}") }
+    if link.support == name { details.push("Has to show {need} for {link.above}") }
+  }
+
   layout.Item { heading: "{name} ({project.describe(name)})", details }.text()
 }
 

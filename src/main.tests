@@ -1004,3 +1004,39 @@ test "extra samples are named and amended as 7-day samples are" with scenarios {
     expect load_sheet("results", [result_columns, "1Z,2027-03-03,9"]).exit_code == 1
   })
 }
+
+const support_columns: Str = "support,carries,needs"
+
+fn load_supports(rows: [Str]) -> CommandResult { load_sheet("supports", [support_columns] + rows) }
+
+test "a figure replaces a link's need, a blank leaves it, and unlinking removes it" with scenarios {
+  with_columns_planned(() => {
+    expect load_supports(["P1,W1,25"]).exit_code == 0
+    expect load_supports(["P1,W1,20", "P1,W1,", "p1,w1,20.00"]).stdout == "Loaded 3 rows.\n"
+    expect load_supports(["P1,W1,"]).exit_code == 0
+    expect load_sheet("supports", ["support,carries", "P1,W1"]).exit_code == 0
+    expect run_command("show P1").stdout.ends_with("  Has to show 20.00 for W1\n")
+    expect run_command("show W1").stdout == """
+      W1 (planned for 2027-06-02)
+        Rests directly on: P1
+        Needs P1 to show 20.00
+
+      """
+
+    expect run_command("unlink P1 W1").exit_code == 0
+    expect load_supports(["P1,W1,"]).exit_code == 0
+    expect run_command("show W1").stdout == "W1 (planned for 2027-06-02)\n  Rests directly on: P1\n"
+  })
+}
+
+test "two different needs for one link refuse the sheet" with scenarios {
+  with_pours(() => {
+    before = read_file("concrete.json")
+    expect load_supports(["P1,P2,0", "P1,P3,25", "P1,P2,", "P1,P2,0.01", "P2,P3,-1"]) == refusal([
+      "line 5: an earlier line says that P2 needs 0.00 from P1",
+      "line 6: needs: must be 0 to 100000",
+      "nothing was loaded",
+    ])
+    expect read_file("concrete.json") == before
+  })
+}

@@ -2,9 +2,9 @@
 import json { Json }
 import time
 import ./name { Name }
-import ./records { Age, Event, Failure, LabResult, Mix, Pour, Signature, Verdict, Work }
+import ./records { Age, Event, Failure, LabResult, Link, Mix, Pour, Signature, Verdict, Work }
 import ./rules
-import ./strength { Mean, Strength }
+import ./strength { Mean, Reading, Strength }
 import ./structure
 
 pub type Project {
@@ -16,6 +16,7 @@ pub type Project {
   pub readonly history: Map<Name, List<Event>> = Map(),  // each pour's events, oldest first
   pub readonly work: Map<Name, Work> = Map(),
   pub readonly carries: Map<Name, List<Name>> = Map(),  // what rests directly on each name
+  pub readonly needs: Map<Link, Reading> = Map(),       // what each link's support has to show
 }
   // **One result.** Once a sample has a result, nothing changes or removes it.
   claim every method { rules.keeps_results(old self, self) }
@@ -281,13 +282,15 @@ pub fn Project.is_upcoming(self, name: Name) -> Bool {
   @work.get(name) is some(work) and not work.is_done and not @pours.has(name)
 }
 
-// Both names have to be known, since a misspelled one would stop a flag from spreading.
-pub fn Project.add_support(edit self, support: Name, above: Name) {
+// Both names have to be known, since a misspelled one would stop a flag from spreading. With no
+// `need`, the link keeps any that it has.
+pub fn Project.add_support(edit self, support: Name, above: Name, need: Reading? = none) {
   claim if succeeds { @carried_by(support).has(above) }
 
   @check_known(support)
   @check_known(above)
   @carries.get_or_insert(support, []).push_unique(above)
+  if need is some(figure) { @needs[Link { support, above }] = figure }
 }
 
 // Takes back a link that was loaded by mistake.
@@ -315,6 +318,7 @@ pub fn Project.remove_support(edit self, support: Name, above: Name) {
   }
 
   @carries[support].retain(each => each != above)
+  @needs.retain((link, _) => link != Link { support, above })
 }
 
 pub fn Project.is_known(self, name: Name) -> Bool { @pours.has(name) or @work.has(name) }

@@ -55,6 +55,9 @@ pub fn Work.describe(self) -> Text {
   if @description.is_empty() { state } else { "{@description}, {state}" }
 }
 
+// `above` rests directly on `support`.
+pub data Link { support: Name, above: Name }
+
 pub data LabResult { tested: time.Date, strength: Reading }
 
 pub fn Pour.is_on_time(self, age: Age, lab: LabResult) -> Bool {

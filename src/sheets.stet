@@ -3,7 +3,7 @@ import csv
 import time
 import ./name { Name, list_of }
 import ./project { Project, Refusal }
-import ./records { LabResult, Mix, Pour, PourCount, PourDate, StartingGain, Work }
+import ./records { LabResult, Link, Mix, Pour, PourCount, PourDate, StartingGain, Work }
 import ./rules
 import ./spellings
 import ./strength { Reading }
@@ -36,9 +36,11 @@ data PourRow is csv.Csv {
 data ResultRow is csv.Csv { sample: Name, tested: time.Date, strength: Reading }
 
 data WorkRow is csv.Csv { work: Name, planned: time.Date, description: Text?, done: Text? }
-data SupportRow is csv.Csv { support: Name, carries: Name }
+data SupportRow is csv.Csv { support: Name, carries: Name, needs: Reading? }
 
-const optional_columns: [Str] = ["time", "location", "samples_extra", "description", "done"]
+const optional_columns: [Str] = [
+  "time", "location", "samples_extra", "description", "done", "needs",
+]
 
 // Returns the number of rows. After a failure the project holds the good rows, and mustn't be
 // saved.
@@ -93,7 +95,18 @@ fn check_once(edit seen: Set<Name>, name: Name) {
 }
 
 fn load_supports(edit project: Project, text: Str) -> Int {
-  count = each_row<SupportRow>(text, row => project.add_support(row.support, row.carries))
+  var needs = Map<Link, Reading>()
+  count = each_row<SupportRow>(text, row => {
+    link = Link { support: row.support, above: row.carries }
+    if row.needs is some(need) and needs.get_or_insert(link, need) != need {
+      fail Refusal {
+        reason: "an earlier line says that {link.above} needs {needs[link]} from {link.support}",
+      }
+    }
+
+    project.add_support(row.support, row.carries, row.needs)
+  })
+
   if structure.find_circle(project) is some(circle) {
     fail BadSheet { problems: ["the supports go round in a circle: {list_of(circle)}"] }
   }

@@ -4,7 +4,7 @@ import json
 import ./failures
 import ./name { Name }
 import ./project { Project }
-import ./records { Event, Pour }
+import ./records { Event, Link, Pour }
 import ./rules
 import ./structure
 
@@ -108,6 +108,7 @@ fn is_consistent(project: Project) -> Bool {
       (support, carried) => project.is_known(support)
         and carried.all(above => project.is_known(above))
     )
+    and needs_agree(project)
     and structure.find_circle(project) is none
 }
 
@@ -123,6 +124,16 @@ fn samples_agree(project: Project) -> Bool {
   listed.size == project.sampled_from.size
     and project.results.all((sample, _) => listed.has(sample))
     and project.voided.all((sample, _) => listed.has(sample))
+}
+
+// A need under any other names than a link's would never be asked for.
+fn needs_agree(project: Project) -> Bool {
+  var linked = 0
+  for support, carried in project.carries {
+    linked += Set.of(carried).count(above => project.needs.has(Link { support, above }))
+  }
+
+  linked == project.needs.size
 }
 
 // Whether the names in an event of this pour are those of its samples, or of pours.

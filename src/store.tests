@@ -11,7 +11,7 @@ fn saved_site() -> Text {
   for sample in ["P2A", "P2C"] { site.void(Name(sample), signed) }
   failures.record(edit site, was)
   site.set_work("DECK", Work { planned: day(50), description: "", is_done: false })
-  site.add_support("P3", "DECK")
+  site.add_support("P3", "DECK", need: 20)
   site.add_support("P3", "P1")
   expect decode(encode(site)) == site
   encode(site).utf8_lossy()
