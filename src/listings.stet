@@ -1,9 +1,12 @@
 // Lists what's recorded, for people to read.
+import time
 import unicode
 import ./acceptance
 import ./averages
 import ./gain
+import ./layout { Item }
 import ./project { Project }
+import ./readiness
 import ./strength { Strength }
 import ./structure
 
@@ -45,6 +48,21 @@ pub fn pours(project: Project) -> Text {
   }
 
   unicode.format_table(rows, [:left, :left, :left, :right, :right, :right])
+}
+
+// Lists the upcoming work that's planned for the next `days_ahead` days, or for a past date.
+pub fn ready(project: Project, today: time.Date, days_ahead: Int) -> Text {
+  soon = project.upcoming().filter(name => {
+    time.days_between(today, project.work[name].planned) <= days_ahead
+  })
+
+  if soon.is_empty() { return "Upcoming work: none\n" }
+  items = readiness.assess(project, today, soon).map((name, found) => Item {
+    heading: "{name} ({project.describe(name)}): {found.state.label}",
+    details: found.reasons.map(reason => reason.describe()),
+  })
+
+  items.map(item => item.text()).join("")
 }
 
 fn cell(strength: Strength?) -> Text { strength?.text() else "-" }

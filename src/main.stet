@@ -37,6 +37,7 @@ data Options {
 type Command =
   | load(Load)                            // record the rows of a CSV sheet
   | report(Report)                        // list what needs attention
+  | ready(Ready)                          // say whether each piece of upcoming work may go ahead
   | decide(Decide)                        // record an engineer's decision on some pours
   | void(sample: Name, Void)              // discount a sample that was lost, damaged or misreported
   | show(name: Name)                      // print all that's known about a pour or a piece of work
@@ -52,6 +53,10 @@ data Load {
 
 data Report {
   days: Size = 7,  // how many days ahead to list samples
+}
+
+data Ready {
+  days: Size = 7,  // how many days ahead to list work
 }
 
 data Decide {
@@ -71,6 +76,7 @@ type Names = List<Name> where it.size > 0
 Options is cli.Cli { command as "COMMAND" }
 Load is cli.Cli { kind as "KIND", sheet as "FILE" }
 Report is cli.Cli
+Ready is cli.Cli
 
 Decide is cli.Cli {
   verdict as "VERDICT", pours as "POUR", engineer as "--engineer NAME"
@@ -85,6 +91,7 @@ fn run(options: Options) -> Text {
   match options.command {
     :load(request) => load(path, request, today)
     :report(request) => report.daily(store.read(path), today, request.days)
+    :ready(request) => listings.ready(store.read(path), today, request.days)
     :decide(request) => decide(path, request, today)
     :void(sample, request) => {
       signature = Signature { by: request.by, reason: request.reason, date: today }

@@ -1040,3 +1040,63 @@ test "two different needs for one link refuse the sheet" with scenarios {
     expect read_file("concrete.json") == before
   })
 }
+
+fn on_january_9(command: Str) -> CommandResult { run_command("{command} --today 2027-01-09") }
+
+fn load_on_january_9(kind: Str, lines: [Str]) -> CommandResult {
+  write_file("sheet.csv", lines.join("\n"))
+  on_january_9("load {kind} sheet.csv")
+}
+
+// This was saved before there were extra samples, needs or permits.
+const earlier_project: Str = embed "fixtures/before_permits.json"
+
+// On January 9, RAFT is accepted, COL-G has failed and PAD is overdue. CORE-1 and SLAB-1 have had
+// their 7-day tests, and CORE-1 looks weak.
+fn with_rising_building(scene: fn()) {
+  with_empty_folder(() => {
+    write_file("concrete.json", earlier_project)
+    expect load_on_january_9("pours --amend", [
+      "pour,mix,date,location,samples_7,samples_28,samples_extra",
+      "SLAB-1,C30,2026-12-30,Level 1 slab,5E,5A,5X 5Y 5Z",
+    ]) == CommandResult { stdout: "Loaded 1 row.\n" }
+    expect load_on_january_9("supports", [
+      support_columns,
+      "SLAB-1,STRIKE-1,20",
+      "SLAB-1,COL-1,",
+      "CORE-1,CORE-2,25",
+      "PAD,CRANE,25",
+      "COL-G,BEAM-1,30",
+      "COL-1,SLAB-2,15",
+    ]) == CommandResult { stdout: "Loaded 6 rows.\n" }
+    scene()
+  })
+}
+
+test "ready gives each piece of work its state and its reasons" with scenarios {
+  with_rising_building(() => {
+    expect on_january_9("ready").stdout == """
+      WALL-1 (Basement wall, planned for 2027-01-08): READY
+      STRIKE-1 (Strike level 1, planned for 2027-01-11): READY
+      COL-1 (Level 1 columns, planned for 2027-01-12): WAIT
+        SLAB-1 isn't accepted
+      CORE-2 (Lift core to level 2, planned for 2027-01-13): WAIT
+        CORE-1 has shown 21.00, and needs 25.00
+        CORE-1 is likely to fall short
+      CRANE (Erect the crane, planned for 2027-01-14): WAIT
+        PAD has shown nothing, and needs 25.00
+        PAD is overdue for its 28-day results
+      BEAM-1 (Transfer beam, planned for 2027-01-15): HELD
+        COL-G has failed
+      SLAB-2 (Level 2 slab, planned for 2027-01-16): WAIT
+        COL-1 isn't done
+        CORE-2 isn't done
+        CORE-1 is likely to fall short
+
+      """
+    expect on_january_9("ready --days 8").stdout.contains("ROOF")
+    expect on_january_9("ready --days 0").stdout.lines().size == 1
+    expect run_command("ready --today 2026-12-31").stdout == "Upcoming work: none\n"
+    expect not run_command("ready --today 2027-01-08").stdout.contains("overdue")
+  })
+}

@@ -215,6 +215,15 @@ fn Project.counted_result(self, pour: Pour, age: Age, sample: Name) -> Strength?
   if pour.is_on_time(age, lab) and not @voided.has(sample) { lab.strength } else { none }
 }
 
+// The lowest result from the latest day of testing, among all the samples that aren't void. Work
+// that isn't a pour shows nothing.
+pub fn Project.shown(self, name: Name) -> Strength? {
+  pour = try @pours.get(name)
+  trusted = pour.all_samples().filter(sample => not @voided.has(sample))
+  results = trusted.filter_map(sample => @results.get(sample))
+  results.min_by(lab => (-lab.tested.day_number(), lab.strength))?.strength
+}
+
 pub fn Project.events(self, pour: Name) -> [Event] { @history.get(pour) else [] }
 
 pub fn Project.is_flagged(self, pour: Name) -> Bool {
@@ -280,6 +289,11 @@ pub fn Project.set_work(edit self, name: Name, work: Work) { @work[name] = work 
 // the same name is loaded.
 pub fn Project.is_upcoming(self, name: Name) -> Bool {
   @work.get(name) is some(work) and not work.is_done and not @pours.has(name)
+}
+
+// By planned date, and then in the order of loading.
+pub fn Project.upcoming(self) -> List<Name> {
+  @work.keys().filter(name => @is_upcoming(name)).sorted_by(name => @work[name].planned)
 }
 
 // Both names have to be known, since a misspelled one would stop a flag from spreading. With no

@@ -98,6 +98,27 @@ pub fn Event.leaves_flag(self) -> Bool {
   }
 }
 
+// Why some work shouldn't go ahead. Each names something below it.
+pub type Reason =
+  | failed(Name)
+  | not_done(Name)
+  | under_need(support: Name, shown: Strength?, need: Reading)
+  | not_accepted(Name)
+  | likely_short(Name)
+  | overdue(Name)
+
+pub fn Reason.describe(self) -> Text {
+  match self {
+    :failed(name) => "{name} has failed"
+    :not_done(name) => "{name} isn't done"
+    :under_need(name, shown, need) =>
+      "{name} has shown {shown?.text() else "nothing"}, and needs {need}"
+    :not_accepted(name) => "{name} isn't accepted"
+    :likely_short(name) => "{name} is likely to fall short"
+    :overdue(name) => "{name} is overdue for its 28-day results"
+  }
+}
+
 pub fn Failure.describe(self, mix: Mix) -> Text {
   match self {
     :low_result(sample, strength) => "sample {sample} gave {strength}, under {mix.min_result}"

@@ -69,8 +69,7 @@ fn upcoming_work(
   doubtful_below: Below,
 ) -> Text {
   var rows = List<List<Text>>()
-  for name in project.work.keys().sorted_by(name => project.work[name].planned) {
-    if not project.is_upcoming(name) { continue }
+  for name in project.upcoming() {
     var causes = List<Text>()
     if held.has(name) { causes.push("failed {first_few(failed_below[name])}") }
     if doubtful_below.get(name) is some(pours) { causes.push("likely short {first_few(pours)}") }

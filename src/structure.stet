@@ -69,17 +69,48 @@ pub fn bases_below(project: Project, bases: [Name], limit: Size) -> Map<Name, Li
   below
 }
 
-// Returns all that `top` rests on, nearest first.
-pub fn all_below(project: Project, top: Name) -> List<Name> {
+// Returns what each name rests on directly.
+pub fn direct_supports(project: Project) -> Map<Name, List<Name>> {
   var supports = Map<Name, List<Name>>()
   for support, carried in project.carries {
     for above in carried { supports.get_or_insert(above, []).push(support) }
   }
 
+  supports
+}
+
+// Returns all that `top` rests on, nearest first.
+pub fn all_below(project: Project, top: Name) -> List<Name> {
+  supports = direct_supports(project)
   graph
     .reachable([top], name => copy (supports.get(name) else []))
     .keys()
     .filter(name => name != top)
+}
+
+// The links between numbered names, which are quick to search down from each of many pieces of
+// work.
+pub type Stack { names: Set<Name>, down: graph.Graph }
+
+pub fn Stack.new(project: Project) -> Stack {
+  names = Set.of(project.pours.keys() + project.work.keys())
+  var supports = List.filled(names.size, List<Int>())
+  for support, carried in project.carries {
+    for above in carried { supports[number(names, above)].push(number(names, support)) }
+  }
+
+  Stack { names, down: graph.Graph.of_lists(supports) }
+}
+
+// Returns those of `bases` that `top` rests on, however far down, in the order given.
+pub fn Stack.under(self, top: Name, bases: [Name]) -> List<Name> {
+  if bases.is_empty() { return [] }
+  is_reached = @down.reached([number(@names, top)])
+  bases.filter(base => base != top and is_reached[number(@names, base)])
+}
+
+fn number(names: Set<Name>, name: Name) -> Int {
+  names.position(name) else panic("it's the name of a pour or of some work")
 }
 
 // Returns some names that each support the next, and the last the first, if there are any.
