@@ -41,6 +41,13 @@ pub fn show(project: Project, name: Name) -> Text {
     if link.support == name { details.push("Has to show {need} for {link.above}") }
   }
 
+  for event in project.permit_events(name) {
+    match event {
+      :permitted(permit) =>
+        details.append(["Permitted {permit.describe()}"] + permit.covered_lines())
+    }
+  }
+
   layout.Item { heading: "{name} ({project.describe(name)})", details }.text()
 }
 

@@ -9,8 +9,9 @@ import ./details
 import ./failures
 import ./listings
 import ./name { Name, list_of }
+import ./permits
 import ./project { Project, Refusal }
-import ./records { Filled, Signature, Verdict }
+import ./records { Filled, Signature, Signer, Verdict }
 import ./report
 import ./rules
 import ./sheets
@@ -38,6 +39,7 @@ type Command =
   | load(Load)                            // record the rows of a CSV sheet
   | report(Report)                        // list what needs attention
   | ready(Ready)                          // say whether each piece of upcoming work may go ahead
+  | permit(work: Name, Sign)              // record a permit for some work to go ahead
   | decide(Decide)                        // record an engineer's decision on some pours
   | void(sample: Name, Void)              // discount a sample that was lost, damaged or misreported
   | show(name: Name)                      // print all that's known about a pour or a piece of work
@@ -59,6 +61,20 @@ data Ready {
   days: Size = 7,  // how many days ahead to list work
 }
 
+data Sign {
+  by: Filled?,        // who permits work that's READY
+  engineer: Filled?,  // the engineer who permits work, even if it's at WAIT
+  reason: Filled?,    // on what grounds the engineer does
+} where signer_of(by, engineer, reason) is not none, "give either --by, or --engineer and --reason"
+
+fn signer_of(by: Filled?, engineer: Filled?, reason: Filled?) -> Signer? {
+  match (by, engineer, reason) {
+    (some(name), none, none) => Signer.inspector(name)
+    (none, some(name), some(grounds)) => Signer.engineer(name, grounds)
+    else => none
+  }
+}
+
 data Decide {
   verdict: Verdict,  // accepted or repaired, which lift the flag, or rejected, which keeps it
   pours: Names,
@@ -77,6 +93,7 @@ Options is cli.Cli { command as "COMMAND" }
 Load is cli.Cli { kind as "KIND", sheet as "FILE" }
 Report is cli.Cli
 Ready is cli.Cli
+Sign is cli.Cli { by as "--by NAME", engineer as "--engineer NAME" }
 
 Decide is cli.Cli {
   verdict as "VERDICT", pours as "POUR", engineer as "--engineer NAME"
@@ -92,6 +109,7 @@ fn run(options: Options) -> Text {
     :load(request) => load(path, request, today)
     :report(request) => report.daily(store.read(path), today, request.days)
     :ready(request) => listings.ready(store.read(path), today, request.days)
+    :permit(work, request) => permit(path, work, request, today)
     :decide(request) => decide(path, request, today)
     :void(sample, request) => {
       signature = Signature { by: request.by, reason: request.reason, date: today }
@@ -153,6 +171,16 @@ fn decide(path: Path, request: Decide, today: time.Date) -> Text {
   })
 
   output + announce(failed)
+}
+
+fn permit(path: Path, work: Name, request: Sign, today: time.Date) -> Text {
+  signer = signer_of(request.by, request.engineer, request.reason) else panic("a Sign has a signer")
+  var covered = List<Text>()
+  failed = store.change(path, (edit project) => {
+    covered = permits.grant(edit project, work, signer, today).covered_lines()
+  })
+
+  "Permitted {work}.\n{covered.map(line => "{line}\n").join("")}{announce(failed)}"
 }
 
 const refused: u8 = 1

@@ -1100,3 +1100,90 @@ test "ready gives each piece of work its state and its reasons" with scenarios {
     expect not run_command("ready --today 2027-01-08").stdout.contains("overdue")
   })
 }
+
+fn permit_by_inspector(work: Str) -> CommandResult { on_january_9("permit {work} --by Bo") }
+
+fn permit_by_engineer(work: Str) -> CommandResult {
+  on_january_9("permit {work} --engineer Ada --reason 'Light load'")
+}
+
+test "anyone may permit ready work, and an engineer work that waits" with scenarios {
+  with_rising_building(() => {
+    (pours, report) = (run_command("pours"), on_january_9("report"))
+    expect permit_by_inspector("strike-1") == CommandResult { stdout: "Permitted STRIKE-1.\n" }
+    expect permit_by_engineer("WALL-1") == CommandResult { stdout: "Permitted WALL-1.\n" }
+    expect permit_by_engineer("ROOF").stdout.contains("  This covers: SLAB-2 isn't done\n")
+    expect permit_by_engineer("CORE-2").stdout == """
+      Permitted CORE-2.
+        This covers: CORE-1 has shown 21.00, and needs 25.00
+        This covers: CORE-1 is likely to fall short
+
+      """
+    expect on_january_9("ready --days 4").stdout == """
+      WALL-1 (Basement wall, planned for 2027-01-08): PERMITTED
+      STRIKE-1 (Strike level 1, planned for 2027-01-11): PERMITTED
+      COL-1 (Level 1 columns, planned for 2027-01-12): WAIT
+        SLAB-1 isn't accepted
+      CORE-2 (Lift core to level 2, planned for 2027-01-13): PERMITTED
+        CORE-1 has shown 21.00, and needs 25.00
+        CORE-1 is likely to fall short
+
+      """
+    expect run_command("show STRIKE-1").stdout.ends_with("  Permitted by Bo on 2027-01-09\n")
+    expect run_command("show CORE-2").stdout.ends_with("""
+        Permitted by engineer Ada on 2027-01-09: Light load
+          This covers: CORE-1 has shown 21.00, and needs 25.00
+          This covers: CORE-1 is likely to fall short
+
+      """)
+
+    // A permit decides nothing about any pour.
+    expect (run_command("pours"), on_january_9("report")) == (pours, report)
+  })
+}
+
+test "any other permit is refused, with the work's reasons" with scenarios {
+  with_rising_building(() => {
+    expect permit_by_inspector("STRIKE-1").exit_code == 0
+    expect permit_by_engineer("CORE-2").exit_code == 0
+    expect load_on_january_9("work", ["work,planned,done", "WALL-1,2027-01-08,yes"]).exit_code == 0
+    before = read_file("concrete.json")
+    for (work, problem) in [
+      ("BEAM-1", "BEAM-1 is HELD: COL-G has failed"),
+      ("STRIKE-1", "STRIKE-1 is already PERMITTED"),
+      (
+        "CORE-2",
+        "CORE-2 is already PERMITTED: CORE-1 has shown 21.00, and needs 25.00; CORE-1 is likely to fall short",
+      ),
+      ("WALL-1", "WALL-1 isn't upcoming work"),
+      ("RAFT", "RAFT isn't upcoming work"),
+      ("SHED", "there's no pour or work SHED"),
+    ] {
+      expect permit_by_inspector(work) == refusal([problem, "nothing was recorded"])
+      expect permit_by_engineer(work) == refusal([problem, "nothing was recorded"])
+    }
+
+    expect permit_by_inspector("COL-1") == refusal([
+      "COL-1 is at WAIT, so it needs an engineer: SLAB-1 isn't accepted",
+      "nothing was recorded",
+    ])
+    expect read_file("concrete.json") == before
+  })
+}
+
+test "a permit is signed by one person, who gives a reason only as an engineer" with scenarios {
+  with_rising_building(() => {
+    for options in [
+      "",
+      "--engineer Ada",
+      "--reason props",
+      "--by Bo --reason props",
+      "--by Bo --engineer Ada",
+      "--by Bo --engineer Ada --reason props",
+      "--by ' '",
+      "--engineer Ada --reason ' '",
+    ] {
+      expect on_january_9("permit WALL-1 {options}").exit_code == 2
+    }
+  })
+}

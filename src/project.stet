@@ -2,7 +2,9 @@
 import json { Json }
 import time
 import ./name { Name }
-import ./records { Age, Event, Failure, LabResult, Link, Mix, Pour, Signature, Verdict, Work }
+import ./records {
+  Age, Event, Failure, LabResult, Link, Mix, Permit, PermitEvent, Pour, Signature, Verdict, Work,
+}
 import ./rules
 import ./strength { Mean, Reading, Strength }
 import ./structure
@@ -17,6 +19,8 @@ pub type Project {
   pub readonly work: Map<Name, Work> = Map(),
   pub readonly carries: Map<Name, List<Name>> = Map(),  // what rests directly on each name
   pub readonly needs: Map<Link, Reading> = Map(),       // what each link's support has to show
+  // for each piece of work, oldest first
+  pub readonly permits: Map<Name, List<PermitEvent>> = Map(),
 }
   // **One result.** Once a sample has a result, nothing changes or removes it.
   claim every method { rules.keeps_results(old self, self) }
@@ -294,6 +298,17 @@ pub fn Project.is_upcoming(self, name: Name) -> Bool {
 // By planned date, and then in the order of loading.
 pub fn Project.upcoming(self) -> List<Name> {
   @work.keys().filter(name => @is_upcoming(name)).sorted_by(name => @work[name].planned)
+}
+
+pub fn Project.permit_events(self, work: Name) -> [PermitEvent] { @permits.get(work) else [] }
+
+// The work's latest permit. Whether it still stands is for `readiness` to say.
+pub fn Project.last_permit(self, work: Name) -> read Permit? {
+  if @permit_events(work).last() is some(:permitted(permit)) { permit } else { none }
+}
+
+pub fn Project.add_permit(edit self, work: Name, permit: Permit) {
+  @permits.get_or_insert(work, []).push(:permitted(permit))
 }
 
 // Both names have to be known, since a misspelled one would stop a flag from spreading. With no

@@ -10,6 +10,7 @@ import ./structure { Stack }
 pub table State | label: Str {
   ready         | "READY"
   wait          | "WAIT"
+  permitted     | "PERMITTED"
   held          | "HELD"
 }
 
@@ -35,8 +36,18 @@ pub fn assess(project: Project, today: time.Date, work: [Name]) -> Map<Name, Rea
     reasons = direct_reasons(project, statuses, name, (supports.get(name) else []).sorted())
       + stack.under(name, doubtful).map(pour => Reason.likely_short(pour))
       + stack.under(name, overdue).map(pour => Reason.overdue(pour))
-    (name, Readiness { state: if reasons.is_empty() { :ready } else { :wait }, reasons })
+    (name, Readiness { state: unheld_state(project, name, reasons), reasons })
   })
+}
+
+fn unheld_state(project: Project, work: Name, reasons: [Reason]) -> State {
+  if project.last_permit(work) is some(permit) and reasons.all(each => permit.covers.has(each)) {
+    :permitted
+  } else if reasons.is_empty() {
+    :ready
+  } else {
+    :wait
+  }
 }
 
 fn is_overdue(project: Project, pour: Pour, today: time.Date) -> Bool {

@@ -107,6 +107,13 @@ pub type Reason =
   | likely_short(Name)
   | overdue(Name)
 
+pub fn Reason.subject(self) -> read Name {
+  match self {
+    :failed(name) | :not_done(name) | :under_need(name, _, _) => name
+    :not_accepted(name) | :likely_short(name) | :overdue(name) => name
+  }
+}
+
 pub fn Reason.describe(self) -> Text {
   match self {
     :failed(name) => "{name} has failed"
@@ -117,6 +124,24 @@ pub fn Reason.describe(self) -> Text {
     :likely_short(name) => "{name} is likely to fall short"
     :overdue(name) => "{name} is overdue for its 28-day results"
   }
+}
+
+// Only an engineer, who says on what grounds, may permit work that has reasons to wait.
+pub type Signer = inspector(name: Filled) | engineer(name: Filled, grounds: Filled)
+
+pub data Permit { signer: Signer, date: time.Date, covers: Set<Reason> }
+
+pub type PermitEvent = | permitted(Permit)
+
+pub fn Permit.describe(self) -> Text {
+  match @signer {
+    :inspector(name) => "by {name} on {@date}"
+    :engineer(name, grounds) => "by engineer {name} on {@date}: {grounds}"
+  }
+}
+
+pub fn Permit.covered_lines(self) -> List<Text> {
+  @covers.map(reason => "  This covers: {reason.describe()}")
 }
 
 pub fn Failure.describe(self, mix: Mix) -> Text {

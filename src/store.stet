@@ -4,7 +4,7 @@ import json
 import ./failures
 import ./name { Name }
 import ./project { Project }
-import ./records { Event, Link, Pour }
+import ./records { Event, Link, PermitEvent, Pour }
 import ./rules
 import ./structure
 
@@ -109,6 +109,9 @@ fn is_consistent(project: Project) -> Bool {
         and carried.all(above => project.is_known(above))
     )
     and needs_agree(project)
+    and project.permits.all((name, events) => {
+      project.work.has(name) and events.all(event => names_known(project, event))
+    })
     and structure.find_circle(project) is none
 }
 
@@ -134,6 +137,12 @@ fn needs_agree(project: Project) -> Bool {
   }
 
   linked == project.needs.size
+}
+
+fn names_known(project: Project, event: PermitEvent) -> Bool {
+  match event {
+    :permitted(permit) => permit.covers.all(reason => project.is_known(reason.subject()))
+  }
 }
 
 // Whether the names in an event of this pour are those of its samples, or of pours.

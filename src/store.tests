@@ -1,5 +1,5 @@
 import ./project { Refusal }
-import ./records { LabResult, Verdict, Work }
+import ./records { LabResult, Permit, Reason, Verdict, Work }
 import ./site { crush, day, finish, pour_on, signed, site_with, today }
 
 // A project file with a name in every kind of record.
@@ -13,6 +13,8 @@ fn saved_site() -> Text {
   site.set_work("DECK", Work { planned: day(50), description: "", is_done: false })
   site.add_support("P3", "DECK", need: 20)
   site.add_support("P3", "P1")
+  covers = Set.of([Reason.under_need("P3", none, 20), :likely_short("P3")])
+  site.add_permit("DECK", Permit { signer: :engineer("Ada", "props"), date: today, covers })
   expect decode(encode(site)) == site
   encode(site).utf8_lossy()
 }
