@@ -45,6 +45,7 @@ pub fn show(project: Project, name: Name) -> Text {
     match event {
       :permitted(permit) =>
         details.append(["Permitted {permit.describe()}"] + permit.covered_lines())
+      :withdrawn(withdrawal) => details.push("Permit withdrawn {withdrawal.describe()}")
     }
   }
 

@@ -113,12 +113,13 @@ fn run(options: Options) -> Text {
     :decide(request) => decide(path, request, today)
     :void(sample, request) => {
       signature = Signature { by: request.by, reason: request.reason, date: today }
-      failed = store.change(path, (edit project) => project.void(sample, signature))
-      "Voided {sample}.\n{announce(failed)}"
+      consequences = store.change(path, today, (edit project) => project.void(sample, signature))
+      "Voided {sample}.\n{announce(consequences)}"
     }
     :unlink(support, carried) => {
-      failed = store.change(path, (edit project) => project.remove_support(support, carried))
-      "{carried} no longer rests directly on {support}.\n{announce(failed)}"
+      consequences =
+        store.change(path, today, (edit project) => project.remove_support(support, carried))
+      "{carried} no longer rests directly on {support}.\n{announce(consequences)}"
     }
     :show(name) => details.show(store.read(path), name)
     :pours => listings.pours(store.read(path))
@@ -131,19 +132,21 @@ fn load(path: Path, request: Load, today: time.Date) -> Text {
   var rows = 0
 
   // A project begins with its mixes. For any other sheet, a missing file means a wrong folder.
-  failed = store.change(path, may_create: request.kind is :mixes, (edit project) => {
+  consequences = store.change(path, today, may_create: request.kind is :mixes, (edit project) => {
     rows = sheets.load(edit project, request.kind, text, today, request.amend)
   })
 
-  "Loaded {rows.with_noun("row", "rows")}.\n{announce(failed)}"
+  "Loaded {rows.with_noun("row", "rows")}.\n{announce(consequences)}"
 }
 
-fn announce(newly_failed: [Name]) -> Text {
-  if newly_failed.is_empty() {
-    ""
-  } else {
-    "Newly FAILED: {list_of(newly_failed)}. See the report.\n"
+fn announce(consequences: store.Consequences) -> Text {
+  var text = ""
+  if not consequences.newly_failed.is_empty() {
+    text += "Newly FAILED: {list_of(consequences.newly_failed)}. See the report.\n"
   }
+
+  for work in consequences.unpermitted { text += "Permit withdrawn: {work}.\n" }
+  text
 }
 
 // Prints the failures that each decision covers, in case one arrived after the engineer last
@@ -156,7 +159,7 @@ fn decide(path: Path, request: Decide, today: time.Date) -> Text {
 
   signature = Signature { by: request.engineer, reason: request.reason, date: today }
   var output = ""
-  failed = store.change(path, (edit project) => {
+  consequences = store.change(path, today, (edit project) => {
     output = ""
     spec was = project
     for name in Set.of(request.pours) {
@@ -170,17 +173,17 @@ fn decide(path: Path, request: Decide, today: time.Date) -> Text {
     }
   })
 
-  output + announce(failed)
+  output + announce(consequences)
 }
 
 fn permit(path: Path, work: Name, request: Sign, today: time.Date) -> Text {
   signer = signer_of(request.by, request.engineer, request.reason) else panic("a Sign has a signer")
   var covered = List<Text>()
-  failed = store.change(path, (edit project) => {
+  consequences = store.change(path, today, (edit project) => {
     covered = permits.grant(edit project, work, signer, today).covered_lines()
   })
 
-  "Permitted {work}.\n{covered.map(line => "{line}\n").join("")}{announce(failed)}"
+  "Permitted {work}.\n{covered.map(line => "{line}\n").join("")}{announce(consequences)}"
 }
 
 const refused: u8 = 1

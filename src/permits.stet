@@ -1,9 +1,9 @@
-// Permits work to go ahead.
+// Permits work to go ahead, and withdraws the permits that no longer stand.
 import time
 import ./name { Name }
 import ./project { Project, Refusal }
 import ./readiness
-import ./records { Permit, Signer }
+import ./records { Permit, Signer, Withdrawal }
 
 // The permit covers the reasons that the work has today.
 pub fn grant(edit project: Project, work: Name, signer: Signer, today: time.Date) -> Permit {
@@ -28,4 +28,25 @@ pub fn grant(edit project: Project, work: Name, signer: Signer, today: time.Date
   permit = Permit { signer, date: today, covers: Set.of(found.reasons) }
   project.add_permit(work, permit)
   permit
+}
+
+// Records the withdrawal of each permit on upcoming work that doesn't stand today. Returns the
+// work.
+pub fn withdraw_lapsed(edit project: Project, today: time.Date) -> List<Name> {
+  signed_for = project.permits.keys().filter(work => {
+    project.is_upcoming(work) and project.last_permit(work) is not none
+  })
+
+  // Assessing any work takes a look at the whole site.
+  if signed_for.is_empty() { return [] }
+  var withdrawn = List<Name>()
+  for work, found in readiness.assess(project, today, signed_for) {
+    if found.state == :permitted { continue }
+    cause = found.reasons.first_where(reason => not readiness.is_covered(project, work, reason))
+      else panic("a permit stands until its work has a reason that it doesn't cover")
+    project.withdraw_permit(work, Withdrawal { date: today, cause })
+    withdrawn.push(work)
+  }
+
+  withdrawn
 }

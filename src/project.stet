@@ -3,7 +3,8 @@ import json { Json }
 import time
 import ./name { Name }
 import ./records {
-  Age, Event, Failure, LabResult, Link, Mix, Permit, PermitEvent, Pour, Signature, Verdict, Work,
+  Age, Event, Failure, LabResult, Link, Mix, Permit, PermitEvent, Pour, Signature, Verdict,
+  Withdrawal, Work,
 }
 import ./rules
 import ./strength { Mean, Reading, Strength }
@@ -302,13 +303,18 @@ pub fn Project.upcoming(self) -> List<Name> {
 
 pub fn Project.permit_events(self, work: Name) -> [PermitEvent] { @permits.get(work) else [] }
 
-// The work's latest permit. Whether it still stands is for `readiness` to say.
+// The work's latest permit, unless it was withdrawn. Whether it still stands is for `readiness` to
+// say.
 pub fn Project.last_permit(self, work: Name) -> read Permit? {
   if @permit_events(work).last() is some(:permitted(permit)) { permit } else { none }
 }
 
 pub fn Project.add_permit(edit self, work: Name, permit: Permit) {
   @permits.get_or_insert(work, []).push(:permitted(permit))
+}
+
+pub fn Project.withdraw_permit(edit self, work: Name, withdrawal: Withdrawal) {
+  @permits.get_or_insert(work, []).push(:withdrawn(withdrawal))
 }
 
 // Both names have to be known, since a misspelled one would stop a flag from spreading. With no

@@ -41,13 +41,21 @@ pub fn assess(project: Project, today: time.Date, work: [Name]) -> Map<Name, Rea
 }
 
 fn unheld_state(project: Project, work: Name, reasons: [Reason]) -> State {
-  if project.last_permit(work) is some(permit) and reasons.all(each => permit.covers.has(each)) {
+  if project.last_permit(work) is not none
+      and reasons.all(each => is_covered(project, work, each)) {
     :permitted
   } else if reasons.is_empty() {
     :ready
   } else {
     :wait
   }
+}
+
+// No permit covers a failure.
+pub fn is_covered(project: Project, work: Name, reason: Reason) -> Bool {
+  reason is not :failed(_)
+    and project.last_permit(work) is some(permit)
+    and permit.covers.has(reason)
 }
 
 fn is_overdue(project: Project, pour: Pour, today: time.Date) -> Bool {

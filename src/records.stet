@@ -131,7 +131,10 @@ pub type Signer = inspector(name: Filled) | engineer(name: Filled, grounds: Fill
 
 pub data Permit { signer: Signer, date: time.Date, covers: Set<Reason> }
 
-pub type PermitEvent = | permitted(Permit)
+// The cause is the first of the work's reasons that its permit didn't cover.
+pub data Withdrawal { date: time.Date, cause: Reason }
+
+pub type PermitEvent = permitted(Permit) | withdrawn(Withdrawal)
 
 pub fn Permit.describe(self) -> Text {
   match @signer {
@@ -139,6 +142,8 @@ pub fn Permit.describe(self) -> Text {
     :engineer(name, grounds) => "by engineer {name} on {@date}: {grounds}"
   }
 }
+
+pub fn Withdrawal.describe(self) -> Text { "on {@date}: {@cause.describe()}" }
 
 pub fn Permit.covered_lines(self) -> List<Text> {
   @covers.map(reason => "  This covers: {reason.describe()}")

@@ -1,8 +1,10 @@
 // Keeps a project in one JSON file.
 import io
 import json
+import time
 import ./failures
 import ./name { Name }
+import ./permits
 import ./project { Project }
 import ./records { Event, Link, PermitEvent, Pour }
 import ./rules
@@ -14,18 +16,25 @@ pub fn read(path: Path) -> Project {
   decode(io.read(path) catch io.Error { reason: :missing, .. } { fail Unusable.missing })
 }
 
+// What a change brought about, besides what was asked for.
+pub data Consequences {
+  newly_failed: List<Name> = [],  // the pours that have a new failure
+  unpermitted: List<Name> = [],   // the work that's left without its permit, by name
+}
+
 // Every command that saves goes through here. Other runs wait their turn, and nothing is saved if
-// `apply` fails. Returns the pours that have a new failure.
+// `apply` fails.
 pub fn change<E>(
   path: Path,
+  today: time.Date,
   may_create: Bool = false,
   apply: fn(edit Project) fails E,
-) -> List<Name> {
+) -> Consequences {
   // This saves nothing but what `encode` has returned.
   claim never uses files except [io.update]
   claim io.update.calls.size <= 1
 
-  var newly_failed = List<Name>()
+  var consequences = Consequences {}
   io.update(path, contents => {
     claim if succeeds { last encode returned result }
 
@@ -46,17 +55,23 @@ pub fn change<E>(
     if contents is none and not may_create { fail Unusable.missing }
     written = if contents is some(saved) { parse(saved) } else { Project.new() }
     var project = judged(written)
+
+    // Time alone may have ended a permit, and `apply` mustn't bring it back by curing the reason.
+    lapsed = permits.withdraw_lapsed(edit project, today)
     apply(edit project)
     earlier = copy project.history
     failures.record(edit project, written)
-    newly_failed = project.pours.keys().filter(name => {
+    consequences.newly_failed = project.pours.keys().filter(name => {
       project.history.get(name) != earlier.get(name) or has_unannounced_void(written, project, name)
     })
 
+    withdrawn = Set.of(lapsed + permits.withdraw_lapsed(edit project, today))
+    consequences.unpermitted =
+      withdrawn.keys().filter(work => project.last_permit(work) is none).sorted()
     encode(project)
   })
 
-  newly_failed
+  consequences
 }
 
 // Earlier versions recorded no failure for a voided result, so the first save announces it.
@@ -142,6 +157,7 @@ fn needs_agree(project: Project) -> Bool {
 fn names_known(project: Project, event: PermitEvent) -> Bool {
   match event {
     :permitted(permit) => permit.covers.all(reason => project.is_known(reason.subject()))
+    :withdrawn(withdrawal) => project.is_known(withdrawal.cause.subject())
   }
 }
 

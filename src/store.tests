@@ -1,5 +1,5 @@
 import ./project { Refusal }
-import ./records { LabResult, Permit, Reason, Verdict, Work }
+import ./records { LabResult, Permit, Reason, Verdict, Withdrawal, Work }
 import ./site { crush, day, finish, pour_on, signed, site_with, today }
 
 // A project file with a name in every kind of record.
@@ -15,6 +15,7 @@ fn saved_site() -> Text {
   site.add_support("P3", "P1")
   covers = Set.of([Reason.under_need("P3", none, 20), :likely_short("P3")])
   site.add_permit("DECK", Permit { signer: :engineer("Ada", "props"), date: today, covers })
+  site.withdraw_permit("DECK", Withdrawal { date: today, cause: :failed("P3") })
   expect decode(encode(site)) == site
   encode(site).utf8_lossy()
 }
