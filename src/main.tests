@@ -1323,3 +1323,90 @@ test "a permit and a low result, or two permits, act as if they took turns" with
     )
   })
 }
+
+// What `ready` says of one piece of work.
+data Listed { state: Text, reasons: List<Text> }
+
+fn listed_on(date: time.Date) -> Map<Text, Listed> {
+  var listed = Map<Text, Listed>(), work = ""
+  for line in run_command("ready --days 99 --today {date}").stdout.lines() {
+    if line.cut_text("): ") is (heading, some(state)) {
+      work = heading.cut(' ').0
+      listed[work] = Listed { state, reasons: [] }
+    } else {
+      listed[work].reasons.push(line.trim())
+    }
+  }
+
+  listed
+}
+
+// The model of permits is just the words that each one covers. Returns the work that loses its own.
+fn drop_lapsed(edit covers: Map<Text, List<Text>>, listed: Map<Text, Listed>) -> List<Text> {
+  lapsed = covers.keys().filter(work => {
+    listed.get(work) is some(found)
+      and (found.state == "HELD" or found.reasons.any(reason => not covers[work].has(reason)))
+  })
+
+  covers.retain((work, _) => not lapsed.has(work))
+  for work, found in listed { expect (found.state == "PERMITTED") == covers.has(work) }
+  lapsed
+}
+
+fn pick(edit rng: random.Rng, words: Str) -> Text {
+  choices = words.words().list()
+  choices[rng.below(choices.size)]
+}
+
+// Any command that saves, though it may be refused.
+fn random_command(edit rng: random.Rng, work: Str, date: time.Date) -> Text {
+  pour = pick(edit rng, "RAFT COL-G PAD CORE-1 SLAB-1")
+  sample = pick(edit rng, "1A 3A 4E 4A 5E 5A 5X 5Y 5Z")
+  (kind, sheet): (Str, Text) = match rng.below(13) {
+    0 | 1 => return "permit {work} --by Bo"
+    2..=5 => return "permit {work} --engineer Ada --reason props"
+    6 => return "void {sample} --by Bo --reason odd"
+    7 => return "decide {pick(edit rng, "accepted rejected")} {pour} --engineer Ada --reason cores"
+    8 => return "unlink {pour} {work}"
+    9 => ("supports", "{support_columns}\n{pour},{work},{pick(edit rng, "0 20 25")}")
+    10 => ("work", "work,planned,done\n{work},2027-01-12,{pick(edit rng, "yes no")}")
+    else => ("results", "{result_columns}\n{sample},{date},{pick(edit rng, "19 23 38")}")
+  }
+
+  write_file("sheet.csv", sheet)
+  "load {kind} sheet.csv"
+}
+
+test "permits stand, and are withdrawn, as a model says through any commands" (seed: u64)
+    with scenarios {
+  set_time_limit(120s)
+  with_rising_building(() => {
+    var rng = random.new(seed), covers = Map<Text, List<Text>>()
+    var date = time.Date.of(2027, 1, 20) else panic("that's a date")
+    for _ in 0..20 {
+      date = date.plus_days(rng.below(3)) else panic("the day is in the calendar")
+      before = listed_on(date)
+      var now = copy covers
+      lapsed = drop_lapsed(edit now, before)
+
+      work = pick(edit rng, "WALL-1 STRIKE-1 COL-1 CORE-2 CRANE SLAB-2")
+      command = random_command(edit rng, work, date)
+      answer = run_command("{command} --today {date}")
+      if command.starts_with("permit") {
+        state = before.get(work)?.state else "done"
+        is_allowed = state == "READY" or (state == "WAIT" and command.contains("--engineer"))
+        expect answer.exit_code == if is_allowed { 0 } else { 1 }
+        if is_allowed { now[work] = before[work].reasons }
+      }
+
+      if answer.exit_code == 1 { continue }
+      expect answer.exit_code == 0
+      ended = lapsed + drop_lapsed(edit now, listed_on(date))
+      lines =
+        ended.filter(each => not now.has(each)).sorted().map(each => "Permit withdrawn: {each}.\n")
+      expect answer.stdout.ends_with(lines.join(""))
+        and answer.stdout.count("withdrawn") == lines.size
+      covers = now
+    }
+  })
+}
