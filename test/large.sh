@@ -61,3 +61,24 @@ expect_count 1900 'released'
 
 concrete void 1C --by Bo --reason chipped > out
 expect_count 1 'Newly FAILED: P1\.'
+
+# P1 has just failed, and holds nothing. The work rests on 100 weak pours, and later on 1,000 that
+# are overdue.
+concrete ready --days 400 > out
+expect_count 2000 ': WAIT'
+expect_count 2000 "P20000 isn't accepted"
+
+printf 'support,carries,needs\n' > needs.csv
+seq -f 'P20000,W%g,16' 2000 >> needs.csv
+concrete load supports needs.csv
+for w in 1 2 3; do concrete permit W$w --engineer Ada --reason propped > out; done
+expect_count 1 'This covers: P20000 has shown 15.00, and needs 16.00'
+
+"$PROGRAM" --today 2020-04-01 ready --days 400 > out
+expect_count 2000 ': WAIT'
+expect_count 2000000 'is overdue'
+
+concrete decide rejected P2 --engineer Ada --reason cracked > out
+expect_count 3 'Permit withdrawn'
+concrete ready --days 400 > out
+expect_count 2000 ': HELD'
