@@ -28,6 +28,10 @@ claim never uses Project.add_result except [sheets.load]
 // Only applying the limits records a failure, and that leaves alone a pour that has no new one.
 claim never uses Project.add_failure except [failures.record]
 
+// Only the `permit` command records a permit, so someone has to sign for each.
+claim never uses Project.add_permit except [permits.grant]
+claim never uses permits.grant except [permit]
+
 // Follows concrete pours through their strength tests.
 data Options {
   project: cli.File?,  // the project's file, if it isn't concrete.json

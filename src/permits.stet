@@ -3,10 +3,21 @@ import time
 import ./name { Name }
 import ./project { Project, Refusal }
 import ./readiness
-import ./records { Permit, Signer, Withdrawal }
+import ./records { Failure, Permit, Signer, Withdrawal }
+import ./rules
+import ./structure
 
 // The permit covers the reasons that the work has today.
 pub fn grant(edit project: Project, work: Name, signer: Signer, today: time.Date) -> Permit {
+  claim rules.keeps_records(old project, project)
+
+  // Nobody can permit held work, and only an engineer's permit covers anything.
+  claim if succeeds {
+    not structure.held(old project).has(work)
+      and (signer is :engineer(_, _) or result.covers.is_empty())
+      and project.last_permit(work) == result
+  }
+
   project.check_known(work)
   if not project.is_upcoming(work) { fail Refusal { reason: "{work} isn't upcoming work" } }
 
@@ -33,14 +44,47 @@ pub fn grant(edit project: Project, work: Name, signer: Signer, today: time.Date
 // Records the withdrawal of each permit on upcoming work that doesn't stand today. Returns the
 // work.
 pub fn withdraw_lapsed(edit project: Project, today: time.Date) -> List<Name> {
+  claim rules.have_same_facts(old project, project)
+    and identical(project.history, old project.history)
+  claim rules.keeps_records(old project, project)
+
+  claim if rules.are_limits_applied(old project) { rules.are_limits_applied(project) } by {
+    rules.limits_stay_applied(old project, project)
+  }
+
+  claim every name: Name, failure: Failure {
+    rules.has_failure(project, name, failure) == rules.has_failure(old project, name, failure)
+  } by {
+    rules.limits_stay_applied(old project, project)
+  }
+
+  // No upcoming work that's held is left with a permit, which a release would bring back.
+  claim every work in structure.held(old project) {
+    if project.is_upcoming(work) { project.last_permit(work) is none }
+  }
+
   signed_for = project.permits.keys().filter(work => {
     project.is_upcoming(work) and project.last_permit(work) is not none
   })
 
+  prove every work: Name {
+    if project.is_upcoming(work) and project.last_permit(work) is not none { signed_for.has(work) }
+  }
+
   // Assessing any work takes a look at the whole site.
   if signed_for.is_empty() { return [] }
   var withdrawn = List<Name>()
-  for work, found in readiness.assess(project, today, signed_for) {
+  assessed = readiness.assess(project, today, signed_for)
+  prove every work in structure.held(project) {
+    if signed_for.has(work) { assessed[work].state == :held }
+  }
+
+  for work, found in assessed {
+    invariant rules.revives_no_permit(old project, project)
+    invariant every done, each in assessed {
+      _rest.has(done) or each.state == :permitted or project.last_permit(done) is none
+    }
+
     if found.state == :permitted { continue }
     cause = found.reasons.first_where(reason => not readiness.is_covered(project, work, reason))
       else panic("a permit stands until its work has a reason that it doesn't cover")

@@ -43,6 +43,10 @@ pub type Project {
   claim every method { rules.keeps_judged(old self, self) }
   claim every method { rules.keeps_voided(old self, self) }
 
+  // **A withdrawn permit never comes back.** It takes a new one, and the old stays on record.
+  claim every method except [add_permit] { rules.revives_no_permit(old self, self) }
+  claim every method { rules.keeps_permits(old self, self) }
+
   // Nothing but `remove_support` takes a link away.
   claim every method except [remove_support] {
     every support, carried in old @carries {
@@ -223,10 +227,23 @@ fn Project.counted_result(self, pour: Pour, age: Age, sample: Name) -> Strength?
 // The lowest result from the latest day of testing, among all the samples that aren't void. Work
 // that isn't a pour shows nothing.
 pub fn Project.shown(self, name: Name) -> Strength? {
+  claim every need: Strength {
+    (result is some(strength) and strength >= need) == rules.has_shown(self, name, need)
+  }
+
   pour = try @pours.get(name)
   trusted = pour.all_samples().filter(sample => not @voided.has(sample))
   results = trusted.filter_map(sample => @results.get(sample))
-  results.min_by(lab => (-lab.tested.day_number(), lab.strength))?.strength
+  prove every lab: LabResult { results.has(lab) == rules.is_trusted(self, name, lab) }
+  lowest = try results.min_by(lab => (-lab.tested.day_number(), lab.strength))
+  prove rules.is_trusted(self, name, lowest)
+  prove every other in results {
+    other.tested.day_number() < lowest.tested.day_number()
+      or (other.tested.day_number() == lowest.tested.day_number()
+        and other.strength >= lowest.strength)
+  }
+
+  lowest.strength
 }
 
 pub fn Project.events(self, pour: Name) -> [Event] { @history.get(pour) else [] }

@@ -5,6 +5,7 @@ import ./forecast
 import ./name { Name }
 import ./project { Project }
 import ./records { Age, Link, Pour, Reason }
+import ./rules
 import ./structure { Stack }
 
 pub table State | label: Str {
@@ -16,8 +17,47 @@ pub table State | label: Str {
 
 pub data Readiness { state: State, reasons: List<Reason> }
 
+spec fn waits_for_need(project: Project, link: Link) -> Bool {
+  not project.is_upcoming(link.support) and rules.is_under_need(project, link)
+}
+
+spec fn names_need_of(reasons: [Reason], support: Name) -> Bool {
+  any reason in reasons { reason is :under_need(name, _, _) and name == support }
+}
+
+// The reasons name each support that's under its need, and no other, unless it's still to be done.
+spec fn lists_needs(project: Project, above: Name, reasons: [Reason]) -> Bool {
+  every support: Name {
+    names_need_of(reasons, support)
+      == (project.carried_by(support).has(above)
+        and waits_for_need(project, Link { support, above }))
+  }
+}
+
+spec fn is_earned(project: Project, work: Name, found: Readiness) -> Bool {
+  match found.state {
+    :ready => found.reasons.size == 0
+    :permitted => project.last_permit(work) is some(permit)
+      and every reason in found.reasons { permit.covers.has(reason) }
+    :wait => found.reasons.size > 0
+    :held => true
+  }
+}
+
 // Returns how each of some pieces of upcoming work stands, in the order given.
 pub fn assess(project: Project, today: time.Date, work: [Name]) -> Map<Name, Readiness> {
+  claim every name in work { result.has(name) }
+
+  // **Held work is never READY or PERMITTED.**
+  claim every name, found in result { (found.state == :held) == structure.held(project).has(name) }
+
+  // **Only the lab's results meet a need.**
+  claim every name, found in result {
+    found.state == :held or lists_needs(project, name, found.reasons)
+  }
+
+  claim every name, found in result { is_earned(project, name, found) }
+
   held = structure.held(project)
   supports = structure.direct_supports(project)
   statuses = acceptance.statuses(project)
@@ -33,9 +73,15 @@ pub fn assess(project: Project, today: time.Date, work: [Name]) -> Map<Name, Rea
       return (name, Readiness { state: :held, reasons })
     }
 
-    reasons = direct_reasons(project, statuses, name, (supports.get(name) else []).sorted())
-      + stack.under(name, doubtful).map(pour => Reason.likely_short(pour))
-      + stack.under(name, overdue).map(pour => Reason.overdue(pour))
+    reasons = reasons_to_wait(
+      project,
+      statuses,
+      name,
+      supports: supports.get(name) else [],
+      doubtful: stack.under(name, doubtful),
+      overdue: stack.under(name, overdue),
+    )
+
     (name, Readiness { state: unheld_state(project, name, reasons), reasons })
   })
 }
@@ -63,20 +109,39 @@ fn is_overdue(project: Project, pour: Pour, today: time.Date) -> Bool {
     and time.days_between(pour.test_date(:final), today) > Age.final.tolerance
 }
 
-// Each support gives one reason at most.
-fn direct_reasons(
+// `supports` are directly below the work. The other two are pours below it, however far, by name.
+fn reasons_to_wait(
   project: Project,
   statuses: Map<Name, Status>,
   above: Name,
   supports: [Name],
+  doubtful: [Name],
+  overdue: [Name],
 ) -> List<Reason> {
-  reasons = supports.filter_map(support => link_reason(project, statuses, Link { support, above }))
-  reasons.filter(reason => reason is :not_done(_))
-    + reasons.filter(reason => reason is :under_need(_, _, _))
-    + reasons.filter(reason => reason is :not_accepted(_))
+  proved require every support: Name {
+    supports.has(support) == project.carried_by(support).has(above)
+  }
+
+  claim lists_needs(project, above, result)
+
+  direct =
+    supports.sorted().filter_map(support => link_reason(project, statuses, Link { support, above }))
+  prove every support in supports { supports.sorted().has(support) }
+  prove lists_needs(project, above, direct)
+  under_needs = direct.filter(reason => reason is :under_need(_, _, _))
+  prove lists_needs(project, above, under_needs)
+  direct.filter(reason => reason is :not_done(_))
+    + under_needs
+    + direct.filter(reason => reason is :not_accepted(_))
+    + doubtful.map(pour => Reason.likely_short(pour))
+    + overdue.map(pour => Reason.overdue(pour))
 }
 
+// Each link gives one reason at most.
 fn link_reason(project: Project, statuses: Map<Name, Status>, link: Link) -> Reason? {
+  claim if result is some(:under_need(name, _, _)) { name == link.support }
+  claim (result is some(:under_need(_, _, _))) == waits_for_need(project, link)
+
   support = link.support
   if project.is_upcoming(support) { return Reason.not_done(support) }
   if project.needs.get(link) is some(need) {

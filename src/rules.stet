@@ -5,7 +5,7 @@ part proofs/rules
 import ./fractions { Fraction }
 import ./name { Name }
 import ./project { Project }
-import ./records { Average, Event, Failure, Mix, Pour }
+import ./records { Average, Event, Failure, LabResult, Link, Mix, Pour }
 import ./strength { Strength }
 
 // Each 28-day sample has a result, or was voided.
@@ -208,6 +208,46 @@ pub spec fn has_passing_average(project: Project, name: Name) -> Bool {
   }
 }
 
+// The lab gave this result for one of the pour's samples, of any kind, that isn't void.
+pub spec fn is_trusted(project: Project, name: Name, lab: LabResult) -> Bool {
+  project.pours.get(name) is some(pour) and any sample: Name {
+    (pour.early_samples.has(sample)
+        or pour.final_samples.has(sample)
+        or pour.extra_samples.has(sample))
+      and project.results.get(sample) == lab
+      and not project.voided.has(sample)
+  }
+}
+
+// The pour has a result that no result from that day or a later one is under `need`.
+pub spec fn has_shown(project: Project, name: Name, need: Strength) -> Bool {
+  any lab: LabResult {
+    is_trusted(project, name, lab) and every other: LabResult {
+      if is_trusted(project, name, other) and other.tested.day_number() >= lab.tested.day_number() {
+        other.strength >= need
+      }
+    }
+  }
+}
+
+// The link has a need, and the lab's results don't meet it.
+pub spec fn is_under_need(project: Project, link: Link) -> Bool {
+  project.needs.get(link) is some(need) and need > 0 and not has_shown(project, link.support, need)
+}
+
+pub spec fn keeps_permits(was: Project, now: Project) -> Bool {
+  every work: Name {
+    was.permit_events(work).is_prefix_of(now.permit_events(work))
+  }
+}
+
+// Any permit that's in force was in force before.
+pub spec fn revives_no_permit(was: Project, now: Project) -> Bool {
+  every work: Name {
+    now.last_permit(work) is none or now.last_permit(work) == was.last_permit(work)
+  }
+}
+
 pub spec fn keeps_results(was: Project, now: Project) -> Bool {
   every sample, recorded in was.results { now.results.get(sample) == recorded }
 }
@@ -236,4 +276,5 @@ pub spec fn keeps_records(was: Project, now: Project) -> Bool {
     and keeps_voided(was, now)
     and keeps_history(was, now)
     and keeps_judged(was, now)
+    and keeps_permits(was, now)
 }

@@ -146,6 +146,7 @@ fn samples_agree(project: Project) -> Bool {
 
 // A need under any other names than a link's would never be asked for.
 fn needs_agree(project: Project) -> Bool {
+  if project.needs.is_empty() { return true }
   var linked = 0
   for support, carried in project.carries {
     linked += Set.of(carried).count(above => project.needs.has(Link { support, above }))

@@ -71,9 +71,27 @@ pub fn bases_below(project: Project, bases: [Name], limit: Size) -> Map<Name, Li
 
 // Returns what each name rests on directly.
 pub fn direct_supports(project: Project) -> Map<Name, List<Name>> {
+  claim every support: Name, above: Name {
+    (result.get(above) else []).has(support) == project.carried_by(support).has(above)
+  }
+
   var supports = Map<Name, List<Name>>()
   for support, carried in project.carries {
-    for above in carried { supports.get_or_insert(above, []).push(support) }
+    invariant every below: Name, above: Name {
+      (supports.get(above) else []).has(below)
+        == (project.carried_by(below).has(above) and not _rest.has(below))
+    }
+
+    spec earlier = supports
+    for at, above in carried {
+      invariant every below: Name, each: Name {
+        (supports.get(each) else []).has(below)
+          == ((earlier.get(each) else []).has(below)
+            or (below == support and carried[..at].has(each)))
+      }
+
+      supports.get_or_insert(above, []).push(support)
+    }
   }
 
   supports

@@ -50,6 +50,26 @@ pub proof fn stays_listed(a: Project, b: Project, name: Name, failure: Failure) 
   }
 }
 
+// So whatever leaves the facts and the histories alone leaves the limits applied.
+pub proof fn limits_stay_applied(a: Project, b: Project) {
+  require have_same_facts(a, b), keeps_history(a, b)
+  claim every name: Name, failure: Failure {
+    has_failure(a, name, failure) == has_failure(b, name, failure)
+  } by {
+    only_facts_matter(a, b, name, failure)
+  }
+
+  claim if are_limits_applied(a) { are_limits_applied(b) }
+
+  prove every name: Name, failure: Failure {
+    has_failure(a, name, failure) == has_failure(b, name, failure)
+      and if is_listed(a, a.events(name), failure) { is_listed(b, b.events(name), failure) }
+  } by {
+    only_facts_matter(a, b, name, failure)
+    stays_listed(a, b, name, failure)
+  }
+}
+
 proof fn same_facts_same_figures(a: Project, b: Project, mix: Name, now: Average, was: Average) {
   require have_same_facts(a, b)
   claim was_given_as(a, mix, now, was) == was_given_as(b, mix, now, was)
