@@ -38,6 +38,10 @@ expect_exit 0 "$PROGRAM" report --today 2027-01-09
 expect_text out 'Failed pours: none'
 expect_text out 'SLAB-2  at risk  likely short CORE-1'
 
+expect_exit 0 "$PROGRAM" ready --today 2027-01-09
+expect_text out 'COL-1 (Level 1 columns, planned for 2027-01-12): WAIT'
+expect_text out '  CORE-1 is likely to fall short'
+
 expect_exit 1 "$PROGRAM" load pours "$example/results.csv"
 expect_text err 'lacks these columns'
 
