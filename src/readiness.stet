@@ -126,10 +126,8 @@ fn reasons_to_wait(
 
   direct =
     supports.sorted().filter_map(support => link_reason(project, statuses, Link { support, above }))
-  prove every support in supports { supports.sorted().has(support) }
   prove lists_needs(project, above, direct)
   under_needs = direct.filter(reason => reason is :under_need(_, _, _))
-  prove lists_needs(project, above, under_needs)
   direct.filter(reason => reason is :not_done(_))
     + under_needs
     + direct.filter(reason => reason is :not_accepted(_))

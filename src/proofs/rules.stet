@@ -65,7 +65,6 @@ pub proof fn limits_stay_applied(a: Project, b: Project) {
     has_failure(a, name, failure) == has_failure(b, name, failure)
       and if is_listed(a, a.events(name), failure) { is_listed(b, b.events(name), failure) }
   } by {
-    only_facts_matter(a, b, name, failure)
     stays_listed(a, b, name, failure)
   }
 }
