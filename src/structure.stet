@@ -123,6 +123,8 @@ pub fn Stack.new(project: Project) -> Stack {
 // Returns those of `bases` that `top` rests on, however far down, in the order given.
 pub fn Stack.under(self, top: Name, bases: [Name]) -> List<Name> {
   if bases.is_empty() { return [] }
+
+  // allow(slow-guard): the list that's checked has one item.
   is_reached = @down.reached([number(@names, top)])
   bases.filter(base => base != top and is_reached[number(@names, base)])
 }
