@@ -1,8 +1,7 @@
 # Notes
 
 ## Open questions about the spec
-- **May extra samples be added to a pour that has a 28-day result?** No, since they're amended like 7-day samples. So if such a pour is under a need and has no sample left, only an engineer's permit or a lower need lets the work go ahead.
-- **Should lowering a need, or removing its link, take a signature?** It takes none, like any other change to the supports. So a sheet can make waiting work READY, and the earlier figure isn't kept.
+- **May held work be cancelled, if other work is held through it?** The ticket removes the links of any upcoming work, but SPEC.md keeps all that a failed pour supports flagged until an engineer decides. Where they clash, SPEC.md wins: `cancel` is refused if anything else would stop resting on a flagged pour. Other held work can be cancelled, so a whole stack can be dropped from the top down.
 
 ## Rules that must always hold
 1. A pour is never accepted on a prediction. The lab's 28-day results accept it, or an engineer does.
@@ -19,6 +18,9 @@
 12. Held work is never READY or PERMITTED.
 13. A withdrawn permit never comes back. Someone has to sign again.
 14. Extra samples never change a pour's status, flag, forecast or averages, or a mix's gain.
+15. Cancelled work is never upcoming again, and nothing waits for it.
+16. Cancelling removes no link or need but that work's own.
+17. Cancelling frees nothing else from a flagged pour.
 
 ## Other rules that a user would notice
 - A pour's strength is the mean of its results that count. Every average, expected ones too, uses the exact mean of a pour's 28-day results. Figures are printed rounded down to 0.01. Gains and forecasts are worked out from the rounded strengths, and are rounded down themselves.
@@ -42,12 +44,12 @@
 - A pour is likely to fall short if its forecast is under the limit on single results, or it's in an average of results and forecasts that's under the limit on averages. Those averages skip pours that have no results yet, and a new mix's is taken over the pours so far.
 - A flagged pour gets no warning. Nor does an average of results alone, once it has failed its pours or an engineer has ruled on them all.
 - A 28-day result that counts takes the place of the forecast.
-- Work is upcoming until it's marked as done or a pour of its name is loaded, even when its date has passed. A row of work replaces the whole of the earlier one.
+- Work is upcoming until it's marked as done or cancelled, or a pour of its name is loaded, even when its date has passed. A row of work replaces the whole of the earlier one.
 - The report names up to three of the pours that something rests on, and `show` names them all. `--today` doesn't hide what was recorded after that date.
 - A pour or a result can't be dated after today, and a result has to be from after its pour's day. A pour needs a 28-day sample. Supports can't go round in a circle.
 - Amendments are made a row at a time, so a sample has to leave one pour before it joins another. To swap two samples, first give one a temporary name.
 - Names ignore case, and have no spaces, commas or semicolons. A sample's name is unique in the project. A new name is refused if it differs from a recorded one only by invisible characters, or by how an accent was typed. Strengths are from 0 to 100,000, and a starting gain from 1 to 10.
-- Extra samples may be crushed on any day after the pour's, and are never due. They're among a pour's details, so a row that leaves them out differs from the recorded one.
+- Extra samples may be crushed on any day after the pour's, and are never due. They're among a pour's details, so a row that leaves them out differs from the recorded one. They're amended like 7-day samples, so none can be added to a pour that has a 28-day result.
 - A pour has shown the lowest result from its latest day of testing, among all its samples that aren't void, on time or not. Work that's done, and isn't a pour, has shown nothing.
 - A link's need is replaced by a figure, left by a blank, and removed with the link. Two different figures for one link refuse the sheet.
 - Held work has one reason for each flagged pour below it, and no others. Other work waits for what's directly below it and is upcoming, or is under the link's need, or is a pour that's neither accepted nor released on a link with no need. It also waits for any pour below, however far, that's likely to fall short or still awaits a 28-day result after day 30.
@@ -55,6 +57,8 @@
 - Reasons of one kind are in order of name, character by character, so P10 is before P2.
 - Anyone may permit READY work, and an engineer may also permit work that's at WAIT, however far ahead it's planned. A permit covers the reasons that the work had then, and decides nothing about any pour.
 - A permit on upcoming work stops standing when the work is held, or has a reason that the permit didn't cover, word for word. So a better result that's still under the need withdraws it too.
-- The command that causes a withdrawal records it. If time alone causes it, `ready` shows that at once, and the next command that saves records it, even one that cures the reason or marks the work as done. Until then `show` doesn't list it.
+- The command that causes a withdrawal records it. If time alone causes it, `ready` shows that at once, and the next command that saves records it, even one that cures the reason, marks the work as done or cancels it. Until then `show` doesn't list it.
 - A withdrawal is dated by the command that records it, and keeps the first reason that wasn't covered. It's announced unless that command permits the work again.
-- A permit isn't withdrawn once its work is done or poured. If the work is marked as not done again, the permit is judged by the reasons that the work has then.
+- A permit isn't withdrawn once its work is done, poured or cancelled. If the work is marked as not done again, the permit is judged by the reasons that the work has then.
+- Cancelled work keeps its name for good, so no new work or pour can take it. A sample or a mix still can.
+- Cancelling cuts what the work carried off from all that was below it, so a pour there that's overdue or likely to fall short is no longer a reason to wait, unless another link leads to it.
