@@ -49,6 +49,10 @@ pub fn show(project: Project, name: Name) -> Text {
     }
   }
 
+  if project.cancelled.get(name) is some(signature) {
+    details.push("Cancelled {signature.describe()}")
+  }
+
   layout.Item { heading: "{name} ({project.describe(name)})", details }.text()
 }
 

@@ -44,6 +44,7 @@ type Command =
   | report(Report)                        // list what needs attention
   | ready(Ready)                          // say whether each piece of upcoming work may go ahead
   | permit(work: Name, Sign)              // record a permit for some work to go ahead
+  | cancel(work: Name, Cancel)            // drop some upcoming work from the plan, for good
   | decide(Decide)                        // record an engineer's decision on some pours
   | void(sample: Name, Void)              // discount a sample that was lost, damaged or misreported
   | show(name: Name)                      // print all that's known about a pour or a piece of work
@@ -79,6 +80,11 @@ fn signer_of(by: Filled?, engineer: Filled?, reason: Filled?) -> Signer? {
   }
 }
 
+data Cancel {
+  by: Filled,      // who cancels it
+  reason: Filled,  // why it was dropped
+}
+
 data Decide {
   verdict: Verdict,  // accepted or repaired, which lift the flag, or rejected, which keeps it
   pours: Names,
@@ -98,6 +104,7 @@ Load is cli.Cli { kind as "KIND", sheet as "FILE" }
 Report is cli.Cli
 Ready is cli.Cli
 Sign is cli.Cli { by as "--by NAME", engineer as "--engineer NAME" }
+Cancel is cli.Cli { by as "--by NAME" }
 
 Decide is cli.Cli {
   verdict as "VERDICT", pours as "POUR", engineer as "--engineer NAME"
@@ -114,6 +121,7 @@ fn run(options: Options) -> Text {
     :report(request) => report.daily(store.read(path), today, request.days)
     :ready(request) => listings.ready(store.read(path), today, request.days)
     :permit(work, request) => permit(path, work, request, today)
+    :cancel(work, request) => cancel(path, work, request, today)
     :decide(request) => decide(path, request, today)
     :void(sample, request) => {
       signature = Signature { by: request.by, reason: request.reason, date: today }
@@ -188,6 +196,16 @@ fn permit(path: Path, work: Name, request: Sign, today: time.Date) -> Text {
   })
 
   "Permitted {work}.\n{covered.map(line => "{line}\n").join("")}{announce(consequences)}"
+}
+
+fn cancel(path: Path, work: Name, request: Cancel, today: time.Date) -> Text {
+  signature = Signature { by: request.by, reason: request.reason, date: today }
+  var carried = List<Name>()
+  consequences =
+    store.change(path, today, (edit project) => { carried = project.cancel(work, signature) })
+
+  lines = carried.map(above => "{above} no longer rests directly on {work}.\n")
+  "Cancelled {work}.\n{lines.join("")}{announce(consequences)}"
 }
 
 const refused: u8 = 1

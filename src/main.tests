@@ -1410,3 +1410,117 @@ test "permits stand, and are withdrawn, as a model says through any commands" (s
     }
   })
 }
+
+// This was saved before work could be cancelled. PLINTH rests on SLAB-1 and carries TANK and PUMP,
+// which rest on SLAB-1 and RAFT too. PLINTH has an inspector's permit, and TANK an engineer's.
+const plant_room: Str = embed "fixtures/before_cancelling.json"
+
+fn with_plant_room(scene: fn()) {
+  with_empty_folder(() => {
+    write_file("concrete.json", plant_room)
+    scene()
+  })
+}
+
+fn cancel_work(work: Str) -> CommandResult {
+  on_january_9("cancel {work} --by Inspector --reason 'Plant layout changed'")
+}
+
+const plinth_cancelled: Str = """
+  Cancelled PLINTH.
+  PUMP no longer rests directly on PLINTH.
+  TANK no longer rests directly on PLINTH.
+
+  """
+
+const was_cancelled: Str = "PLINTH was cancelled by Inspector on 2027-01-09: Plant layout changed"
+
+test "cancelled work loses its links and needs, and nothing waits for it" with scenarios {
+  with_plant_room(() => {
+    expect cancel_work("PLINTH") == CommandResult { stdout: plinth_cancelled }
+    expect on_january_9("ready").stdout == """
+      STRIKE-1 (Strike level 1, planned for 2027-01-11): READY
+      TANK (Water tank, planned for 2027-01-14): PERMITTED
+        SLAB-1 has shown 22.00, and needs 25.00
+      PUMP (Pump set, planned for 2027-01-15): READY
+
+      """
+    expect on_january_9("show PLINTH").stdout == """
+      PLINTH (Plant plinth, cancelled)
+        Permitted by Inspector on 2027-01-08
+        Cancelled by Inspector on 2027-01-09: Plant layout changed
+
+      """
+    expect on_january_9("show TANK").stdout == """
+      TANK (Water tank, planned for 2027-01-14)
+        Rests directly on: SLAB-1
+        Needs SLAB-1 to show 25.00
+        Permitted by engineer Engineer on 2027-01-08: Left empty
+          This covers: PLINTH isn't done
+          This covers: SLAB-1 has shown 22.00, and needs 25.00
+
+      """
+    expect cancel_work("pump") == CommandResult { stdout: "Cancelled PUMP.\n" }
+  })
+}
+
+test "only upcoming work can be cancelled, and it can't be permitted afterwards" with scenarios {
+  with_plant_room(() => {
+    expect cancel_work("PLINTH").exit_code == 0
+    expect load_on_january_9("work", ["work,planned,done", "PUMP,2027-01-08,yes"]).exit_code == 0
+    expect load_on_january_9("pours", [pour_columns, "TANK,C30,2027-01-09,,3A"]).exit_code == 0
+    before = read_file("concrete.json")
+    for (work, problem) in [
+      ("SLAB-1", "SLAB-1 isn't upcoming work"),
+      ("TANK", "TANK isn't upcoming work"),
+      ("PUMP", "PUMP isn't upcoming work"),
+      ("SHED", "there's no pour or work SHED"),
+      ("PLINTH", was_cancelled),
+    ] {
+      expect cancel_work(work) == refusal([problem, "nothing was recorded"])
+    }
+
+    expect permit_by_inspector("PLINTH") == refusal([was_cancelled, "nothing was recorded"])
+    expect permit_by_engineer("PLINTH") == refusal([was_cancelled, "nothing was recorded"])
+    expect read_file("concrete.json") == before
+  })
+}
+
+test "cancelling takes a name and a reason" with scenarios {
+  with_plant_room(() => {
+    for options in ["", "--by Bo", "--reason cut", "--by ' ' --reason cut", "--by Bo --reason ''"] {
+      expect on_january_9("cancel PLINTH {options}").exit_code == 2
+    }
+
+    expect read_file("concrete.json") == plant_room
+  })
+}
+
+test "cancelling records the withdrawals that time has caused, as any command does" with scenarios {
+  with_plant_room(() => {
+    expect run_command("cancel PLINTH --by Bo --reason cut --today 2027-01-30").stdout
+      == "{plinth_cancelled}Permit withdrawn: PLINTH.\nPermit withdrawn: TANK.\n"
+    expect run_command("show PLINTH").stdout == """
+      PLINTH (Plant plinth, cancelled)
+        Permitted by Inspector on 2027-01-08
+        Permit withdrawn on 2027-01-30: SLAB-1 is overdue for its 28-day results
+        Cancelled by Bo on 2027-01-30: cut
+
+      """
+  })
+}
+
+test "a later failure doesn't hold cancelled work, or withdraw its permit" with scenarios {
+  with_plant_room(() => {
+    expect cancel_work("PLINTH").exit_code == 0
+    expect on_january_9("decide rejected SLAB-1 --engineer Ada --reason cracks").stdout
+      == "Recorded SLAB-1 as rejected.\nPermit withdrawn: TANK.\n"
+    expect not on_january_9("report").stdout.contains("PLINTH")
+  })
+}
+
+test "whatever fails, work is cancelled and loses its links together" with scenarios {
+  with_plant_room(() => {
+    check_all_or_nothing("cancel PLINTH --by Bo --reason cut --today 2027-01-09")
+  })
+}

@@ -18,8 +18,7 @@ pub fn grant(edit project: Project, work: Name, signer: Signer, today: time.Date
       and project.last_permit(work) == result
   }
 
-  project.check_known(work)
-  if not project.is_upcoming(work) { fail Refusal { reason: "{work} isn't upcoming work" } }
+  project.check_upcoming(work)
 
   found = readiness.assess(project, today, [work])[work]
   objection: Str? = match found.state {

@@ -22,6 +22,7 @@ pub type Project {
   pub readonly needs: Map<Link, Reading> = Map(),       // what each link's support has to show
   // for each piece of work, oldest first
   pub readonly permits: Map<Name, List<PermitEvent>> = Map(),
+  pub readonly cancelled: Map<Name, Signature> = Map(),  // work that was dropped from the plan
 }
   // **One result.** Once a sample has a result, nothing changes or removes it.
   claim every method { rules.keeps_results(old self, self) }
@@ -47,8 +48,8 @@ pub type Project {
   claim every method except [add_permit] { rules.revives_no_permit(old self, self) }
   claim every method { rules.keeps_permits(old self, self) }
 
-  // Nothing but `remove_support` takes a link away.
-  claim every method except [remove_support] {
+  // Nothing but `remove_support` and `cancel` takes a link away.
+  claim every method except [remove_support, cancel] {
     every support, carried in old @carries {
       every above in carried { @carried_by(support).has(above) }
     }
@@ -307,10 +308,38 @@ pub fn Project.undecided(self, pour: Name) -> [Event] {
 // Plans change, so this replaces any earlier plan for the same work.
 pub fn Project.set_work(edit self, name: Name, work: Work) { @work[name] = work }
 
-// Work stays upcoming after its planned date. It ends when it's marked as done, or when a pour of
-// the same name is loaded.
+// Work stays upcoming after its planned date. It ends when it's marked as done or cancelled, or
+// when a pour of the same name is loaded.
 pub fn Project.is_upcoming(self, name: Name) -> Bool {
-  @work.get(name) is some(work) and not work.is_done and not @pours.has(name)
+  @work.get(name) is some(work)
+    and not work.is_done
+    and not @pours.has(name)
+    and not @cancelled.has(name)
+}
+
+// The work stays on record, with its permits, but loses its links. Returns what it carried, by
+// name.
+pub fn Project.cancel(edit self, work: Name, signature: Signature) -> List<Name> {
+  @check_upcoming(work)
+
+  carried = @carried_by(work).sorted()
+  @cancelled[work] = signature
+  @carries.retain((support, _) => support != work)
+  for _, edit others in @carries { others.retain(above => above != work) }
+  @needs.retain((link, _) => link.support != work and link.above != work)
+  carried
+}
+
+pub fn Project.check_upcoming(self, name: Name) {
+  @check_known(name)
+  @check_not_cancelled(name)
+  if not @is_upcoming(name) { fail Refusal { reason: "{name} isn't upcoming work" } }
+}
+
+fn Project.check_not_cancelled(self, name: Name) {
+  if @cancelled.get(name) is some(signature) {
+    fail Refusal { reason: "{name} was cancelled {signature.describe()}" }
+  }
 }
 
 // By planned date, and then in the order of loading.
@@ -381,7 +410,8 @@ pub fn Project.check_known(self, name: Name) {
 
 // The name has to be that of a pour or of some work.
 pub fn Project.describe(self, name: Name) -> Text {
-  if @pours.get(name) is some(pour) { pour.describe() } else { @work[name].describe() }
+  if @pours.get(name) is some(pour) { return pour.describe() }
+  @work[name].describe(is_cancelled: @cancelled.has(name))
 }
 
 pub fn Project.carried_by(self, support: Name) -> [Name] { @carries.get(support) else [] }

@@ -50,8 +50,15 @@ pub fn Pour.test_date(self, age: Age) -> time.Date {
 // Something that's planned, such as striking formwork or a later pour.
 pub data Work { planned: time.Date, description: Text, is_done: Bool }
 
-pub fn Work.describe(self) -> Text {
-  state: Text = if @is_done { "done" } else { "planned for {@planned}" }
+pub fn Work.describe(self, is_cancelled: Bool) -> Text {
+  state: Text = if is_cancelled {
+    "cancelled"
+  } else if @is_done {
+    "done"
+  } else {
+    "planned for {@planned}"
+  }
+
   if @description.is_empty() { state } else { "{@description}, {state}" }
 }
 
