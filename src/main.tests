@@ -1524,3 +1524,50 @@ test "whatever fails, work is cancelled and loses its links together" with scena
     check_all_or_nothing("cancel PLINTH --by Bo --reason cut --today 2027-01-09")
   })
 }
+
+test "no sheet can name cancelled work" with scenarios {
+  with_plant_room(() => {
+    expect cancel_work("PLINTH").exit_code == 0
+    before = read_file("concrete.json")
+    work = "work,planned,description,done\nPUMP,2027-01-15,Pump set,"
+    pours = "{pour_columns}\nP3,C30,2027-01-09,,3A"
+    supports = "{support_columns}\nRAFT,TANK,"
+    sheets: List<(Str, Str, Str)> = [
+      ("work", work, "PLINTH,2027-01-12,Plant plinth,"),
+      ("work", work, "plinth,2027-01-08,,yes"),
+      ("pours", pours, "PLINTH,C30,2027-01-09,,4A"),
+      ("pours --amend", pours, "PLINTH,C30,2027-01-09,,4A"),
+      ("supports", supports, "PLINTH,PUMP,"),
+      ("supports", supports, "SLAB-1,PLINTH,15"),
+      ("supports", supports, "SHED,PLINTH,"),
+    ]
+
+    for (kind, start, row) in sheets {
+      expect load_on_january_9(kind, [start, row])
+        == refusal(["line 3: {was_cancelled}", "nothing was loaded"])
+    }
+
+    expect load_on_january_9("work", [work, "PLINTH\u{ad},2027-01-12,,"]).stderr
+      .contains("looks like PLINTH")
+    expect read_file("concrete.json") == before
+  })
+}
+
+test "a cancellation and another command on the same work act as if they took turns"
+    with scenarios {
+  with_plant_room(() => {
+    write_file("link.csv", "{support_columns}\nSTRIKE-1,TANK,")
+    write_file("pour.csv", "{pour_columns}\nSTRIKE-1,C30,2027-01-09,,3A")
+    other = each(
+      "load supports link.csv",
+      "load pours pour.csv",
+      "permit STRIKE-1 --by Cy",
+      "cancel STRIKE-1 --by Cy --reason moved",
+    )
+
+    check_concurrent(
+      "cancel STRIKE-1 --by Bo --reason cut --today 2027-01-09",
+      "{other} --today 2027-01-09",
+    )
+  })
+}

@@ -88,6 +88,7 @@ pub fn Project.add_pour(
   today: time.Date,
   may_amend: Bool = false,
 ) {
+  @check_not_cancelled(name)
   var earlier_samples = List<Name>()
   if @pours.get(name) is some(known) {
     if known == pour { return }
@@ -306,7 +307,10 @@ pub fn Project.undecided(self, pour: Name) -> [Event] {
 }
 
 // Plans change, so this replaces any earlier plan for the same work.
-pub fn Project.set_work(edit self, name: Name, work: Work) { @work[name] = work }
+pub fn Project.set_work(edit self, name: Name, work: Work) {
+  @check_not_cancelled(name)
+  @work[name] = work
+}
 
 // Work stays upcoming after its planned date. It ends when it's marked as done or cancelled, or
 // when a pour of the same name is loaded.
@@ -368,6 +372,8 @@ pub fn Project.withdraw_permit(edit self, work: Name, withdrawal: Withdrawal) {
 pub fn Project.add_support(edit self, support: Name, above: Name, need: Reading? = none) {
   claim if succeeds { @carried_by(support).has(above) }
 
+  @check_not_cancelled(support)
+  @check_not_cancelled(above)
   @check_known(support)
   @check_known(above)
   @carries.get_or_insert(support, []).push_unique(above)

@@ -127,6 +127,7 @@ fn is_consistent(project: Project) -> Bool {
     and project.permits.all((name, events) => {
       project.work.has(name) and events.all(event => names_known(project, event))
     })
+    and cancellations_agree(project)
     and structure.find_circle(project) is none
 }
 
@@ -153,6 +154,18 @@ fn needs_agree(project: Project) -> Bool {
   }
 
   linked == project.needs.size
+}
+
+// Only work that was never done or poured is cancelled, and it has no links.
+fn cancellations_agree(project: Project) -> Bool {
+  if project.cancelled.is_empty() { return true }
+  for name, _ in project.cancelled {
+    if project.work.get(name)?.is_done != false or project.pours.has(name) { return false }
+  }
+
+  project.carries.all((support, carried) => {
+    not project.cancelled.has(support) and carried.all(above => not project.cancelled.has(above))
+  })
 }
 
 fn names_known(project: Project, event: PermitEvent) -> Bool {

@@ -16,6 +16,8 @@ fn saved_site() -> Text {
   covers = Set.of([Reason.under_need("P3", none, 20), :likely_short("P3")])
   site.add_permit("DECK", Permit { signer: :engineer("Ada", "props"), date: today, covers })
   site.withdraw_permit("DECK", Withdrawal { date: today, cause: :failed("P3") })
+  site.set_work("SHED", Work { planned: day(50), description: "", is_done: false })
+  _ = site.cancel("SHED", signed)
   expect decode(encode(site)) == site
   encode(site).utf8_lossy()
 }
@@ -26,7 +28,7 @@ fn is_refused(saved: Str) -> Bool {
 }
 
 test "a name that's changed in any one place is noticed" {
-  name = each("C30", "P1", "P2", "P3", "P1A", "P1B", "P1C", "P2A", "P2C", "DECK")
+  name = each("C30", "P1", "P2", "P3", "P1A", "P1B", "P1C", "P2A", "P2C", "DECK", "SHED")
   parts = saved_site().split_text("\"{name}\"").map(part => copy part)
   expect parts.size > 2
   for at in 1..parts.size {
@@ -45,6 +47,17 @@ test "a sample can't be given a second result, a second test or no place in its 
   (before, some(after)) = saved_site().cut_text(place) else panic("the file has that field")
   expect not is_refused("{before}{place}{after}")
   expect is_refused("{before}{place}{added}{after}")
+}
+
+test "cancelled work can't have a link, or be done or poured" {
+  (text, replacement) = each(
+    (`"carries": {`, `"carries": {"SHED": ["DECK"],`),
+    (`"carries": {`, `"carries": {"DECK": ["SHED"],`),
+    (`"is_done": false`, `"is_done": true`),
+    (`"SHED"`, `"P2"`),
+  )
+
+  expect is_refused(saved_site().replace(text, replacement))
 }
 
 type Few = Int where 0 <= it < 4
