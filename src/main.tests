@@ -1563,11 +1563,43 @@ test "a cancellation and another command on the same work act as if they took tu
       "load pours pour.csv",
       "permit STRIKE-1 --by Cy",
       "cancel STRIKE-1 --by Cy --reason moved",
+      "decide rejected SLAB-1 --engineer Ada --reason cracks",
     )
 
     check_concurrent(
       "cancel STRIKE-1 --by Bo --reason cut --today 2027-01-09",
       "{other} --today 2027-01-09",
     )
+  })
+}
+
+test "cancelling is no way around a flag" with scenarios {
+  with_plant_room(() => {
+    expect on_january_9("decide rejected SLAB-1 --engineer Ada --reason cracks").exit_code == 0
+
+    // PUMP would still be held by RAFT, but a decision on RAFT alone would then free it.
+    if each(false, true) {
+      expect on_january_9("decide rejected RAFT --engineer Ada --reason cracks").exit_code == 0
+    }
+
+    before = read_file("concrete.json")
+    expect cancel_work("PLINTH") == refusal([
+      "SLAB-1 is flagged, and holds PUMP only through PLINTH, so PLINTH stays until an engineer decides",
+      "nothing was recorded",
+    ])
+    expect read_file("concrete.json") == before
+
+    expect on_january_9("decide repaired SLAB-1 --engineer Ada --reason grout").exit_code == 0
+    expect cancel_work("PLINTH") == CommandResult { stdout: plinth_cancelled }
+  })
+}
+
+test "held work can be cancelled if that frees nothing else" with scenarios {
+  with_plant_room(() => {
+    expect on_january_9("decide rejected SLAB-1 --engineer Ada --reason cracks").exit_code == 0
+    expect cancel_work("PUMP") == CommandResult { stdout: "Cancelled PUMP.\n" }
+    expect cancel_work("PLINTH").stdout
+      == "Cancelled PLINTH.\nTANK no longer rests directly on PLINTH.\n"
+    expect state_on("2027-01-09", "TANK") == "HELD"
   })
 }

@@ -325,6 +325,12 @@ pub fn Project.is_upcoming(self, name: Name) -> Bool {
 // name.
 pub fn Project.cancel(edit self, work: Name, signature: Signature) -> List<Name> {
   @check_upcoming(work)
+  if structure.held_only_through(self, work) is some((pour, above)) {
+    fail Refusal {
+      reason: "{pour} is flagged, and holds {above} only through {work}, "
+        + "so {work} stays until an engineer decides",
+    }
+  }
 
   carried = @carried_by(work).sorted()
   @cancelled[work] = signature

@@ -51,6 +51,25 @@ pub fn held(project: Project) -> Set<Name> {
   resting_on(project, flagged_pours(project))
 }
 
+// Returns a flagged pour, and something that rests on it only by way of `work`, if there's any.
+pub fn held_only_through(project: Project, work: Name) -> (Name, Name)? {
+  // What still rests on the nearest flagged pours rests on those below them too.
+  supports = direct_supports(project)
+  near = graph.reachable(supports.get(work) else [], name => {
+    if project.is_flagged(name) { [] } else { copy (supports.get(name) else []) }
+  })
+
+  for pour in near {
+    if not project.is_flagged(pour) { continue }
+    around = graph.reachable([pour], name => project.carried_by(name).filter(each => each != work))
+    if project.carried_by(work).first_where(each => not around.has(each)) is some(above) {
+      return (pour, above)
+    }
+  }
+
+  none
+}
+
 // For all that rests on any of `bases`, returns the first `limit` of them that it rests on. The
 // limit keeps the work linear in a tall building with many failures.
 pub fn bases_below(project: Project, bases: [Name], limit: Size) -> Map<Name, List<Name>> {
