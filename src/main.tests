@@ -1362,7 +1362,7 @@ fn pick(edit rng: random.Rng, words: Str) -> Text {
 fn random_command(edit rng: random.Rng, work: Str, date: time.Date) -> Text {
   pour = pick(edit rng, "RAFT COL-G PAD CORE-1 SLAB-1")
   sample = pick(edit rng, "1A 3A 4E 4A 5E 5A 5X 5Y 5Z")
-  (kind, sheet): (Str, Text) = match rng.below(13) {
+  (kind, sheet): (Str, Text) = match rng.below(14) {
     0 | 1 => return "permit {work} --by Bo"
     2..=5 => return "permit {work} --engineer Ada --reason props"
     6 => return "void {sample} --by Bo --reason odd"
@@ -1370,6 +1370,7 @@ fn random_command(edit rng: random.Rng, work: Str, date: time.Date) -> Text {
     8 => return "unlink {pour} {work}"
     9 => ("supports", "{support_columns}\n{pour},{work},{pick(edit rng, "0 20 25")}")
     10 => ("work", "work,planned,done\n{work},2027-01-12,{pick(edit rng, "yes no")}")
+    11 => return "cancel {work} --by Bo --reason cut"
     else => ("results", "{result_columns}\n{sample},{date},{pick(edit rng, "19 23 38")}")
   }
 

@@ -1,7 +1,8 @@
-// Compares what `ready` prints with a slow, plain model of the rules in NOTES.md.
+// Compares `ready` and `cancel` with a slow, plain model of the rules in NOTES.md.
 import random
 import ./failures
 import ./listings
+import ./project { Refusal }
 import ./records { LabResult, Verdict, Work }
 import ./site { day, pour_on, signed, site_with, today }
 import ./strength { Reading }
@@ -30,7 +31,9 @@ fn model_shown(site: Project, name: Name) -> Reading? {
 }
 
 fn is_to_do(site: Project, name: Name) -> Bool {
-  site.work.get(name)?.is_done == false and not site.pours.has(name)
+  site.work.get(name)?.is_done == false
+    and not site.pours.has(name)
+    and not site.cancelled.has(name)
 }
 
 // The ticket's five kinds of reason, by their numbers there.
@@ -144,6 +147,58 @@ test "ready matches the model on any site" (seed: u64) {
     site = random_site(edit rng)
     for now in 28..=33 {
       expect listings.ready(site, day(now), 7) == model_ready(site, now)
+    }
+  }
+}
+
+// Each link, with its need.
+fn links_of(site: Project) -> Map<Link, Reading?> {
+  var links = Map<Link, Reading?>()
+  for support, carried in site.carries {
+    for above in carried {
+      link = Link { support, above }
+      links[link] = site.needs.get(link)
+    }
+  }
+
+  links
+}
+
+fn is_below_without(site: Project, work: Name, base: Name, top: Name) -> Bool {
+  site.carried_by(base).any(above => {
+    above != work and (above == top or is_below_without(site, work, above, top))
+  })
+}
+
+fn may_cancel(site: Project, work: Name) -> Bool {
+  is_to_do(site, work) and names.filter(name => site.is_flagged(name)).all(pour => {
+    names.all(top => {
+      top == work or is_below(site, pour, top) == is_below_without(site, work, pour, top)
+    })
+  })
+}
+
+test "cancelling matches the model on any site" (seed: u64) {
+  var rng = random.new(seed)
+  for _ in 0..10 {
+    var site = random_site(edit rng)
+    for _ in 0..6 {
+      work = names[rng.below(names.size)]
+      was = copy site
+      if not may_cancel(site, work) {
+        expect site.cancel(work, signed) fails Refusal { .. }
+        expect site == was
+        continue
+      }
+
+      expect site.cancel(work, signed)
+        == names.sorted().filter(name => was.carried_by(work).has(name))
+      var links = links_of(was)
+      links.retain((link, _) => link.support != work and link.above != work)
+      expect links_of(site) == links and site.needs.all((link, _) => links.has(link))
+
+      listing = listings.ready(site, day(33), 7)
+      expect listing == model_ready(site, 33) and not listing.contains("{work} ")
     }
   }
 }

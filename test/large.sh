@@ -82,3 +82,11 @@ concrete decide rejected P2 --engineer Ada --reason cracked > out
 expect_count 3 'Permit withdrawn'
 concrete ready --days 400 > out
 expect_count 2000 ': HELD'
+
+# W1 is held by P2, at the foot of the stack, and carries the other 1,999 pieces of work.
+{ echo support,carries; seq -f 'W1,W%g' 2 2000; } > supports.csv
+concrete load supports supports.csv
+concrete cancel W1 --by Bo --reason cut > out
+expect_count 1999 'no longer rests directly on W1\.'
+concrete ready --days 400 > out
+expect_count 1999 ': HELD'
