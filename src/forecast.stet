@@ -35,13 +35,20 @@ fn Forecast.new(early: Strength, is_on_time: Bool, gain: Gain) -> Forecast {
 
 // Flagged pours get no warning, since they're past being warned of.
 pub fn warnings(project: Project) -> Map<Name, Warning> {
+  claim every name, _ in result { project.pours.has(name) }
+
   var found = Map<Name, Warning>()
   for name, mix in project.mixes {
+    invariant every each, _ in found { project.pours.has(each) }
+
     usual = gain.usual(project, name)
 
     // Pours that nothing is known of yet are left out, so that they don't delay a warning.
     var series = List<Entry>()
     for pour in averages.in_pouring_order(project, name) {
+      invariant every each, _ in found { project.pours.has(each) }
+      invariant every entry in series { project.pours.has(entry.pour) }
+
       forecast = of_pour(project, project.pours[pour], usual.gain)
       if forecast is some(low) and low.strength < mix.min_result {
         found[pour] = Warning { low_forecast: low }
@@ -64,6 +71,10 @@ pub fn warnings(project: Project) -> Map<Name, Warning> {
 }
 
 fn warn_of_averages(edit found: Map<Name, Warning>, project: Project, series: [Entry], mix: Mix) {
+  claim every name, _ in found {
+    (old found).has(name) or any entry in series { entry.pour == name }
+  }
+
   // A new mix is warned of before it has enough pours for a full average.
   length = min(mix.average_of, series.size)
   for end in length..=series.size {

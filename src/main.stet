@@ -32,6 +32,9 @@ claim never uses Project.add_failure except [failures.record]
 claim never uses Project.add_permit except [permits.grant]
 claim never uses permits.grant except [permit]
 
+// Only the `cancel` command cancels work.
+claim never uses Project.cancel except [cancel]
+
 // Follows concrete pours through their strength tests.
 data Options {
   project: cli.File?,  // the project's file, if it isn't concrete.json

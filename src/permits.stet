@@ -18,6 +18,8 @@ pub fn grant(edit project: Project, work: Name, signer: Signer, today: time.Date
       and project.last_permit(work) == result
   }
 
+  claim if succeeds { not project.cancelled.has(work) }
+
   project.check_upcoming(work)
 
   found = readiness.assess(project, today, [work])[work]
@@ -80,6 +82,7 @@ pub fn withdraw_lapsed(edit project: Project, today: time.Date) -> List<Name> {
 
   for work, found in assessed {
     invariant rules.revives_no_permit(old project, project)
+    invariant every each: Name { project.is_upcoming(each) == (old project).is_upcoming(each) }
     invariant every done, each in assessed {
       _rest.has(done) or each.state == :permitted or project.last_permit(done) is none
     }
@@ -89,6 +92,10 @@ pub fn withdraw_lapsed(edit project: Project, today: time.Date) -> List<Name> {
       else panic("a permit stands until its work has a reason that it doesn't cover")
     project.withdraw_permit(work, Withdrawal { date: today, cause })
     withdrawn.push(work)
+  }
+
+  prove every work in structure.held(old project) {
+    if signed_for.has(work) { project.last_permit(work) is none }
   }
 
   withdrawn

@@ -48,6 +48,12 @@ pub type Project {
   claim every method except [add_permit] { rules.revives_no_permit(old self, self) }
   claim every method { rules.keeps_permits(old self, self) }
 
+  // **Cancelled work never comes back,** as upcoming work, as a pour or in a link.
+  claim every method { rules.keeps_cancelled(old self, self) }
+  claim every method {
+    every work, _ in old @cancelled { not @is_upcoming(work) }
+  }
+
   // Nothing but `remove_support` and `cancel` takes a link away.
   claim every method except [remove_support, cancel] {
     every support, carried in old @carries {
@@ -324,6 +330,43 @@ pub fn Project.is_upcoming(self, name: Name) -> Bool {
 // The work stays on record, with its permits, but loses its links. Returns what it carried, by
 // name.
 pub fn Project.cancel(edit self, work: Name, signature: Signature) -> List<Name> {
+  claim if fails { identical(self, old self) }
+  claim if succeeds {
+    (old self).is_upcoming(work) and @cancelled.get(work) == signature
+  }
+
+  claim every other: Name {
+    other == work or @is_upcoming(other) == (old self).is_upcoming(other)
+  }
+
+  // **It takes away the work's own links and needs, and no others.** It adds none.
+  claim if succeeds {
+    every below: Name, above: Name {
+      @carried_by(below).has(above)
+        == ((old self).carried_by(below).has(above) and below != work and above != work)
+    }
+  }
+
+  claim if succeeds {
+    every link: Link {
+      @needs.get(link)
+        == if link.support == work or link.above == work { none } else { (old @needs).get(link) }
+    }
+  }
+
+  // This is no way around a flag. All else that rested on a flagged pour still does.
+  claim every pour: Name {
+    if succeeds and @is_flagged(pour) and pour != work {
+      every other in structure.resting_on(old self, [pour]) {
+        other == work or other == pour or structure.resting_on(self, [pour]).has(other)
+      }
+    }
+  } by {
+    prove if succeeds and pour != work {
+      structure.encloses(old self, work, pour, structure.resting_on(self, [pour]))
+    }
+  }
+
   @check_upcoming(work)
   if structure.held_only_through(self, work) is some((pour, above)) {
     fail Refusal {
@@ -335,7 +378,17 @@ pub fn Project.cancel(edit self, work: Name, signature: Signature) -> List<Name>
   carried = @carried_by(work).sorted()
   @cancelled[work] = signature
   @carries.retain((support, _) => support != work)
-  for _, edit others in @carries { others.retain(above => above != work) }
+  for _, edit others in @carries {
+    invariant every below: Name, above: Name {
+      @carried_by(below).has(above)
+        == ((old self).carried_by(below).has(above)
+          and below != work
+          and (above != work or _rest.has(below)))
+    }
+
+    others.retain(above => above != work)
+  }
+
   @needs.retain((link, _) => link.support != work and link.above != work)
   carried
 }
@@ -354,6 +407,8 @@ fn Project.check_not_cancelled(self, name: Name) {
 
 // By planned date, and then in the order of loading.
 pub fn Project.upcoming(self) -> List<Name> {
+  claim every name in result { not @cancelled.has(name) }
+
   @work.keys().filter(name => @is_upcoming(name)).sorted_by(name => @work[name].planned)
 }
 

@@ -34,6 +34,13 @@ spec fn lists_needs(project: Project, above: Name, reasons: [Reason]) -> Bool {
   }
 }
 
+// No reason names cancelled work, in a project whose records agree.
+spec fn leaves_out_cancelled(project: Project, reasons: [Reason]) -> Bool {
+  if rules.is_clear_of_cancelled(project) {
+    every reason in reasons { not project.cancelled.has(reason.subject()) }
+  }
+}
+
 spec fn is_earned(project: Project, work: Name, found: Readiness) -> Bool {
   match found.state {
     :ready => found.reasons.size == 0
@@ -58,6 +65,9 @@ pub fn assess(project: Project, today: time.Date, work: [Name]) -> Map<Name, Rea
 
   claim every name, found in result { is_earned(project, name, found) }
 
+  // **Nothing waits for cancelled work.**
+  claim every _, found in result { leaves_out_cancelled(project, found.reasons) }
+
   held = structure.held(project)
   supports = structure.direct_supports(project)
   statuses = acceptance.statuses(project)
@@ -67,9 +77,14 @@ pub fn assess(project: Project, today: time.Date, work: [Name]) -> Map<Name, Rea
   overdue =
     project.pours.keys().filter(name => is_overdue(project, project.pours[name], today)).sorted()
 
+  prove every name: Name {
+    if failed.has(name) or doubtful.has(name) or overdue.has(name) { project.pours.has(name) }
+  }
+
   Map.of(work, name => {
     if held.has(name) {
       reasons = stack.under(name, failed).map(pour => Reason.failed(pour))
+      prove leaves_out_cancelled(project, reasons)
       return (name, Readiness { state: :held, reasons })
     }
 
@@ -82,6 +97,7 @@ pub fn assess(project: Project, today: time.Date, work: [Name]) -> Map<Name, Rea
       overdue: stack.under(name, overdue),
     )
 
+    prove leaves_out_cancelled(project, reasons)
     (name, Readiness { state: unheld_state(project, name, reasons), reasons })
   })
 }
@@ -123,6 +139,11 @@ fn reasons_to_wait(
   }
 
   claim lists_needs(project, above, result)
+  claim every reason in result {
+    supports.has(reason.subject())
+      or doubtful.has(reason.subject())
+      or overdue.has(reason.subject())
+  }
 
   direct =
     supports.sorted().filter_map(support => link_reason(project, statuses, Link { support, above }))
@@ -137,7 +158,7 @@ fn reasons_to_wait(
 
 // Each link gives one reason at most.
 fn link_reason(project: Project, statuses: Map<Name, Status>, link: Link) -> Reason? {
-  claim if result is some(:under_need(name, _, _)) { name == link.support }
+  claim if result is some(reason) { reason.subject() == link.support }
   claim (result is some(:under_need(_, _, _))) == waits_for_need(project, link)
 
   support = link.support

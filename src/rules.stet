@@ -248,6 +248,20 @@ pub spec fn revives_no_permit(was: Project, now: Project) -> Bool {
   }
 }
 
+// No cancelled work is a pour, or has a link below or above it.
+pub spec fn is_clear_of_cancelled(project: Project) -> Bool {
+  every work, _ in project.cancelled {
+    not project.pours.has(work) and every other: Name {
+      not project.carried_by(work).has(other) and not project.carried_by(other).has(work)
+    }
+  }
+}
+
+pub spec fn keeps_cancelled(was: Project, now: Project) -> Bool {
+  (every work, signature in was.cancelled { now.cancelled.get(work) == signature })
+    and if is_clear_of_cancelled(was) { is_clear_of_cancelled(now) }
+}
+
 pub spec fn keeps_results(was: Project, now: Project) -> Bool {
   every sample, recorded in was.results { now.results.get(sample) == recorded }
 }
@@ -277,4 +291,5 @@ pub spec fn keeps_records(was: Project, now: Project) -> Bool {
     and keeps_history(was, now)
     and keeps_judged(was, now)
     and keeps_permits(was, now)
+    and keeps_cancelled(was, now)
 }

@@ -84,6 +84,7 @@ fn has_unannounced_void(written: Project, project: Project, name: Name) -> Bool 
 fn encode(project: Project) -> List<u8> {
   // **The limits are applied before each save.**
   proved require rules.are_limits_applied(project)
+  proved require rules.is_clear_of_cancelled(project)
 
   "{json.pretty(json.encode(project))}\n".into_bytes()
 }
@@ -91,6 +92,7 @@ fn encode(project: Project) -> List<u8> {
 fn decode(saved: [u8]) -> Project {
   // **The limits are applied to all that's read,** whoever wrote the file.
   claim if succeeds { rules.are_limits_applied(result) }
+  claim if succeeds { rules.is_clear_of_cancelled(result) }
 
   judged(parse(saved))
 }
@@ -104,6 +106,8 @@ fn judged(written: Project) -> Project {
 }
 
 fn parse(saved: [u8]) -> Project {
+  claim if succeeds { rules.is_clear_of_cancelled(result) }
+
   written = json.decode_saved<Project>(saved) catch e { fail Unusable.damaged("{e}") }
   if not is_consistent(written) {
     fail Unusable.damaged("its records don't agree with each other")
@@ -158,6 +162,8 @@ fn needs_agree(project: Project) -> Bool {
 
 // Only work that was never done or poured is cancelled, and it has no links.
 fn cancellations_agree(project: Project) -> Bool {
+  claim if result { rules.is_clear_of_cancelled(project) }
+
   if project.cancelled.is_empty() { return true }
   for name, _ in project.cancelled {
     if project.work.get(name)?.is_done != false or project.pours.has(name) { return false }

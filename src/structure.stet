@@ -1,4 +1,6 @@
 // Follows what supports what.
+part proofs/structure
+
 import graph
 import ./name { Name }
 import ./project { Project }
@@ -17,6 +19,8 @@ pub fn resting_on(project: Project, bases: [Name]) -> Set<Name> {
     (any base in bases { project.carried_by(base).has(above) })
       or any below in result { project.carried_by(below).has(above) }
   }
+
+  claim is_found_from(project, bases, result.keys())
 
   graph.reachable(
     bases.flat_map(base => copy project.carried_by(base)),
@@ -53,6 +57,14 @@ pub fn held(project: Project) -> Set<Name> {
 
 // Returns a flagged pour, and something that rests on it only by way of `work`, if there's any.
 pub fn held_only_through(project: Project, work: Name) -> (Name, Name)? {
+  claim if result is none {
+    every pour: Name, kept: Set<Name> {
+      if project.is_flagged(pour) and encloses(project, work, pour, kept) {
+        every name in resting_on(project, [pour]) { name == work or name == pour or kept.has(name) }
+      }
+    }
+  }
+
   // What still rests on the nearest flagged pours rests on those below them too.
   supports = direct_supports(project)
   near = graph.reachable(supports.get(work) else [], name => {
@@ -60,11 +72,35 @@ pub fn held_only_through(project: Project, work: Name) -> (Name, Name)? {
   })
 
   for pour in near {
+    invariant every done in near {
+      _rest.has(done) or not project.is_flagged(done) or has_way_around(project, work, done)
+    }
+
     if not project.is_flagged(pour) { continue }
     around = graph.reachable([pour], name => project.carried_by(name).filter(each => each != work))
     if project.carried_by(work).first_where(each => not around.has(each)) is some(above) {
       return (pour, above)
     }
+
+    prove every kept: Set<Name> {
+      if encloses(project, work, pour, kept) {
+        every name in around.keys() { name == pour or kept.has(name) }
+      }
+    } by {
+      stays_inside(
+        around.keys(),
+        (below, above) => project.carried_by(below).has(above) and above != work,
+        name => name == pour or kept.has(name),
+      )
+    }
+  }
+
+  prove every pour: Name, kept: Set<Name> {
+    if project.is_flagged(pour) and encloses(project, work, pour, kept) {
+      every name in resting_on(project, [pour]) { name == work or name == pour or kept.has(name) }
+    }
+  } by {
+    nearest_are_enough(project, work, near, pour, kept, resting_on(project, [pour]).keys())
   }
 
   none
@@ -141,6 +177,8 @@ pub fn Stack.new(project: Project) -> Stack {
 
 // Returns those of `bases` that `top` rests on, however far down, in the order given.
 pub fn Stack.under(self, top: Name, bases: [Name]) -> List<Name> {
+  claim every base in result { bases.has(base) }
+
   if bases.is_empty() { return [] }
 
   // allow(slow-guard): the list that's checked has one item.
