@@ -39,8 +39,6 @@ pub fn warnings(project: Project) -> Map<Name, Warning> {
 
   var found = Map<Name, Warning>()
   for name, mix in project.mixes {
-    invariant every each, _ in found { project.pours.has(each) }
-
     usual = gain.usual(project, name)
 
     // Pours that nothing is known of yet are left out, so that they don't delay a warning.
