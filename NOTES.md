@@ -37,7 +37,7 @@
 - A second, different result for a sample is refused, even after a void. If the first is wrong, void the sample, and an engineer decides.
 - An engineer can reject a pour at any time, even one that was released, but can accept or repair it only if it's flagged or has all its 28-day results. A released pour's strength stays in the averages.
 - A rejection keeps the pour flagged, with all that it supports, until a later decision releases it.
-- Names and dates on decisions and permits are taken as given.
+- Names and dates on decisions, permits and cancellations are taken as given.
 - A decision on a pour doesn't lift the hold from a failed pour below it.
 - Until three pours of a mix have had both tests, the starting gain counts as one more pour. Of two middle gains, the lower is used.
 - A 7-day sample from the wrong day teaches nothing about the gain, but is used for its pour's forecast if there's no other. The forecast then says so, and has no gain if any sample that it's made from was crushed after day 8. Samples that were crushed early keep the whole gain.
