@@ -1,7 +1,7 @@
 # Notes
 
 ## Open questions about the spec
-- **May held work be cancelled, if other work is held through it?** The ticket removes the links of any upcoming work, but SPEC.md keeps all that a failed pour supports flagged until an engineer decides. Where they clash, SPEC.md wins: `cancel` is refused if anything else would stop resting on a flagged pour. Other held work can be cancelled, so a whole stack can be dropped from the top down.
+None.
 
 ## Rules that must always hold
 1. A pour is never accepted on a prediction. The lab's 28-day results accept it, or an engineer does.
@@ -26,7 +26,7 @@
 - A pour's strength is the mean of its results that count. Every average, expected ones too, uses the exact mean of a pour's 28-day results. Figures are printed rounded down to 0.01. Gains and forecasts are worked out from the rounded strengths, and are rounded down themselves.
 - A result counts if it's from day 6 to 8, or day 26 to 30. The limit on single results applies to each 28-day sample, whenever it was crushed, and not to the pour's mean.
 - Averages are of pours' means, within one mix. A low average fails every pour in it, even one that's strong by itself, so the next few pours can still fail one that was accepted.
-- If a mix has too few pours for a full average, and they average under the limit, they're warned of and not accepted. They don't fail on it, so nothing is held.
+- If a mix has too few pours for a full average, and they average under the limit, they're all warned of, and the latest isn't accepted. An earlier one that was accepted stays so. They don't fail on it, so nothing is held.
 - Pours of one mix with the same date and time are in the order they were loaded. One with no time is the first of its day.
 - An average is judged only when every pour in it has all its 28-day results. A pour with no result that counts is flagged, and is left out of the averages.
 - A pour is accepted when its own results pass and so does the average that ends with it. For the first pours of a mix, the average of the pours so far will do, or else the first full one.
@@ -60,5 +60,6 @@
 - The command that causes a withdrawal records it. If time alone causes it, `ready` shows that at once, and the next command that saves records it, even one that cures the reason, marks the work as done or cancels it. Until then `show` doesn't list it.
 - A withdrawal is dated by the command that records it, and keeps the first reason that wasn't covered. It's announced unless that command permits the work again.
 - A permit isn't withdrawn once its work is done, poured or cancelled. If the work is marked as not done again, the permit is judged by the reasons that the work has then.
+- Held work can be cancelled if that frees nothing else from a flagged pour, so a whole stack can be dropped from the top down.
 - Cancelled work keeps its name for good, so no new work or pour can take it. A sample or a mix still can.
 - Cancelling cuts what the work carried off from all that was below it, so a pour there that's overdue or likely to fall short is no longer a reason to wait, unless another link leads to it.

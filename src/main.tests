@@ -767,6 +767,17 @@ test "a decision covers a result that an earlier version voided" with scenarios 
   })
 }
 
+test "a mix's first pour stays accepted, with a warning, if the second pulls their average down"
+    with scenarios {
+  with_pours(() => {
+    rows = [result_columns, "1C,2027-03-29,31", "2C,2027-03-30,27"]
+    expect load_sheet("results", rows).stdout == "Loaded 2 rows.\n"
+    (first, second) = (run_command("show P1").stdout, run_command("show P2").stdout)
+    expect first.contains("Status: accepted") and not second.contains("Status: accepted")
+    expect first.contains("Warning:") and second.contains("Warning:")
+  })
+}
+
 test "a late 7-day sample doesn't hide a weak pour" with scenarios {
   with_pours(() => {
     tested = each("2027-03-10", "2027-03-27")
