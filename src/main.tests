@@ -1615,3 +1615,11 @@ test "held work can be cancelled if that frees nothing else" with scenarios {
     expect state_on("2027-01-09", "TANK") == "HELD"
   })
 }
+
+test "a load names the columns that it ignored, and doesn't guess at them" with scenarios {
+  with_columns_planned(() => {
+    expect load_sheet("supports", ["Support,carries,need, Drawing ,", "P1,W1,40,S-101,"])
+      == CommandResult { stdout: "Loaded 1 row.\nIgnored columns: need, Drawing.\n" }
+    expect not run_command("show W1").stdout.contains("Needs")
+  })
+}
