@@ -1623,3 +1623,69 @@ test "a load names the columns that it ignored, and doesn't guess at them" with 
     expect not run_command("show W1").stdout.contains("Needs")
   })
 }
+
+data Column { heading: Text, cell: Text }
+
+// A sheet of one row that `with_columns_planned` can load, with every column that README.md lists.
+fn full_sheet(kind: sheets.Kind) -> List<Column> {
+  (headings, row): (Text, Str) = match kind {
+    :mixes => (mix_columns, "C40,36,40,3,1.3")
+    :pours => ("{extra_columns},time,location", "P2,C30,2027-03-02,2A,2C,2X,08:00,Core")
+    :results => (result_columns, "1E,2027-03-08,24")
+    :work => ("work,planned,description,done", "W2,2027-06-03,Wall,yes")
+    :supports => (support_columns, "P1,W1,40")
+  }
+
+  cells = row.split(',').list()
+  List.filled_by(cells.size, at => Column {
+    heading: headings.split(',').list()[at],
+    cell: cells[at],
+  })
+}
+
+fn lines_of(columns: [Column]) -> List<Text> {
+  [columns.map(each => each.heading).join(","), columns.map(each => each.cell).join(",")]
+}
+
+// Returns how the load ends and what it saves, and then puts the project back.
+fn try_sheet(kind: sheets.Kind, lines: [Text]) -> (CommandResult, Text?) {
+  before = read_file("concrete.json") else panic("the project was saved")
+  answer = load_sheet(kind.name, lines.map(line => line[..]))
+  saved = read_file("concrete.json")
+  write_file("concrete.json", before)
+  (answer, saved)
+}
+
+test "each column of any sheet is read, or named as ignored, or has no heading" (
+  kind: sheets.Kind,
+  seed: u64,
+) with scenarios {
+  with_columns_planned(() => {
+    var rng = random.new(seed), columns = full_sheet(kind)
+    known = columns.map(each => each.heading)
+    for edit column in columns {
+      is_optional = "time location samples_extra description done needs".words().has(column.heading)
+      if is_optional and rng.below(2) == 0 { column.heading += pick(edit rng, "s _ \u{e9}") }
+    }
+
+    // Another kind's columns are unknown here.
+    for other in full_sheet(sheets.Kind.all[rng.below(5)]) {
+      if not known.has(other.heading) and rng.below(2) == 0 { columns.push(other) }
+    }
+
+    for _ in 0..rng.below(3) { columns.push(Column { heading: "", cell: "note" }) }
+    rng.shuffle(edit columns)
+    used = columns.filter(each => known.has(each.heading))
+    var ignored = List<Text>()
+    for at, edit column in columns {
+      written: Text = if rng.below(2) == 0 { column.heading.upper_ascii() } else { column.heading }
+      if written != "" and not known.has(column.heading) { ignored.push(written) }
+      column.heading = if rng.below(2) == 0 { written } else { "{" ".repeat(at)}{written}\t" }
+    }
+
+    line: Text = if ignored.is_empty() { "" } else { "Ignored columns: {ignored.join(", ")}.\n" }
+    (answer, saved) = try_sheet(kind, lines_of(columns))
+    expect answer == CommandResult { stdout: "Loaded 1 row.\n{line}" }
+    expect saved == try_sheet(kind, lines_of(used)).1
+  })
+}
