@@ -144,14 +144,19 @@ fn run(options: Options) -> Text {
 
 fn load(path: Path, request: Load, today: time.Date) -> Text {
   text = io.read_text(request.sheet.path())
-  var rows = 0
+  var loaded = sheets.Loaded {}
 
   // A project begins with its mixes. For any other sheet, a missing file means a wrong folder.
   consequences = store.change(path, today, may_create: request.kind is :mixes, (edit project) => {
-    rows = sheets.load(edit project, request.kind, text, today, request.amend)
+    loaded = sheets.load(edit project, request.kind, text, today, request.amend)
   })
 
-  "Loaded {rows.with_noun("row", "rows")}.\n{announce(consequences)}"
+  var output = "Loaded {loaded.rows.with_noun("row", "rows")}.\n"
+  if not loaded.ignored_columns.is_empty() {
+    output += "Ignored columns: {printf.replace_control_chars(loaded.ignored_columns.join(", "))}.\n"
+  }
+
+  output + announce(consequences)
 }
 
 fn announce(consequences: store.Consequences) -> Text {

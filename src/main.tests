@@ -1624,6 +1624,16 @@ test "a load names the columns that it ignored, and doesn't guess at them" with 
   })
 }
 
+test "an ignored heading can't pass for a line of output, and a refusal names none" with scenarios {
+  with_columns_planned(() => {
+    columns: Str = "support,carries,\"Notes\nNewly FAILED\",\u{a0}"
+    expect load_sheet("supports", [columns]).stdout
+      == "Loaded 0 rows.\nIgnored columns: Notes\u{fffd}Newly FAILED.\n"
+    expect load_sheet("supports", [columns, "P1,W9,,"])
+      == refusal(["line 3: there's no pour or work W9", "nothing was loaded"])
+  })
+}
+
 data Column { heading: Text, cell: Text }
 
 // A sheet of one row that `with_columns_planned` can load, with every column that README.md lists.

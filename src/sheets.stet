@@ -1,6 +1,7 @@
 // Loads CSV sheets into a project.
 import csv
 import time
+import unicode
 import ./name { Name, list_of }
 import ./project { Project, Refusal }
 import ./records { LabResult, Link, Mix, Pour, PourCount, PourDate, StartingGain, Work }
@@ -13,6 +14,11 @@ pub type Kind = mixes | pours | results | work | supports
 
 // What's wrong with a sheet, with one problem for each bad row.
 pub data BadSheet { problems: List<Text> }
+
+pub data Loaded {
+  rows: Int = 0,
+  ignored_columns: List<Text> = [],  // as they were written, in the sheet's order
+}
 
 data MixRow is csv.Csv {
   mix: Name,
@@ -42,15 +48,14 @@ const optional_columns: [Str] = [
   "time", "location", "samples_extra", "description", "done", "needs",
 ]
 
-// Returns the number of rows. After a failure the project holds the good rows, and mustn't be
-// saved.
+// After a failure the project holds the good rows, and mustn't be saved.
 pub fn load(
   edit project: Project,
   kind: Kind,
   text: Str,
   today: time.Date,
   may_amend: Bool,
-) -> Int {
+) -> Loaded {
   claim rules.keeps_records(old project, project)
 
   var seen = Set<Name>(), names = spellings.of(project)
@@ -94,9 +99,9 @@ fn check_once(edit seen: Set<Name>, name: Name) {
   if not seen.add(name) { fail Refusal { reason: "{name} is on an earlier line too" } }
 }
 
-fn load_supports(edit project: Project, text: Str) -> Int {
+fn load_supports(edit project: Project, text: Str) -> Loaded {
   var needs = Map<Link, Reading>()
-  count = each_row<SupportRow>(text, row => {
+  loaded = each_row<SupportRow>(text, row => {
     link = Link { support: row.support, above: row.carries }
     if row.needs is some(need) and needs.get_or_insert(link, need) != need {
       fail Refusal {
@@ -111,7 +116,7 @@ fn load_supports(edit project: Project, text: Str) -> Int {
     fail BadSheet { problems: ["the supports go round in a circle: {list_of(circle)}"] }
   }
 
-  count
+  loaded
 }
 
 fn WorkRow.details(self) -> Work {
@@ -143,13 +148,14 @@ fn sample_names(cell: Str) -> List<Name> {
 }
 
 // Carries on past a bad row, so that the user can mend them all at once.
-fn each_row<Row: csv.Csv + Owned>(text: Str, add: fn(Row) fails Refusal) -> Int {
+fn each_row<Row: csv.Csv + Owned>(text: Str, add: fn(Row) fails Refusal) -> Loaded {
   options = csv.RecordOptions { trim_cells: true, allow_missing: optional_columns }
-  var problems = List<Text>(), count = 0
+  var problems = List<Text>(), loaded = Loaded {}
   {
-    var reader = open(text, csv.column_names<Row>())
+    var reader = csv.named_reader(text, ',')
+    loaded.ignored_columns = match_columns(edit reader, csv.column_names<Row>())
     while reader.next() {
-      count += 1
+      loaded.rows += 1
       add(reader.decode<Row>(options)) catch e {
         problems.push(match e {
           csv.RecordError(error) => "line {reader.line}: {error.column}: {error.message}"
@@ -162,17 +168,21 @@ fn each_row<Row: csv.Csv + Owned>(text: Str, add: fn(Row) fails Refusal) -> Int 
   }
 
   if not problems.is_empty() { fail BadSheet { problems } }
-  count
+  loaded
 }
 
-fn open(text: Str, columns: [Text]) -> csv.Reader {
-  var reader = csv.named_reader(text, ',')
-  reader.rename_columns(column => column.trim().lower_ascii())
+// Gives the reader's columns their usual names, and returns the headings that match none.
+fn match_columns(edit reader: csv.Reader, columns: [Text]) -> List<Text> {
+  unknown =
+    reader.names.filter(heading => not heading.is_blank() and not columns.has(column_of(heading)))
+  reader.rename_columns(heading => column_of(heading))
   missing =
     columns.filter(column => not reader.names.has(column) and not optional_columns.has(column))
   if not missing.is_empty() {
     fail BadSheet { problems: ["the first line lacks these columns: {missing.join(", ")}"] }
   }
 
-  reader
+  unknown.map(heading => copy unicode.trim(heading))
 }
+
+fn column_of(heading: Str) -> Text { heading.trim().lower_ascii() }
