@@ -1699,3 +1699,68 @@ test "each column of any sheet is read, or named as ignored, or has no heading" 
     expect saved == try_sheet(kind, lines_of(used)).1
   })
 }
+
+// W needs 20 from P, which has the extra samples X, Y and Z.
+fn with_need_of_20(results: [Str], scene: fn()) {
+  with_mix(() => {
+    expect load_on_january_9("pours", [extra_columns, "P,C30,2026-12-24,E,A,X Y Z"]).exit_code == 0
+    expect load_on_january_9("work", ["work,planned", "W,2027-01-10"]).exit_code == 0
+    expect load_supports(["P,W,20"]).exit_code == 0
+    expect load_on_january_9("results", [result_columns] + results).exit_code == 0
+    scene()
+  })
+}
+
+const w_is_ready: Str = "W (planned for 2027-01-10): READY\n"
+
+fn w_waits(shown: Str) -> Text {
+  "W (planned for 2027-01-10): WAIT\n  P has shown {shown}, and needs 20.00\n"
+}
+
+test "a void result counts against a need until there's a later test" with scenarios {
+  cases: List<(List<Str>, Text)> = [
+    (["X,2027-01-05,14", "Y,2027-01-05,21"], w_waits("14.00")),
+    (["X,2027-01-03,14", "Y,2027-01-05,21"], w_is_ready),
+    (["X,2027-01-05,14", "Y,2027-01-03,21"], w_waits("14.00")),
+    (["X,2027-01-05,30", "Y,2027-01-03,15"], w_waits("15.00")),
+    (["X,2027-01-05,30"], w_waits("nothing")),
+    (["E,2026-12-31,14", "Y,2026-12-31,21"], w_waits("14.00")),
+  ]
+
+  // The first result is the one that's voided.
+  (results, listing) = cases[each(0..cases.size)]
+  with_need_of_20(results, () => {
+    sample = results[0].cut(',').0
+    expect on_january_9("void {sample} --by Bo --reason chipped").stdout == "Voided {sample}.\n"
+    expect on_january_9("ready").stdout == listing
+  })
+}
+
+test "a void 28-day result doesn't count against a need" with scenarios {
+  with_columns_planned(() => {
+    expect load_supports(["P1,W1,30"]).exit_code == 0
+    rows = [result_columns, "1A,2027-03-29,27", "1B,2027-03-29,35"]
+    expect load_sheet("results", rows).exit_code == 0
+    expect void_sample("1A") == "Voided 1A.\n{p1_failed}"
+    expect decide_on("P1", "accepted").starts_with("Recorded")
+    expect state_on("2027-06-01", "W1") == "READY"
+  })
+}
+
+test "a permit that an earlier version gave past a void result doesn't stand" with scenarios {
+  with_need_of_20(["X,2027-01-05,14", "Y,2027-01-05,21"], () => {
+    write_as_earlier("voided", "\"X\": {old_signature}")
+    permit = `{"permitted": {"signer": {"inspector": "Bo"}, "date": "2027-01-08", "covers": []}}`
+    write_as_earlier("permits", "\"W\": [{permit}]")
+    expect on_january_9("ready").stdout == w_waits("14.00")
+    if each(false, true) {
+      expect load_on_january_9("results", [result_columns, "Z,2027-01-06,22"]).stdout
+        == "Loaded 1 row.\nPermit withdrawn: W.\n"
+      expect on_january_9("ready").stdout == w_is_ready
+    } else {
+      expect permit_by_inspector("W").exit_code == 1
+      expect permit_by_engineer("W").stdout
+        == "Permitted W.\n  This covers: P has shown 14.00, and needs 20.00\n"
+    }
+  })
+}
