@@ -181,6 +181,13 @@ fn Project.pour_of(self, sample: Name) -> Name {
 // A voided sample isn't waited for, and its result doesn't count toward any strength. The result
 // stays on record, and so does any failure that it caused.
 pub fn Project.void(edit self, sample: Name, signature: Signature) {
+  // **Voiding a 7-day or extra sample never meets a need that wasn't met.**
+  claim every link: Link {
+    if rules.is_under_need(old self, link) and not rules.is_final_of(self, link.support, sample) {
+      rules.is_under_need(self, link)
+    }
+  }
+
   _ = @pour_of(sample)
   if @voided.get(sample) is some(earlier) {
     fail Refusal { reason: "sample {sample} was already voided {earlier.describe()}" }

@@ -15,19 +15,16 @@ fn is_below(site: Project, base: Name, top: Name) -> Bool {
 }
 
 fn model_shown(site: Project, name: Name) -> Reading? {
-  var latest: LabResult? = none
-  for sample, lab in site.results {
-    if site.sampled_from[sample] != name or site.voided.has(sample) { continue }
-    if latest is some(best)
-        and (lab.tested < best.tested
-          or (lab.tested == best.tested and lab.strength > best.strength)) {
-      continue
-    }
-
-    latest = lab
+  own = site.results.keys().filter(sample => site.sampled_from[sample] == name)
+  days = own.filter(sample => not site.voided.has(sample)).map(each => site.results[each].tested)
+  latest = try days.max()
+  var strengths = List<Reading>()
+  for sample in own {
+    if site.voided.has(sample) and site.pours[name].final_samples.has(sample) { continue }
+    if site.results[sample].tested >= latest { strengths.push(site.results[sample].strength) }
   }
 
-  latest?.strength
+  strengths.min()
 }
 
 fn is_to_do(site: Project, name: Name) -> Bool {

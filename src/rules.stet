@@ -208,6 +208,10 @@ pub spec fn has_passing_average(project: Project, name: Name) -> Bool {
   }
 }
 
+pub spec fn is_final_of(project: Project, name: Name, sample: Name) -> Bool {
+  project.pours.get(name) is some(pour) and pour.final_samples.has(sample)
+}
+
 // The lab gave this result for one of the pour's samples, of any kind, that isn't void.
 pub spec fn is_trusted(project: Project, name: Name, lab: LabResult) -> Bool {
   project.pours.get(name) is some(pour) and any sample: Name {
