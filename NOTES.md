@@ -21,6 +21,7 @@ None.
 15. Cancelled work is never upcoming again, and nothing waits for it.
 16. Cancelling removes no link or need but that work's own.
 17. Cancelling frees nothing else from a flagged pour.
+18. Voiding a 7-day or extra sample never meets a need that wasn't met.
 
 ## Other rules that a user would notice
 - A pour's strength is the mean of its results that count. Every average, expected ones too, uses the exact mean of a pour's 28-day results. Figures are printed rounded down to 0.01. Gains and forecasts are worked out from the rounded strengths, and are rounded down themselves.
@@ -32,7 +33,7 @@ None.
 - A pour is accepted when its own results pass and so does the average that ends with it. For the first pours of a mix, the average of the pours so far will do, or else the first full one.
 - A failure stays on record even if a voided sample, or a pour that was loaded late, changes the average that caused it. One that goes away and then comes back is a new failure, and needs a new decision.
 - Earlier versions rounded each pour's strength before averaging. A failure that they recorded stays, with its figure, even if the exact average passes. It's no new failure or warning that the exact figure is 0.01 higher.
-- A void sample's result doesn't count toward any strength. A void 28-day sample that has a result is a failure of its pour, whichever came first and whenever it was crushed, even if the pour was released. A result that's under the limit has failed already, and doesn't fail twice. Voiding can't be undone.
+- A void sample's result doesn't count toward any strength, gain or forecast. A void 28-day sample that has a result is a failure of its pour, whichever came first and whenever it was crushed, even if the pour was released. A result that's under the limit has failed already, and doesn't fail twice. Voiding can't be undone.
 - A result that an earlier version voided flags its pour as soon as the file is read. The first command that saves announces it, unless it's a decision on that pour.
 - A second, different result for a sample is refused, even after a void. If the first is wrong, void the sample, and an engineer decides.
 - An engineer can reject a pour at any time, even one that was released, but can accept or repair it only if it's flagged or has all its 28-day results. A released pour's strength stays in the averages.
@@ -51,7 +52,7 @@ None.
 - Amendments are made a row at a time, so a sample has to leave one pour before it joins another. To swap two samples, first give one a temporary name.
 - Names ignore case, and have no spaces, commas or semicolons. A sample's name is unique in the project. A new name is refused if it differs from a recorded one only by invisible characters, or by how an accent was typed. Strengths are from 0 to 100,000, and a starting gain from 1 to 10.
 - Extra samples may be crushed on any day after the pour's, and are never due. They're among a pour's details, so a row that leaves them out differs from the recorded one. They're amended like 7-day samples, so none can be added to a pour that has a 28-day result.
-- A pour has shown the lowest result from its latest day of testing, among all its samples that aren't void, on time or not. Work that's done, and isn't a pour, has shown nothing.
+- Take the latest day on which a pour has a result that isn't void, on time or not. The pour has shown the lowest result from that day or later, counting void 7-day and extra results, but not void 28-day ones. If all its results are void, it has shown nothing. Permits from earlier versions are judged by this too. Work that's done, and isn't a pour, has shown nothing.
 - A link's need is replaced by a figure, left by a blank, and removed with the link. Two different figures for one link refuse the sheet.
 - Held work has one reason for each flagged pour below it, and no others. Other work waits for what's directly below it and is upcoming, or is under the link's need, or is a pour that's neither accepted nor released on a link with no need. It also waits for any pour below, however far, that's likely to fall short or still awaits a 28-day result after day 30.
 - A need applies even to a pour that's accepted or released. A need of 0 is always met, so its link doesn't wait for acceptance either.

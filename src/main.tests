@@ -1233,7 +1233,10 @@ test "a low result withdraws a permit, and voiding it doesn't bring that back" w
       """
 
     expect on_january_9("void 5X --by Bo --reason chipped").stdout == "Voided 5X.\n"
-    expect state_on("2027-01-09", "STRIKE-1") == "READY"
+    expect state_on("2027-01-09", "STRIKE-1") == "WAIT"
+    write_file("later.csv", "{result_columns}\n5Z,2027-01-10,23")
+    expect run_command("load results later.csv --today 2027-01-10").stdout == "Loaded 1 row.\n"
+    expect state_on("2027-01-10", "STRIKE-1") == "READY"
     expect run_command("permit STRIKE-1 --by Cy --today 2027-01-10").stdout
       == "Permitted STRIKE-1.\n"
     expect run_command("show STRIKE-1").stdout.ends_with("""

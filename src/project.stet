@@ -239,8 +239,9 @@ fn Project.counted_result(self, pour: Pour, age: Age, sample: Name) -> Strength?
   if pour.is_on_time(age, lab) and not @voided.has(sample) { lab.strength } else { none }
 }
 
-// The lowest result from the latest day of testing, among all the samples that aren't void. Work
-// that isn't a pour shows nothing.
+// The lowest result from the latest day that has one that isn't void, or from any later day. Void
+// 7-day and extra results are among them, so voiding one can't raise this. Work that isn't a pour
+// shows nothing.
 pub fn Project.shown(self, name: Name) -> Strength? {
   claim every need: Strength {
     (result is some(strength) and strength >= need) == rules.has_shown(self, name, need)
@@ -248,17 +249,21 @@ pub fn Project.shown(self, name: Name) -> Strength? {
 
   pour = try @pours.get(name)
   trusted = pour.all_samples().filter(sample => not @voided.has(sample))
-  results = trusted.filter_map(sample => @results.get(sample))
-  prove every lab: LabResult { results.has(lab) == rules.is_trusted(self, name, lab) }
-  lowest = try results.min_by(lab => (-lab.tested.day_number(), lab.strength))
-  prove rules.is_trusted(self, name, lowest)
-  prove every other in results {
-    other.tested.day_number() < lowest.tested.day_number()
-      or (other.tested.day_number() == lowest.tested.day_number()
-        and other.strength >= lowest.strength)
+  trusted_results = trusted.filter_map(sample => @results.get(sample))
+  prove every lab: LabResult {
+    trusted_results.has(lab) == rules.is_trusted(self, name, lab)
   }
 
-  lowest.strength
+  latest = try trusted_results.max_by(lab => lab.tested.day_number())
+  prove rules.is_trusted(self, name, latest)
+
+  weighed = pour.early_samples
+    + pour.extra_samples
+    + pour.final_samples.filter(sample => not @voided.has(sample))
+  results = weighed.filter_map(sample => @results.get(sample))
+  prove every lab: LabResult { results.has(lab) == rules.is_weighed(self, name, lab) }
+  recent = results.filter(lab => lab.tested.day_number() >= latest.tested.day_number())
+  recent.min_by(lab => lab.strength)?.strength
 }
 
 pub fn Project.events(self, pour: Name) -> [Event] { @history.get(pour) else [] }

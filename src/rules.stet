@@ -223,11 +223,20 @@ pub spec fn is_trusted(project: Project, name: Name, lab: LabResult) -> Bool {
   }
 }
 
-// The pour has a result that no result from that day or a later one is under `need`.
+// A need goes by the trusted results, and by the void 7-day and extra ones too.
+pub spec fn is_weighed(project: Project, name: Name, lab: LabResult) -> Bool {
+  is_trusted(project, name, lab)
+    or (project.pours.get(name) is some(pour) and any sample: Name {
+      (pour.early_samples.has(sample) or pour.extra_samples.has(sample))
+        and project.results.get(sample) == lab
+    })
+}
+
+// The pour has a trusted result, and none that's weighed from that day on is under `need`.
 pub spec fn has_shown(project: Project, name: Name, need: Strength) -> Bool {
   any lab: LabResult {
     is_trusted(project, name, lab) and every other: LabResult {
-      if is_trusted(project, name, other) and other.tested.day_number() >= lab.tested.day_number() {
+      if is_weighed(project, name, other) and other.tested.day_number() >= lab.tested.day_number() {
         other.strength >= need
       }
     }
