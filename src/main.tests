@@ -1767,3 +1767,56 @@ test "a permit that an earlier version gave past a void result doesn't stand" wi
     }
   })
 }
+
+// COL has failed, and holds SLAB, WALL, BEAM and ROOF, but not FENCE.
+fn with_failed_column(scene: fn()) {
+  with_mix(() => {
+    expect load_on_january_9("pours", [pour_columns, "COL,C30,2026-12-01,,1A"]).exit_code == 0
+    work = "SLAB WALL BEAM ROOF FENCE".words().map(name => "{name},2027-01-09")
+    expect load_on_january_9("work", ["work,planned", work.join("\n")]).exit_code == 0
+    expect load_supports(["COL,SLAB,", "COL,WALL,", "WALL,BEAM,", "BEAM,ROOF,"]).exit_code == 0
+    expect load_on_january_9("results", [result_columns, "1A,2026-12-29,20"]).exit_code == 0
+    scene()
+  })
+}
+
+test "a sheet that builds on a failed pour is loaded, and says so once" with scenarios {
+  with_failed_column(() => {
+    pours = [pour_columns, "SLAB,C30,2027-01-09,,2A", "PAD,C30,2027-01-09,,3A"]
+    expect load_on_january_9("pours", pours)
+      == CommandResult { stdout: "Loaded 2 rows.\nBuilt on a failed pour: SLAB. See the report.\n" }
+
+    expect load_on_january_9("pours", pours).stdout == "Loaded 2 rows.\n"
+    expect load_on_january_9("work", [
+      "work,planned,done,Gang",
+      "WALL,2027-01-09,yes,A",
+      "FENCE,2027-01-09,yes,A",
+      "BEAM,2027-01-09,yes,B",
+      "ROOF,2027-01-21,no,B",
+    ]).stdout
+      == "Loaded 4 rows.\nIgnored columns: Gang.\nBuilt on a failed pour: BEAM, WALL. See the report.\n"
+    expect load_supports(["COL,SLAB,", "SLAB,PAD,"]).stdout
+      == "Loaded 2 rows.\nBuilt on a failed pour: PAD. See the report.\n"
+  })
+}
+
+test "a sheet that fails a pour names what's built on it, in its place among the lines"
+    with scenarios {
+  with_columns_planned(() => {
+    expect load_sheet("work", ["work,planned,done", "W2,2027-03-05,yes"]).exit_code == 0
+    expect load_supports(["P1,W2,"]).exit_code == 0
+    expect permit_by_engineer("W1").exit_code == 0
+    expect on_january_9("void 1A --by Bo --reason lost").stdout == "Voided 1A.\n"
+
+    // This leaves P1 with no 28-day sample that can count.
+    write_file("sheet.csv", "{pour_columns},Gang\nP1,C30,2027-03-01,1E,1A,A")
+    expect run_command("load pours sheet.csv --amend --today 2027-03-10").stdout == """
+      Loaded 1 row.
+      Ignored columns: Gang.
+      Newly FAILED: P1. See the report.
+      Built on a failed pour: W2. See the report.
+      Permit withdrawn: W1.
+
+      """
+  })
+}
