@@ -1820,3 +1820,50 @@ test "a sheet that fails a pour names what's built on it, in its place among the
       """
   })
 }
+
+fn reported_as_built() -> List<Text> {
+  (_, some(rest)) = on_january_9("report").stdout.cut_text("Already built on a failed pour:")
+    else panic("the report has that section")
+  lines = rest.cut_text("\n\n").0.lines()
+  lines[min(2, lines.size)..].map(line => copy line.trim().cut(' ').0)
+}
+
+// Pours some work, or links any two names, though it may be refused.
+fn random_building(edit rng: random.Rng, work: Str) -> Text {
+  if rng.below(3) == 0 {
+    write_file("sheet.csv", "{pour_columns}\n{work},C30,2027-01-09,,{work}A")
+    return "load pours sheet.csv"
+  }
+
+  support = pick(edit rng, "COL-G PAD BEAM-1 CRANE")
+  write_file("sheet.csv", "support,carries\n{support},{pick(edit rng, "{work} RAFT CORE-1")}")
+  "load supports sheet.csv"
+}
+
+test "a pours, work or supports sheet names all that it adds to what's built on a failed pour" (
+  seed: u64,
+) with scenarios {
+  set_time_limit(120s)
+  with_rising_building(() => {
+    var rng = random.new(seed), before = reported_as_built()
+    date = time.Date.of(2027, 1, 9) else panic("that's a date")
+    for _ in 0..15 {
+      work = pick(edit rng, "WALL-1 COL-1 CRANE BEAM-1 SLAB-2")
+      command = if rng.below(3) == 0 {
+        random_building(edit rng, work)
+      } else {
+        random_command(edit rng, work, date)
+      }
+
+      output = on_january_9(command).stdout
+      now = reported_as_built()
+      added = now.filter(name => not before.has(name)).sorted()
+      is_named = not added.is_empty()
+        and ["pours", "work", "supports"].any(kind => command.starts_with("load {kind}"))
+      expect output.count("Built on") == if is_named { 1 } else { 0 }
+      expect not is_named
+        or output.contains("\nBuilt on a failed pour: {added.join(", ")}. See the report.\n")
+      before = now
+    }
+  })
+}
