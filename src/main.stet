@@ -145,9 +145,11 @@ fn run(options: Options) -> Text {
 fn load(path: Path, request: Load, today: time.Date) -> Text {
   text = io.read_text(request.sheet.path())
   var loaded = sheets.Loaded {}
+  watches_building = request.kind is :pours | :work | :supports
 
   // A project begins with its mixes. For any other sheet, a missing file means a wrong folder.
-  consequences = store.change(path, today, may_create: request.kind is :mixes, (edit project) => {
+  may_create = request.kind is :mixes
+  consequences = store.change(path, today, may_create, watches_building, (edit project) => {
     loaded = sheets.load(edit project, request.kind, text, today, request.amend)
   })
 
@@ -163,6 +165,10 @@ fn announce(consequences: store.Consequences) -> Text {
   var text = ""
   if not consequences.newly_failed.is_empty() {
     text += "Newly FAILED: {list_of(consequences.newly_failed)}. See the report.\n"
+  }
+
+  if not consequences.newly_built.is_empty() {
+    text += "Built on a failed pour: {list_of(consequences.newly_built)}. See the report.\n"
   }
 
   for work in consequences.unpermitted { text += "Permit withdrawn: {work}.\n" }

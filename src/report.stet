@@ -22,7 +22,7 @@ pub fn daily(project: Project, today: time.Date, days_ahead: Int) -> Text {
   sections: List<Text> = [
     "Report for {today}\n",
     failed_pours(project),
-    built_on_failures(project, held, failed_below),
+    built_on_failures(project, failed_below),
     likely_short(project, warnings),
     upcoming_work(project, held, failed_below, doubtful_below),
     due_samples(project, today, days_ahead),
@@ -42,8 +42,8 @@ fn failed_pours(project: Project) -> Text {
   layout.item_section("Failed pours", items)
 }
 
-fn built_on_failures(project: Project, held: Set<Name>, failed_below: Below) -> Text {
-  built = held.keys().filter(name => not project.is_upcoming(name))
+fn built_on_failures(project: Project, failed_below: Below) -> Text {
+  built = structure.built_on_failures(project)
   layout.section("Already built on a failed pour", ["Name", "Rests on", "What"], built.map(name => [
     "{name}",
     first_few(failed_below[name]),

@@ -19,15 +19,17 @@ pub fn read(path: Path) -> Project {
 // What a change brought about, besides what was asked for.
 pub data Consequences {
   newly_failed: List<Name> = [],  // the pours that have a new failure
+  newly_built: List<Name> = [],   // what has joined all that's built on a failed pour, by name
   unpermitted: List<Name> = [],   // the work that's left without its permit, by name
 }
 
 // Every command that saves goes through here. Other runs wait their turn, and nothing is saved if
-// `apply` fails.
+// `apply` fails. `newly_built` is looked for only with `watches_building`.
 pub fn change<E>(
   path: Path,
   today: time.Date,
   may_create: Bool = false,
+  watches_building: Bool = false,
   apply: fn(edit Project) fails E,
 ) -> Consequences {
   // This saves nothing but what `encode` has returned.
@@ -58,12 +60,18 @@ pub fn change<E>(
 
     // Time alone may have ended a permit, and `apply` mustn't bring it back by curing the reason.
     lapsed = permits.withdraw_lapsed(edit project, today)
+    built = if watches_building { Set.of(structure.built_on_failures(project)) } else { none }
     apply(edit project)
     earlier = copy project.history
     failures.record(edit project, written)
     consequences.newly_failed = project.pours.keys().filter(name => {
       project.history.get(name) != earlier.get(name) or has_unannounced_void(written, project, name)
     })
+
+    if built is some(known) {
+      consequences.newly_built =
+        structure.built_on_failures(project).filter(name => not known.has(name)).sorted()
+    }
 
     withdrawn = Set.of(lapsed + permits.withdraw_lapsed(edit project, today))
     consequences.unpermitted =

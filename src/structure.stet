@@ -55,6 +55,11 @@ pub fn held(project: Project) -> Set<Name> {
   resting_on(project, flagged_pours(project))
 }
 
+// Returns what's held, but has been poured or done already.
+pub fn built_on_failures(project: Project) -> List<Name> {
+  held(project).keys().filter(name => not project.is_upcoming(name))
+}
+
 // Returns a flagged pour, and something that rests on it only by way of `work`, if there's any.
 pub fn held_only_through(project: Project, work: Name) -> (Name, Name)? {
   claim if result is none {

@@ -90,3 +90,8 @@ concrete cancel W1 --by Bo --reason cut > out
 expect_count 1999 'no longer rests directly on W1\.'
 concrete ready --days 400 > out
 expect_count 1999 ': HELD'
+
+# The rest of the work is done, though it's held.
+{ echo work,planned,done; seq -f 'W%g,2021-01-01,yes' 2 2000; } > work.csv
+concrete load work work.csv > out
+expect_count 1 'Built on a failed pour: W10, W100, W1000, .*, W999\. See the report\.'
