@@ -1867,3 +1867,25 @@ test "a pours, work or supports sheet names all that it adds to what's built on 
     }
   })
 }
+
+test "new dates leave work done and described, and the permits above it standing" with scenarios {
+  with_mix(() => {
+    plan = ["work,planned,description,done", "W,2027-01-05,Wall,yes", "X,2027-01-12,Roof,"]
+    expect load_on_january_9("work", plan).exit_code == 0
+    expect load_supports(["W,X,"]).exit_code == 0
+    expect permit_by_inspector("X").exit_code == 0
+
+    dates = [
+      "work,planned,description", "W,2027-01-06,Wall", "X,2027-01-14,", "Z,2027-01-15,Gutters",
+    ]
+    expect load_on_january_9("work", dates) == CommandResult { stdout: "Loaded 3 rows.\n" }
+    expect on_january_9("ready").stdout == """
+      X (Roof, planned for 2027-01-14): PERMITTED
+      Z (Gutters, planned for 2027-01-15): READY
+
+      """
+    expect load_on_january_9("work", ["work,planned,done", "W,2027-01-06,no"]).stdout
+      == "Loaded 1 row.\nPermit withdrawn: X.\n"
+    expect on_january_9("ready").stdout.starts_with("W (Wall, planned for 2027-01-06): READY\n")
+  })
+}
