@@ -35,6 +35,9 @@ claim never uses permits.grant except [permit]
 // Only the `cancel` command cancels work.
 claim never uses Project.cancel except [cancel]
 
+// Only a row of a work sheet changes what's planned or done.
+claim never uses Project.set_work except [sheets.load_work]
+
 // Follows concrete pours through their strength tests.
 data Options {
   project: cli.File?,  // the project's file, if it isn't concrete.json

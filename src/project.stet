@@ -54,6 +54,9 @@ pub type Project {
     every work, _ in old @cancelled { not @is_upcoming(work) }
   }
 
+  // Nothing but `set_work` changes what's planned or done.
+  claim every method except [set_work] { identical(@work, old @work) }
+
   // Nothing but `remove_support` and `cancel` takes a link away.
   claim every method except [remove_support, cancel] {
     every support, carried in old @carries {

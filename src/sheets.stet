@@ -88,7 +88,7 @@ pub fn load(
 
       check_once(edit seen, row.work)
       names.add(row.work)
-      project.set_work(row.work, row.details())
+      load_work(edit project, row)
     })
     :supports => load_supports(edit project, text)
   }
@@ -119,14 +119,22 @@ fn load_supports(edit project: Project, text: Str) -> Loaded {
   loaded
 }
 
-fn WorkRow.details(self) -> Work {
-  is_done = match (@done else "no").lower_ascii() {
+fn load_work(edit project: Project, row: WorkRow) {
+  // **Work that's done stays done until a row says `no`.**
+  claim every name, was in old project.work {
+    if was.is_done and not (name == row.work and row.done?.lower_ascii() == "no") {
+      project.work.get(name)?.is_done == true
+    }
+  }
+
+  is_done = match (row.done else "no").lower_ascii() {
     "yes" => true
     "no" => false
     else => fail Refusal { reason: "done: must be yes or no" }
   }
 
-  Work { planned: @planned, description: @description else "", is_done }
+  work = Work { planned: row.planned, description: row.description else "", is_done }
+  project.set_work(row.work, work)
 }
 
 fn PourRow.details(self) -> Pour {

@@ -1,5 +1,5 @@
 import unicode
-import ./site { site_with, today }
+import ./site { day, site_with, today }
 
 // Letters whose case or accents can be written in several ways, and an accent on its own.
 const letters: [Str] = [
@@ -74,4 +74,46 @@ test "names that look the same can still be used if both are on record" {
   }
 
   for name in names { expect is_loaded(edit site, :work, name.text(), "") }
+}
+
+// How a sheet gives one of a row's optional cells.
+type Cell = no_column | empty | spaces | no_break_space | filled
+
+data WorkSheet { is_wall: Bool, planned: u8, description: Cell, done: Cell, is_done: Bool }
+
+fn WorkSheet.text(self, name: Name, description: Str) -> Text {
+  var headings = "work,planned", row = "{name},{day(@planned)}"
+  optional: List<(Str, Cell, Str)> = [
+    ("description", @description, description),
+    ("done", @done, if @is_done { "Yes" } else { "No" }),
+  ]
+
+  for (heading, cell, value) in optional {
+    row += match cell {
+      :no_column => continue
+      :empty => ","
+      :spaces => ",\" \t\""
+      :no_break_space => ",\u{a0}"
+      :filled => ",{value}"
+    }
+
+    headings += ",{heading}"
+  }
+
+  "{headings}\n{row}"
+}
+
+test "each fact about some work is the last that any sheet gave" (sheets: List<WorkSheet>) {
+  var site = site_with(0), expected = Map<Name, Work>()
+  for at, sheet in sheets {
+    name: Name = if sheet.is_wall { "WALL" } else { "ROOF" }
+    _ = load(edit site, :work, sheet.text(name, "Take {at}"), today, may_amend: false)
+
+    edit work =
+      expected.get_or_insert(name, Work { planned: today, description: "", is_done: false })
+    work.planned = day(sheet.planned)
+    if sheet.description is :filled { work.description = "Take {at}" }
+    if sheet.done is :filled { work.is_done = sheet.is_done }
+    expect site.work == expected
+  }
 }
