@@ -22,6 +22,7 @@ None.
 16. Cancelling removes no link or need but that work's own.
 17. Cancelling frees nothing else from a flagged pour.
 18. Voiding a 7-day or extra sample never meets a need that wasn't met.
+19. Work that's done stays done until a row says `no`.
 
 ## Other rules that a user would notice
 - A pour's strength is the mean of its results that count. Every average, expected ones too, uses the exact mean of a pour's 28-day results. Figures are printed rounded down to 0.01. Gains and forecasts are worked out from the rounded strengths, and are rounded down themselves.
@@ -45,7 +46,7 @@ None.
 - A pour is likely to fall short if its forecast is under the limit on single results, or it's in an average of results and forecasts that's under the limit on averages. Those averages skip pours that have no results yet, and a new mix's is taken over the pours so far.
 - A flagged pour gets no warning. Nor does an average of results alone, once it has failed its pours or an engineer has ruled on them all.
 - A 28-day result that counts takes the place of the forecast.
-- Work is upcoming until it's marked as done or cancelled, or a pour of its name is loaded, even when its date has passed. A row of work replaces the whole of the earlier one.
+- Work is upcoming until it's marked as done or cancelled, or a pour of its name is loaded, even when its date has passed. A description can be replaced, but not removed.
 - The report names up to three of the pours that something rests on, and `show` names them all. `--today` doesn't hide what was recorded after that date.
 - A pour or a result can't be dated after today, and a result has to be from after its pour's day. A pour needs a 28-day sample. Supports can't go round in a circle.
 - Ignored columns are named as written but trimmed, in the sheet's order, and only by a load that succeeds. Blank headings are left out, and a control character is printed as U+FFFD.

@@ -442,7 +442,8 @@ test "work can be moved, and is still flagged when it's marked as done" with sce
     expect load_sheet("work", rows + ["LIFT,2027-04-10,maybe"]).exit_code == 1
     expect load_sheet("work", rows).exit_code == 0
     report = run_command("report").stdout
-    expect report.contains("2027-06-01  ROOF  HELD") and report.contains("DECK  P1        done")
+    expect report.contains("2027-06-01  ROOF  HELD")
+      and report.contains("DECK  P1        Level 1 slab, done")
   })
 }
 

@@ -119,6 +119,7 @@ fn load_supports(edit project: Project, text: Str) -> Loaded {
   loaded
 }
 
+// A missing column or a blank cell leaves what's recorded alone.
 fn load_work(edit project: Project, row: WorkRow) {
   // **Work that's done stays done until a row says `no`.**
   claim every name, was in old project.work {
@@ -127,14 +128,20 @@ fn load_work(edit project: Project, row: WorkRow) {
     }
   }
 
-  is_done = match (row.done else "no").lower_ascii() {
-    "yes" => true
-    "no" => false
-    else => fail Refusal { reason: "done: must be yes or no" }
+  known = project.work.get(row.work)
+  description = filled(row.description) else known?.description else ""
+  is_done = match filled(row.done)?.lower_ascii() {
+    some("yes") => true
+    some("no") => false
+    some(_) => fail Refusal { reason: "done: must be yes or no" }
+    none => known?.is_done else false
   }
 
-  work = Work { planned: row.planned, description: row.description else "", is_done }
-  project.set_work(row.work, work)
+  project.set_work(row.work, Work { planned: row.planned, description, is_done })
+}
+
+fn filled(cell: Text?) -> Text? {
+  if cell is some(text) and not text.is_blank() { text } else { none }
 }
 
 fn PourRow.details(self) -> Pour {
