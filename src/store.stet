@@ -60,19 +60,17 @@ pub fn change<E>(
 
     // Time alone may have ended a permit, and `apply` mustn't bring it back by curing the reason.
     lapsed = permits.withdraw_lapsed(edit project, today)
-    built = if watches_building { Set.of(structure.built_on_failures(project)) } else { none }
+    built = watched(project, watches_building)
     apply(edit project)
+    prove rules.keeps_history(written, project)
     earlier = copy project.history
     failures.record(edit project, written)
+    prove rules.keeps_history(written, project)
     consequences.newly_failed = project.pours.keys().filter(name => {
       project.history.get(name) != earlier.get(name) or has_unannounced_void(written, project, name)
     })
 
-    if built is some(known) {
-      consequences.newly_built =
-        structure.built_on_failures(project).filter(name => not known.has(name)).sorted()
-    }
-
+    consequences.newly_built = watched(project, watches_building).difference(built).keys().sorted()
     withdrawn = Set.of(lapsed + permits.withdraw_lapsed(edit project, today))
     consequences.unpermitted =
       withdrawn.keys().filter(work => project.last_permit(work) is none).sorted()
@@ -80,6 +78,10 @@ pub fn change<E>(
   })
 
   consequences
+}
+
+fn watched(project: Project, watches_building: Bool) -> Set<Name> {
+  if watches_building { Set.of(structure.built_on_failures(project)) } else { Set() }
 }
 
 // Earlier versions recorded no failure for a voided result, so the first save announces it.
