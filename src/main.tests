@@ -1890,3 +1890,50 @@ test "new dates leave work done and described, and the permits above it standing
     expect on_january_9("ready").stdout.starts_with("W (Wall, planned for 2027-01-06): READY\n")
   })
 }
+
+test "an hour may have one digit, and a row of only commas is skipped" with scenarios {
+  with_failed_column(() => {
+    expect load_on_january_9("pours", [
+      "pour,mix,date,time,samples_7,samples_28",
+      "SLAB,C30,2027-01-09,8:00,,2A",
+      ",,,,,",
+      "PAD,C30,2027-01-09,9:30:00,,3A",
+      ",,,,,",
+    ]).stdout == "Loaded 2 rows.\nBuilt on a failed pour: SLAB. See the report.\n"
+    expect on_january_9("show PAD").stdout == """
+      PAD (C30, poured 2027-01-09 09:30)
+        Status: awaiting results
+        28-day sample 3A: due on 2027-02-06
+
+      """
+    expect load_on_january_9("supports", ["support,carries", "COL,SLAB", ",", "SLAB,PAD"]).stdout
+      == "Loaded 2 rows.\nBuilt on a failed pour: PAD. See the report.\n"
+  })
+}
+
+test "rows that are nearly blank, and times that are nearly right, are still refused"
+    with scenarios {
+  with_mix(() => {
+    expect load_sheet("pours", [
+      "{pour_columns},time,note",
+      ",,,,,,",
+      ",,,,,,late",
+      "P1,C30,2027-03-01,,1C,8:0,",
+      "P2,C30,2027-03-01,,2C,8,",
+      "P3,C30,2027-03-01,,3C,:30,",
+      "P4,C30,2027-03-01,,4C,008:00,",
+      "P5,C30,2027-03-01,,5C,8:00 PM,",
+      ",,",
+    ])
+      == refusal([
+        "line 3: pour: must be a name with no spaces, commas or semicolons",
+        "line 4: time: must be a time of day, such as 09:30",
+        "line 5: time: must be a time of day, such as 09:30",
+        "line 6: time: must be a time of day, such as 09:30",
+        "line 7: time: must be a time of day, such as 09:30",
+        "line 8: time: must be a time of day, such as 09:30",
+        "line 9: a row has a different number of cells than the header",
+        "nothing was loaded",
+      ])
+  })
+}
