@@ -1937,3 +1937,50 @@ test "rows that are nearly blank, and times that are nearly right, are still ref
       ])
   })
 }
+
+type Hour = Int where 0 <= it < 24
+
+// The plain sheet has an empty line for each blank row, so that its line numbers are the same.
+test "short hours and blank rows change nothing about any sheet" (
+  kind: sheets.Kind,
+  hour: Hour,
+  seed: u64,
+) with scenarios {
+  with_columns_planned(() => {
+    var rng = random.new(seed), plain = full_sheet(kind), short = full_sheet(kind)
+    for at, column in full_sheet(kind) {
+      // A spreadsheet may put midnight after a date. Other text that looks like a time is kept.
+      (before, number, after): (Text, Int, Text) = match column.heading {
+        "time" => ("", hour, pick(edit rng, ":00 :05:09 :59:59.5"))
+        "date" | "tested" | "planned" => ("{column.cell}{[" ", "T"][rng.below(2)]}", 0, ":00:00")
+        "location" | "description" => ("8:00 to ", 10, ":00")
+        else => continue
+      }
+
+      if column.heading != "time" and rng.below(2) == 0 { continue }
+      plain[at].cell = "{before}{number.zero_pad(2)}{after}"
+      short[at].cell = " {before}{number}{after}"
+    }
+
+    var plain_lines = lines_of(plain), short_lines = lines_of(short)
+    is_good = rng.below(3) > 0
+    if not is_good {
+      plain_lines.push(plain.map(_ => ";").join(","))
+      short_lines.push(plain.map(_ => ";").join(","))
+    }
+
+    for _ in 0..rng.below(4) {
+      at = rng.between(1, plain_lines.size)
+      plain_lines.insert(at, "")
+      short_lines.insert(
+        at,
+        plain.map(_ => ["", "", " \t", `""`, "\u{a0}"][rng.below(5)]).join(","),
+      )
+    }
+
+    (answer, saved) = try_sheet(kind, short_lines)
+    expect (answer, saved) == try_sheet(kind, plain_lines)
+    expect answer.stdout == if is_good { "Loaded 1 row.\n" } else { "" }
+    expect saved?.contains("08:00 to") == false
+  })
+}
