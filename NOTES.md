@@ -51,6 +51,8 @@ None.
 - A pour or a result can't be dated after today, and a result has to be from after its pour's day. A pour needs a 28-day sample. Supports can't go round in a circle.
 - Ignored columns are named as written but trimmed, in the sheet's order, and only by a load that succeeds. Blank headings are left out, and a control character is printed as U+FFFD.
 - `Built on a failed pour` names all that a pours, work or supports sheet added to that list in the report, in order of name, even if the sheet did so by failing a pour. No other sheet or command prints it. The order of lines is `Loaded`, `Ignored columns`, `Newly FAILED`, `Built on` and `Permit withdrawn`.
+- A cell is blank if it has only white space, such as a no-break space. That goes for a heading, a `done`, a `description` and the cells of a blank row. A row of commas above the headings, or with the wrong number of cells, still refuses the sheet. Messages give the file's own line numbers.
+- An hour under ten may have one digit, and is printed with two. That includes the `0:00:00` that a spreadsheet may put after a date.
 - Amendments are made a row at a time, so a sample has to leave one pour before it joins another. To swap two samples, first give one a temporary name.
 - Names ignore case, and have no spaces, commas or semicolons. A sample's name is unique in the project. A new name is refused if it differs from a recorded one only by invisible characters, or by how an accent was typed. Strengths are from 0 to 100,000, and a starting gain from 1 to 10.
 - Extra samples may be crushed on any day after the pour's, and are never due. They're among a pour's details, so a row that leaves them out differs from the recorded one. They're amended like 7-day samples, so none can be added to a pour that has a 28-day result.

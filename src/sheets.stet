@@ -48,6 +48,9 @@ const optional_columns: [Str] = [
   "time", "location", "samples_extra", "description", "done", "needs",
 ]
 
+// The columns that take a time. A date may be followed by midnight.
+const timed_columns: [Str] = ["time", "date", "tested", "planned"]
+
 // After a failure the project holds the good rows, and mustn't be saved.
 pub fn load(
   edit project: Project,
@@ -164,14 +167,14 @@ fn sample_names(cell: Str) -> List<Name> {
 
 // Carries on past a bad row, so that the user can mend them all at once.
 fn each_row<Row: csv.Csv + Owned>(text: Str, add: fn(Row) fails Refusal) -> Loaded {
-  options = csv.RecordOptions { trim_cells: true, allow_missing: optional_columns }
   var problems = List<Text>(), loaded = Loaded {}
   {
     var reader = csv.named_reader(text, ',')
     loaded.ignored_columns = match_columns(edit reader, csv.column_names<Row>())
     while reader.next() {
+      if reader.row.all(cell => cell.is_blank()) { continue }
       loaded.rows += 1
-      add(reader.decode<Row>(options)) catch e {
+      add(decode<Row>(reader)) catch e {
         problems.push(match e {
           csv.RecordError(error) => "line {reader.line}: {error.column}: {error.message}"
           Refusal(refusal) => "line {reader.line}: {refusal.reason}"
@@ -184,6 +187,37 @@ fn each_row<Row: csv.Csv + Owned>(text: Str, add: fn(Row) fails Refusal) -> Load
 
   if not problems.is_empty() { fail BadSheet { problems } }
   loaded
+}
+
+// The library takes only an hour with two digits, so a row that it refuses gets a second try.
+fn decode<Row: csv.Csv + Owned>(reader: csv.Reader) -> Row {
+  options = csv.RecordOptions { trim_cells: true, allow_missing: optional_columns }
+  reader.decode<Row>(options) catch _ {
+    text = with_padded_hours(reader, csv.column_names<Row>())
+    var padded = csv.named_reader(text, ',') catch _ { panic("the library wrote these headings") }
+    _ = padded.next() catch _ { panic("the library wrote this row") }
+    padded.decode<Row>(options)
+  }
+}
+
+// Returns the current row as a sheet of its own, since a reader's cells can't be changed.
+fn with_padded_hours(reader: csv.Reader, columns: [Text]) -> Text {
+  names = columns.filter(column => reader.names.has(column))
+  cells = names.map(column => {
+    cell = reader.get(column) else panic("the sheet has that column")
+    if timed_columns.has(column) { pad_hour(cell) } else { copy cell }
+  })
+
+  var text = ""
+  for row in [names, cells] { csv.add_exact_row(edit text, row, ',') }
+  text
+}
+
+fn pad_hour(cell: Str) -> Text {
+  (head, some(rest)) = cell.cut(':') else return cell
+  before = head.trim_end_chars(ascii_set("0123456789"))
+  hour = head[before.size..]
+  if hour.size == 1 { "{before}0{hour}:{rest}" } else { cell }
 }
 
 // Gives the reader's columns their usual names, and returns the headings that match none.
