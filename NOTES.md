@@ -1,7 +1,8 @@
 # Notes
 
 ## Open questions about the spec
-None.
+- **Should voiding a low 7-day result clear a warning?** Forecasts leave out every void result, as the ticket says. So work whose need is met, and that waits only because its support is likely to fall short, is READY once anyone voids that result.
+- **Should a missing column leave a pour's details alone under `--amend`?** The ticket says so only of work. An amended pour is replaced whole, so a sheet with no `time` or `location` clears them, and the time decides its place in the averages.
 
 ## Rules that must always hold
 1. A pour is never accepted on a prediction. The lab's 28-day results accept it, or an engineer does.
