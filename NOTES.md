@@ -1,9 +1,5 @@
 # Notes
 
-## Open questions about the spec
-- **Should voiding a low 7-day result clear a warning?** Forecasts leave out every void result, as the ticket says. So work whose need is met, and that waits only because its support is likely to fall short, is READY once anyone voids that result.
-- **Should a missing column leave a pour's details alone under `--amend`?** The ticket says so only of work. An amended pour is replaced whole, so a sheet with no `time` or `location` clears them, and the time decides its place in the averages.
-
 ## Rules that must always hold
 1. A pour is never accepted on a prediction. The lab's 28-day results accept it, or an engineer does.
 2. A sample has one result. Once it's recorded, nothing changes or removes it.
@@ -33,7 +29,7 @@
 - Pours of one mix with the same date and time are in the order they were loaded. One with no time is the first of its day.
 - An average is judged only when every pour in it has all its 28-day results. A pour with no result that counts is flagged, and is left out of the averages.
 - A pour is accepted when its own results pass and so does the average that ends with it. For the first pours of a mix, the average of the pours so far will do, or else the first full one.
-- A failure stays on record even if a voided sample, or a pour that was loaded late, changes the average that caused it. One that goes away and then comes back is a new failure, and needs a new decision.
+- A failure stays on record even if a voided sample, or a pour that was loaded late, changes the average that caused it. One that goes away and then comes back is a new failure, and needs a new decision. So is a low average whose figure changes, even upward.
 - Earlier versions rounded each pour's strength before averaging. A failure that they recorded stays, with its figure, even if the exact average passes. It's no new failure or warning that the exact figure is 0.01 higher.
 - A void sample's result doesn't count toward any strength, gain or forecast. A void 28-day sample that has a result is a failure of its pour, whichever came first and whenever it was crushed, even if the pour was released. A result that's under the limit has failed already, and doesn't fail twice. Voiding can't be undone.
 - A result that an earlier version voided flags its pour as soon as the file is read. The first command that saves announces it, unless it's a decision on that pour.
