@@ -23,7 +23,7 @@ example=$(dirname "$0")/../example
 expect_exit 2 "$PROGRAM" mixes
 expect_text err 'no project file'
 
-# This is the example in README.md.
+# This is the site in README.md. The decision is dated by the real clock.
 for kind in mixes pours work supports results; do
   expect_exit 0 "$PROGRAM" load $kind "$example/$kind.csv" --today 2027-01-09
 done
