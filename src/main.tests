@@ -1,9 +1,12 @@
 // These tests run the real main on a simulated machine.
 import random
 import server/scenarios {
-  CommandResult, check_all_or_nothing, check_concurrent, read_file, run_command, start_command,
-  write_file,
+  CommandResult, check_all_or_nothing, check_concurrent, checkpoint, move_clock, read_file,
+  run_command, start_command, write_file,
 }
+
+const january_9: time.Date = time.Date.of(2027, 1, 9) else panic("that's a date")
+const june_1: time.Date = time.Date.of(2027, 6, 1) else panic("that's a date")
 
 const mix_columns: Str = "mix,min_result,min_average,average_of,starting_gain"
 const pour_columns: Str = "pour,mix,date,samples_7,samples_28"
@@ -11,13 +14,19 @@ const result_columns: Str = "sample,tested,strength"
 
 fn load_sheet(kind: Str, lines: [Str]) -> CommandResult {
   write_file("sheet.csv", lines.join("\n"))
-  run_command("load {kind} sheet.csv --today 2027-06-01")
+  run_command("load {kind} sheet.csv")
 }
 
-fn with_empty_folder(scene: fn()) { scenarios.run(main, autostart: false, scene) }
+// Sets the machine's clock, so a command needs `--today` only to act on another day.
+fn with_empty_folder(today: time.Date = june_1, scene: fn()) {
+  scenarios.run(main, autostart: false, () => {
+    move_clock(today.start_of_day() - Moment.from_ms(checkpoint().at) + 12h)
+    scene()
+  })
+}
 
-fn with_mix(scene: fn()) {
-  with_empty_folder(() => {
+fn with_mix(today: time.Date = june_1, scene: fn()) {
+  with_empty_folder(today, () => {
     expect load_sheet("mixes", [mix_columns, "C30,26.5,30,3,1.4"])
       == CommandResult { stdout: "Loaded 1 row.\n" }
     scene()
@@ -188,7 +197,7 @@ test "two inspectors who load at once act as if they took turns" with scenarios 
   with_mix(() => {
     write_file("a.csv", "{pour_columns}\nP1,C30,2027-03-01,1A,1C")
     write_file("b.csv", "{pour_columns}\nP2,C30,2027-03-02,2A,{each("2C", "1C")}")
-    check_concurrent("load pours a.csv --today 2027-06-01", "load pours b.csv --today 2027-06-01")
+    check_concurrent("load pours a.csv", "load pours b.csv")
   })
 }
 
@@ -226,10 +235,7 @@ test "of two different results that arrive at once, one is refused" with scenari
   with_pours(() => {
     write_file("a.csv", "{result_columns}\n1C,2027-03-29,25")
     write_file("b.csv", "{result_columns}\n1C,2027-03-29,35")
-    check_concurrent(
-      "load results a.csv --today 2027-06-01",
-      "load results b.csv --today 2027-06-01",
-    )
+    check_concurrent("load results a.csv", "load results b.csv")
   })
 }
 
@@ -286,7 +292,7 @@ test "a decision is recorded for all of its pours or none, and says what it cove
 test "whatever fails, results and the flags that they cause are saved together" with scenarios {
   with_pours(() => {
     write_file("low.csv", "{result_columns}\n3C,2027-03-31,28\n1C,2027-03-29,28\n2C,2027-03-30,20")
-    check_all_or_nothing("load results low.csv --today 2027-06-01")
+    check_all_or_nothing("load results low.csv")
   })
 }
 
@@ -295,10 +301,7 @@ test "a decision and a failure that arrive at once act as if they took turns" wi
     rows = [result_columns, "1C,2027-03-29,20", "2C,2027-03-30,30"]
     expect load_sheet("results", rows).exit_code == 0
     write_file("last.csv", "{result_columns}\n3C,2027-03-31,30")
-    check_concurrent(
-      "decide accepted P1 --engineer Ada --reason cores --today 2027-06-01",
-      "load results last.csv --today 2027-06-01",
-    )
+    check_concurrent("decide accepted P1 --engineer Ada --reason cores", "load results last.csv")
   })
 }
 
@@ -980,7 +983,7 @@ test "extra samples are tested on any day, voided and shown, but are never due" 
     rows = [result_columns, "1X,2027-03-03,9", "1Y,2027-03-29,12"]
     expect load_sheet("results", rows).stdout == "Loaded 2 rows.\n"
     expect run_command("void 1Y --by Bo --reason odd --today 2027-04-01").stdout == "Voided 1Y.\n"
-    expect not run_command("report --today 2027-06-01").stdout.contains("1Z")
+    expect not run_command("report").stdout.contains("1Z")
     expect run_command("show P1").stdout == """
       P1 (C30, poured 2027-03-01)
         Status: awaiting results
@@ -1053,26 +1056,19 @@ test "two different needs for one link refuse the sheet" with scenarios {
   })
 }
 
-fn on_january_9(command: Str) -> CommandResult { run_command("{command} --today 2027-01-09") }
-
-fn load_on_january_9(kind: Str, lines: [Str]) -> CommandResult {
-  write_file("sheet.csv", lines.join("\n"))
-  on_january_9("load {kind} sheet.csv")
-}
-
 // This was saved before there were extra samples, needs or permits.
 const earlier_project: Str = embed "fixtures/before_permits.json"
 
 // On January 9, RAFT is accepted, COL-G has failed and PAD is overdue. CORE-1 and SLAB-1 have had
 // their 7-day tests, and CORE-1 looks weak.
 fn with_rising_building(scene: fn()) {
-  with_empty_folder(() => {
+  with_empty_folder(january_9, () => {
     write_file("concrete.json", earlier_project)
-    expect load_on_january_9("pours --amend", [
+    expect load_sheet("pours --amend", [
       "pour,mix,date,location,samples_7,samples_28,samples_extra",
       "SLAB-1,C30,2026-12-30,Level 1 slab,5E,5A,5X 5Y 5Z",
     ]) == CommandResult { stdout: "Loaded 1 row.\n" }
-    expect load_on_january_9("supports", [
+    expect load_sheet("supports", [
       support_columns,
       "SLAB-1,STRIKE-1,20",
       "SLAB-1,COL-1,",
@@ -1087,7 +1083,7 @@ fn with_rising_building(scene: fn()) {
 
 test "ready gives each piece of work its state and its reasons" with scenarios {
   with_rising_building(() => {
-    expect on_january_9("ready").stdout == """
+    expect run_command("ready").stdout == """
       WALL-1 (Basement wall, planned for 2027-01-08): READY
       STRIKE-1 (Strike level 1, planned for 2027-01-11): READY
       COL-1 (Level 1 columns, planned for 2027-01-12): WAIT
@@ -1106,22 +1102,22 @@ test "ready gives each piece of work its state and its reasons" with scenarios {
         CORE-1 is likely to fall short
 
       """
-    expect on_january_9("ready --days 8").stdout.contains("ROOF")
-    expect on_january_9("ready --days 0").stdout.lines().size == 1
+    expect run_command("ready --days 8").stdout.contains("ROOF")
+    expect run_command("ready --days 0").stdout.lines().size == 1
     expect run_command("ready --today 2026-12-31").stdout == "Upcoming work: none\n"
     expect not run_command("ready --today 2027-01-08").stdout.contains("overdue")
   })
 }
 
-fn permit_by_inspector(work: Str) -> CommandResult { on_january_9("permit {work} --by Bo") }
+fn permit_by_inspector(work: Str) -> CommandResult { run_command("permit {work} --by Bo") }
 
 fn permit_by_engineer(work: Str) -> CommandResult {
-  on_january_9("permit {work} --engineer Ada --reason 'Light load'")
+  run_command("permit {work} --engineer Ada --reason 'Light load'")
 }
 
 test "anyone may permit ready work, and an engineer work that waits" with scenarios {
   with_rising_building(() => {
-    (pours, report) = (run_command("pours"), on_january_9("report"))
+    (pours, report) = (run_command("pours"), run_command("report"))
     expect permit_by_inspector("strike-1") == CommandResult { stdout: "Permitted STRIKE-1.\n" }
     expect permit_by_engineer("WALL-1") == CommandResult { stdout: "Permitted WALL-1.\n" }
     expect permit_by_engineer("ROOF").stdout.contains("  This covers: SLAB-2 isn't done\n")
@@ -1131,7 +1127,7 @@ test "anyone may permit ready work, and an engineer work that waits" with scenar
         This covers: CORE-1 is likely to fall short
 
       """
-    expect on_january_9("ready --days 4").stdout == """
+    expect run_command("ready --days 4").stdout == """
       WALL-1 (Basement wall, planned for 2027-01-08): PERMITTED
       STRIKE-1 (Strike level 1, planned for 2027-01-11): PERMITTED
       COL-1 (Level 1 columns, planned for 2027-01-12): WAIT
@@ -1150,7 +1146,7 @@ test "anyone may permit ready work, and an engineer work that waits" with scenar
       """)
 
     // A permit decides nothing about any pour.
-    expect (run_command("pours"), on_january_9("report")) == (pours, report)
+    expect (run_command("pours"), run_command("report")) == (pours, report)
   })
 }
 
@@ -1158,7 +1154,7 @@ test "any other permit is refused, with the work's reasons" with scenarios {
   with_rising_building(() => {
     expect permit_by_inspector("STRIKE-1").exit_code == 0
     expect permit_by_engineer("CORE-2").exit_code == 0
-    expect load_on_january_9("work", ["work,planned,done", "WALL-1,2027-01-08,yes"]).exit_code == 0
+    expect load_sheet("work", ["work,planned,done", "WALL-1,2027-01-08,yes"]).exit_code == 0
     before = read_file("concrete.json")
     for (work, problem) in [
       ("BEAM-1", "BEAM-1 is HELD: COL-G has failed"),
@@ -1195,7 +1191,7 @@ test "a permit is signed by one person, who gives a reason only as an engineer" 
       "--by ' '",
       "--engineer Ada --reason ' '",
     ] {
-      expect on_january_9("permit WALL-1 {options}").exit_code == 2
+      expect run_command("permit WALL-1 {options}").exit_code == 2
     }
   })
 }
@@ -1219,9 +1215,8 @@ fn state_on(date: Str, work: Str) -> Text {
 test "a low result withdraws a permit, and voiding it doesn't bring that back" with scenarios {
   with_permits(() => {
     rows = [result_columns, "5X,2027-01-09,19.5", "5Y,2027-01-09,23"]
-    expect load_on_january_9("results", rows).stdout
-      == "Loaded 2 rows.\nPermit withdrawn: STRIKE-1.\n"
-    expect on_january_9("ready --days 4").stdout == """
+    expect load_sheet("results", rows).stdout == "Loaded 2 rows.\nPermit withdrawn: STRIKE-1.\n"
+    expect run_command("ready --days 4").stdout == """
       WALL-1 (Basement wall, planned for 2027-01-08): READY
       STRIKE-1 (Strike level 1, planned for 2027-01-11): WAIT
         SLAB-1 has shown 19.50, and needs 20.00
@@ -1233,7 +1228,7 @@ test "a low result withdraws a permit, and voiding it doesn't bring that back" w
 
       """
 
-    expect on_january_9("void 5X --by Bo --reason chipped").stdout == "Voided 5X.\n"
+    expect run_command("void 5X --by Bo --reason chipped").stdout == "Voided 5X.\n"
     expect state_on("2027-01-09", "STRIKE-1") == "WAIT"
     write_file("later.csv", "{result_columns}\n5Z,2027-01-10,23")
     expect run_command("load results later.csv --today 2027-01-10").stdout == "Loaded 1 row.\n"
@@ -1257,10 +1252,10 @@ test "a hold withdraws permits, by name and after the other output" with scenari
       ("void 1A --by Bo --reason odd", "Voided 1A.\nNewly FAILED: RAFT. See the report."),
     )
 
-    expect on_january_9(command).stdout
+    expect run_command(command).stdout
       == "{output}\nPermit withdrawn: COL-1.\nPermit withdrawn: STRIKE-1.\n"
     expect state_on("2027-01-09", "STRIKE-1") == "HELD"
-    expect not on_january_9("decide repaired RAFT --engineer Ada --reason grout").stdout
+    expect not run_command("decide repaired RAFT --engineer Ada --reason grout").stdout
       .contains("withdrawn")
     expect state_on("2027-01-09", "STRIKE-1") == "READY"
   })
@@ -1269,7 +1264,7 @@ test "a hold withdraws permits, by name and after the other output" with scenari
 test "a permit covers its reasons word for word" with scenarios {
   with_permits(() => {
     (need, withdrawal) = each(("25", ""), ("21", ""), ("24", "Permit withdrawn: CORE-2.\n"))
-    expect load_on_january_9("supports", [support_columns, "CORE-1,CORE-2,{need}"]).stdout
+    expect load_sheet("supports", [support_columns, "CORE-1,CORE-2,{need}"]).stdout
       == "Loaded 1 row.\n{withdrawal}"
   })
 }
@@ -1313,10 +1308,9 @@ test "signing again for a permit that time has ended records its withdrawal too"
 test "work that's done keeps its permit, until it's upcoming again" with scenarios {
   with_permits(() => {
     columns: Str = "work,planned,done"
-    expect load_on_january_9("work", [columns, "STRIKE-1,2027-01-11,yes"]).exit_code == 0
-    expect load_on_january_9("results", [result_columns, "5X,2027-01-09,5"]).stdout
-      == "Loaded 1 row.\n"
-    expect load_on_january_9("work", [columns, "STRIKE-1,2027-01-11,no"]).stdout
+    expect load_sheet("work", [columns, "STRIKE-1,2027-01-11,yes"]).exit_code == 0
+    expect load_sheet("results", [result_columns, "5X,2027-01-09,5"]).stdout == "Loaded 1 row.\n"
+    expect load_sheet("work", [columns, "STRIKE-1,2027-01-11,no"]).stdout
       == "Loaded 1 row.\nPermit withdrawn: STRIKE-1.\n"
   })
 }
@@ -1325,7 +1319,7 @@ test "whatever fails, a result and the withdrawal that it causes are saved toget
     with scenarios {
   with_permits(() => {
     write_file("low.csv", "{result_columns}\n5X,2027-01-09,19.5")
-    check_all_or_nothing("load results low.csv --today 2027-01-09")
+    check_all_or_nothing("load results low.csv")
   })
 }
 
@@ -1333,8 +1327,8 @@ test "a permit and a low result, or two permits, act as if they took turns" with
   with_rising_building(() => {
     write_file("low.csv", "{result_columns}\n5X,2027-01-09,19.5")
     check_concurrent(
-      "permit STRIKE-1 --by Bo --today 2027-01-09",
-      "{each("load results low.csv", "permit STRIKE-1 --by Cy")} --today 2027-01-09",
+      "permit STRIKE-1 --by Bo",
+      "{each("load results low.csv", "permit STRIKE-1 --by Cy")}",
     )
   })
 }
@@ -1432,14 +1426,14 @@ test "permits stand, and are withdrawn, as a model says through any commands" (s
 const plant_room: Str = embed "fixtures/before_cancelling.json"
 
 fn with_plant_room(scene: fn()) {
-  with_empty_folder(() => {
+  with_empty_folder(january_9, () => {
     write_file("concrete.json", plant_room)
     scene()
   })
 }
 
 fn cancel_work(work: Str) -> CommandResult {
-  on_january_9("cancel {work} --by Inspector --reason 'Plant layout changed'")
+  run_command("cancel {work} --by Inspector --reason 'Plant layout changed'")
 }
 
 const plinth_cancelled: Str = """
@@ -1454,20 +1448,20 @@ const was_cancelled: Str = "PLINTH was cancelled by Inspector on 2027-01-09: Pla
 test "cancelled work loses its links and needs, and nothing waits for it" with scenarios {
   with_plant_room(() => {
     expect cancel_work("PLINTH") == CommandResult { stdout: plinth_cancelled }
-    expect on_january_9("ready").stdout == """
+    expect run_command("ready").stdout == """
       STRIKE-1 (Strike level 1, planned for 2027-01-11): READY
       TANK (Water tank, planned for 2027-01-14): PERMITTED
         SLAB-1 has shown 22.00, and needs 25.00
       PUMP (Pump set, planned for 2027-01-15): READY
 
       """
-    expect on_january_9("show PLINTH").stdout == """
+    expect run_command("show PLINTH").stdout == """
       PLINTH (Plant plinth, cancelled)
         Permitted by Inspector on 2027-01-08
         Cancelled by Inspector on 2027-01-09: Plant layout changed
 
       """
-    expect on_january_9("show TANK").stdout == """
+    expect run_command("show TANK").stdout == """
       TANK (Water tank, planned for 2027-01-14)
         Rests directly on: SLAB-1
         Needs SLAB-1 to show 25.00
@@ -1483,8 +1477,8 @@ test "cancelled work loses its links and needs, and nothing waits for it" with s
 test "only upcoming work can be cancelled, and it can't be permitted afterwards" with scenarios {
   with_plant_room(() => {
     expect cancel_work("PLINTH").exit_code == 0
-    expect load_on_january_9("work", ["work,planned,done", "PUMP,2027-01-08,yes"]).exit_code == 0
-    expect load_on_january_9("pours", [pour_columns, "TANK,C30,2027-01-09,,3A"]).exit_code == 0
+    expect load_sheet("work", ["work,planned,done", "PUMP,2027-01-08,yes"]).exit_code == 0
+    expect load_sheet("pours", [pour_columns, "TANK,C30,2027-01-09,,3A"]).exit_code == 0
     before = read_file("concrete.json")
     for (work, problem) in [
       ("SLAB-1", "SLAB-1 isn't upcoming work"),
@@ -1505,7 +1499,7 @@ test "only upcoming work can be cancelled, and it can't be permitted afterwards"
 test "cancelling takes a name and a reason" with scenarios {
   with_plant_room(() => {
     for options in ["", "--by Bo", "--reason cut", "--by ' ' --reason cut", "--by Bo --reason ''"] {
-      expect on_january_9("cancel PLINTH {options}").exit_code == 2
+      expect run_command("cancel PLINTH {options}").exit_code == 2
     }
 
     expect read_file("concrete.json") == plant_room
@@ -1529,16 +1523,14 @@ test "cancelling records the withdrawals that time has caused, as any command do
 test "a later failure doesn't hold cancelled work, or withdraw its permit" with scenarios {
   with_plant_room(() => {
     expect cancel_work("PLINTH").exit_code == 0
-    expect on_january_9("decide rejected SLAB-1 --engineer Ada --reason cracks").stdout
+    expect run_command("decide rejected SLAB-1 --engineer Ada --reason cracks").stdout
       == "Recorded SLAB-1 as rejected.\nPermit withdrawn: TANK.\n"
-    expect not on_january_9("report").stdout.contains("PLINTH")
+    expect not run_command("report").stdout.contains("PLINTH")
   })
 }
 
 test "whatever fails, work is cancelled and loses its links together" with scenarios {
-  with_plant_room(() => {
-    check_all_or_nothing("cancel PLINTH --by Bo --reason cut --today 2027-01-09")
-  })
+  with_plant_room(() => { check_all_or_nothing("cancel PLINTH --by Bo --reason cut") })
 }
 
 test "no sheet can name cancelled work" with scenarios {
@@ -1559,11 +1551,11 @@ test "no sheet can name cancelled work" with scenarios {
     ]
 
     for (kind, start, row) in sheets {
-      expect load_on_january_9(kind, [start, row])
+      expect load_sheet(kind, [start, row])
         == refusal(["line 3: {was_cancelled}", "nothing was loaded"])
     }
 
-    expect load_on_january_9("work", [work, "PLINTH\u{ad},2027-01-12,,"]).stderr
+    expect load_sheet("work", [work, "PLINTH\u{ad},2027-01-12,,"]).stderr
       .contains("looks like PLINTH")
     expect read_file("concrete.json") == before
   })
@@ -1582,20 +1574,17 @@ test "a cancellation and another command on the same work act as if they took tu
       "decide rejected SLAB-1 --engineer Ada --reason cracks",
     )
 
-    check_concurrent(
-      "cancel STRIKE-1 --by Bo --reason cut --today 2027-01-09",
-      "{other} --today 2027-01-09",
-    )
+    check_concurrent("cancel STRIKE-1 --by Bo --reason cut", "{other}")
   })
 }
 
 test "cancelling is no way around a flag" with scenarios {
   with_plant_room(() => {
-    expect on_january_9("decide rejected SLAB-1 --engineer Ada --reason cracks").exit_code == 0
+    expect run_command("decide rejected SLAB-1 --engineer Ada --reason cracks").exit_code == 0
 
     // PUMP would still be held by RAFT, but a decision on RAFT alone would then free it.
     if each(false, true) {
-      expect on_january_9("decide rejected RAFT --engineer Ada --reason cracks").exit_code == 0
+      expect run_command("decide rejected RAFT --engineer Ada --reason cracks").exit_code == 0
     }
 
     before = read_file("concrete.json")
@@ -1605,14 +1594,14 @@ test "cancelling is no way around a flag" with scenarios {
     ])
     expect read_file("concrete.json") == before
 
-    expect on_january_9("decide repaired SLAB-1 --engineer Ada --reason grout").exit_code == 0
+    expect run_command("decide repaired SLAB-1 --engineer Ada --reason grout").exit_code == 0
     expect cancel_work("PLINTH") == CommandResult { stdout: plinth_cancelled }
   })
 }
 
 test "held work can be cancelled if that frees nothing else" with scenarios {
   with_plant_room(() => {
-    expect on_january_9("decide rejected SLAB-1 --engineer Ada --reason cracks").exit_code == 0
+    expect run_command("decide rejected SLAB-1 --engineer Ada --reason cracks").exit_code == 0
     expect cancel_work("PUMP") == CommandResult { stdout: "Cancelled PUMP.\n" }
     expect cancel_work("PLINTH").stdout
       == "Cancelled PLINTH.\nTANK no longer rests directly on PLINTH.\n"
@@ -1706,11 +1695,11 @@ test "each column of any sheet is read, or named as ignored, or has no heading" 
 
 // W needs 20 from P, which has the extra samples X, Y and Z.
 fn with_need_of_20(results: [Str], scene: fn()) {
-  with_mix(() => {
-    expect load_on_january_9("pours", [extra_columns, "P,C30,2026-12-24,E,A,X Y Z"]).exit_code == 0
-    expect load_on_january_9("work", ["work,planned", "W,2027-01-10"]).exit_code == 0
+  with_mix(january_9, () => {
+    expect load_sheet("pours", [extra_columns, "P,C30,2026-12-24,E,A,X Y Z"]).exit_code == 0
+    expect load_sheet("work", ["work,planned", "W,2027-01-10"]).exit_code == 0
     expect load_supports(["P,W,20"]).exit_code == 0
-    expect load_on_january_9("results", [result_columns] + results).exit_code == 0
+    expect load_sheet("results", [result_columns] + results).exit_code == 0
     scene()
   })
 }
@@ -1735,8 +1724,8 @@ test "a void result counts against a need until there's a later test" with scena
   (results, listing) = cases[each(0..cases.size)]
   with_need_of_20(results, () => {
     sample = results[0].cut(',').0
-    expect on_january_9("void {sample} --by Bo --reason chipped").stdout == "Voided {sample}.\n"
-    expect on_january_9("ready").stdout == listing
+    expect run_command("void {sample} --by Bo --reason chipped").stdout == "Voided {sample}.\n"
+    expect run_command("ready").stdout == listing
   })
 }
 
@@ -1756,11 +1745,11 @@ test "a permit that an earlier version gave past a void result doesn't stand" wi
     write_as_earlier("voided", "\"X\": {old_signature}")
     permit = `{"permitted": {"signer": {"inspector": "Bo"}, "date": "2027-01-08", "covers": []}}`
     write_as_earlier("permits", "\"W\": [{permit}]")
-    expect on_january_9("ready").stdout == w_waits("14.00")
+    expect run_command("ready").stdout == w_waits("14.00")
     if each(false, true) {
-      expect load_on_january_9("results", [result_columns, "Z,2027-01-06,22"]).stdout
+      expect load_sheet("results", [result_columns, "Z,2027-01-06,22"]).stdout
         == "Loaded 1 row.\nPermit withdrawn: W.\n"
-      expect on_january_9("ready").stdout == w_is_ready
+      expect run_command("ready").stdout == w_is_ready
     } else {
       expect permit_by_inspector("W").exit_code == 1
       expect permit_by_engineer("W").stdout
@@ -1771,12 +1760,12 @@ test "a permit that an earlier version gave past a void result doesn't stand" wi
 
 // COL has failed, and holds SLAB, WALL, BEAM and ROOF, but not FENCE.
 fn with_failed_column(scene: fn()) {
-  with_mix(() => {
-    expect load_on_january_9("pours", [pour_columns, "COL,C30,2026-12-01,,1A"]).exit_code == 0
+  with_mix(january_9, () => {
+    expect load_sheet("pours", [pour_columns, "COL,C30,2026-12-01,,1A"]).exit_code == 0
     work = "SLAB WALL BEAM ROOF FENCE".words().map(name => "{name},2027-01-09")
-    expect load_on_january_9("work", ["work,planned", work.join("\n")]).exit_code == 0
+    expect load_sheet("work", ["work,planned", work.join("\n")]).exit_code == 0
     expect load_supports(["COL,SLAB,", "COL,WALL,", "WALL,BEAM,", "BEAM,ROOF,"]).exit_code == 0
-    expect load_on_january_9("results", [result_columns, "1A,2026-12-29,20"]).exit_code == 0
+    expect load_sheet("results", [result_columns, "1A,2026-12-29,20"]).exit_code == 0
     scene()
   })
 }
@@ -1784,11 +1773,11 @@ fn with_failed_column(scene: fn()) {
 test "a sheet that builds on a failed pour is loaded, and says so once" with scenarios {
   with_failed_column(() => {
     pours = [pour_columns, "SLAB,C30,2027-01-09,,2A", "PAD,C30,2027-01-09,,3A"]
-    expect load_on_january_9("pours", pours)
+    expect load_sheet("pours", pours)
       == CommandResult { stdout: "Loaded 2 rows.\nBuilt on a failed pour: SLAB. See the report.\n" }
 
-    expect load_on_january_9("pours", pours).stdout == "Loaded 2 rows.\n"
-    expect load_on_january_9("work", [
+    expect load_sheet("pours", pours).stdout == "Loaded 2 rows.\n"
+    expect load_sheet("work", [
       "work,planned,done,Gang",
       "WALL,2027-01-09,yes,A",
       "FENCE,2027-01-09,yes,A",
@@ -1807,11 +1796,11 @@ test "a sheet that fails a pour names what's built on it, in its place among the
     expect load_sheet("work", ["work,planned,done", "W2,2027-03-05,yes"]).exit_code == 0
     expect load_supports(["P1,W2,"]).exit_code == 0
     expect permit_by_engineer("W1").exit_code == 0
-    expect on_january_9("void 1A --by Bo --reason lost").stdout == "Voided 1A.\n"
+    expect run_command("void 1A --by Bo --reason lost").stdout == "Voided 1A.\n"
 
     // This leaves P1 with no 28-day sample that can count.
-    write_file("sheet.csv", "{pour_columns},Gang\nP1,C30,2027-03-01,1E,1A,A")
-    expect run_command("load pours sheet.csv --amend --today 2027-03-10").stdout == """
+    rows: List<Str> = ["{pour_columns},Gang", "P1,C30,2027-03-01,1E,1A,A"]
+    expect load_sheet("pours --amend", rows).stdout == """
       Loaded 1 row.
       Ignored columns: Gang.
       Newly FAILED: P1. See the report.
@@ -1823,7 +1812,7 @@ test "a sheet that fails a pour names what's built on it, in its place among the
 }
 
 fn reported_as_built() -> List<Text> {
-  (_, some(rest)) = on_january_9("report").stdout.cut_text("Already built on a failed pour:")
+  (_, some(rest)) = run_command("report").stdout.cut_text("Already built on a failed pour:")
     else panic("the report has that section")
   lines = rest.cut_text("\n\n").0.lines()
   lines[min(2, lines.size)..].map(line => copy line.trim().cut(' ').0)
@@ -1847,16 +1836,15 @@ test "a pours, work or supports sheet names all that it adds to what's built on 
   set_time_limit(120s)
   with_rising_building(() => {
     var rng = random.new(seed), before = reported_as_built()
-    date = time.Date.of(2027, 1, 9) else panic("that's a date")
     for _ in 0..15 {
       work = pick(edit rng, "WALL-1 COL-1 CRANE BEAM-1 SLAB-2")
       command = if rng.below(3) == 0 {
         random_building(edit rng, work)
       } else {
-        random_command(edit rng, work, date)
+        random_command(edit rng, work, january_9)
       }
 
-      output = on_january_9(command).stdout
+      output = run_command(command).stdout
       now = reported_as_built()
       added = now.filter(name => not before.has(name)).sorted()
       is_named = not added.is_empty()
@@ -1870,43 +1858,43 @@ test "a pours, work or supports sheet names all that it adds to what's built on 
 }
 
 test "new dates leave work done and described, and the permits above it standing" with scenarios {
-  with_mix(() => {
+  with_mix(january_9, () => {
     plan = ["work,planned,description,done", "W,2027-01-05,Wall,yes", "X,2027-01-12,Roof,"]
-    expect load_on_january_9("work", plan).exit_code == 0
+    expect load_sheet("work", plan).exit_code == 0
     expect load_supports(["W,X,"]).exit_code == 0
     expect permit_by_inspector("X").exit_code == 0
 
     dates = [
       "work,planned,description", "W,2027-01-06,Wall", "X,2027-01-14,", "Z,2027-01-15,Gutters",
     ]
-    expect load_on_january_9("work", dates) == CommandResult { stdout: "Loaded 3 rows.\n" }
-    expect on_january_9("ready").stdout == """
+    expect load_sheet("work", dates) == CommandResult { stdout: "Loaded 3 rows.\n" }
+    expect run_command("ready").stdout == """
       X (Roof, planned for 2027-01-14): PERMITTED
       Z (Gutters, planned for 2027-01-15): READY
 
       """
-    expect load_on_january_9("work", ["work,planned,done", "W,2027-01-06,no"]).stdout
+    expect load_sheet("work", ["work,planned,done", "W,2027-01-06,no"]).stdout
       == "Loaded 1 row.\nPermit withdrawn: X.\n"
-    expect on_january_9("ready").stdout.starts_with("W (Wall, planned for 2027-01-06): READY\n")
+    expect run_command("ready").stdout.starts_with("W (Wall, planned for 2027-01-06): READY\n")
   })
 }
 
 test "an hour may have one digit, and a row of only commas is skipped" with scenarios {
   with_failed_column(() => {
-    expect load_on_january_9("pours", [
+    expect load_sheet("pours", [
       "pour,mix,date,time,samples_7,samples_28",
       "SLAB,C30,2027-01-09,8:00,,2A",
       ",,,,,",
       "PAD,C30,2027-01-09,9:30:00,,3A",
       ",,,,,",
     ]).stdout == "Loaded 2 rows.\nBuilt on a failed pour: SLAB. See the report.\n"
-    expect on_january_9("show PAD").stdout == """
+    expect run_command("show PAD").stdout == """
       PAD (C30, poured 2027-01-09 09:30)
         Status: awaiting results
         28-day sample 3A: due on 2027-02-06
 
       """
-    expect load_on_january_9("supports", ["support,carries", "COL,SLAB", ",", "SLAB,PAD"]).stdout
+    expect load_sheet("supports", ["support,carries", "COL,SLAB", ",", "SLAB,PAD"]).stdout
       == "Loaded 2 rows.\nBuilt on a failed pour: PAD. See the report.\n"
   })
 }
