@@ -46,6 +46,21 @@ fn with_pours(scene: fn()) {
   })
 }
 
+fn saved_project() -> Text {
+  read_file("concrete.json") else panic("the project was saved")
+}
+
+// Changes the project file by hand, wherever it has this text.
+fn edit_project(text: Str, replacement: Str) {
+  expect saved_project().contains(text)
+  write_file("concrete.json", saved_project().replace(text, replacement))
+}
+
+// Puts entries in an empty part of the project file, as an earlier version would have written them.
+fn write_as_earlier(part: Str, entries: Str) {
+  edit_project("\"{part}\": \{}", "\"{part}\": \{{entries}}")
+}
+
 fn refusal(messages: [Str]) -> CommandResult {
   CommandResult { exit_code: 1, stderr: messages.map(text => "concrete: {text}\n").join("") }
 }
@@ -62,16 +77,16 @@ test "mixes are kept between runs" with scenarios {
 
 test "a sheet may come from a spreadsheet, and may be loaded twice" with scenarios {
   with_mix(() => {
-    before = read_file("concrete.json")
+    before = saved_project()
     columns = "\u{feff}Note, Mix ,Min_Result,min_average,average_of,starting_gain\r"
     expect load_sheet("mixes", [columns, "\"a, b\", c30 ,26.50,30,3,1.4\r", ""]).exit_code == 0
-    expect read_file("concrete.json") == before
+    expect saved_project() == before
   })
 }
 
 test "a sheet with bad rows loads nothing, and each is named" with scenarios {
   with_mix(() => {
-    before = read_file("concrete.json")
+    before = saved_project()
     rows = [mix_columns, "C40,36,40,3,1.3", "C30,20,30,3,1.4", "C50,46,50,0,1.3", "C60"]
     expect load_sheet("mixes", rows) == refusal([
       "line 3: mix C30 is already recorded with other limits",
@@ -79,7 +94,7 @@ test "a sheet with bad rows loads nothing, and each is named" with scenarios {
       "line 5: a row has a different number of cells than the header",
       "nothing was loaded",
     ])
-    expect read_file("concrete.json") == before
+    expect saved_project() == before
   })
 }
 
@@ -101,7 +116,7 @@ test "a missing or damaged project is reported, and isn't replaced" with scenari
 
     write_file("concrete.json", "oops")
     expect load_sheet("mixes", [mix_columns, "C30,26.5,30,3,1.4"]).exit_code == 2
-    expect read_file("concrete.json") == "oops"
+    expect saved_project() == "oops"
   })
 }
 
@@ -503,10 +518,10 @@ test "--amend corrects a mix, but not twice in one sheet" with scenarios {
 test "a pour may be loaded again, even once it has failed" with scenarios {
   with_pours(() => {
     expect load_sheet("results", [result_columns, "1C,2027-03-29,20"]).exit_code == 0
-    before = read_file("concrete.json")
+    before = saved_project()
     expect load_sheet(each("pours", "pours --amend"), [pour_columns, "P1,C30,2027-03-01,1A,1C"])
       == CommandResult { stdout: "Loaded 1 row.\n" }
-    expect read_file("concrete.json") == before
+    expect saved_project() == before
   })
 }
 
@@ -543,9 +558,9 @@ fn disagreement() -> CommandResult {
 
 test "a project file with a name changed by hand is refused" with scenarios {
   with_trouble(() => {
-    saved = read_file("concrete.json") else panic("the project was saved")
-    (before, after) = saved.cut_text(each(`"C30"`, `"P1"`, `"1C"`, `"ROOF"`))
-    write_file("concrete.json", "{before}\"OTHER\"{after else ""}")
+    // What follows each name picks out the first place that has it.
+    (name, after) = each(("C30", `: {`), ("P1", `: {`), ("1C", "\n"), ("ROOF", `: {`))
+    edit_project("\"{name}\"{after}", "\"OTHER\"{after}")
     expect run_command("report") == disagreement()
   })
 }
@@ -553,9 +568,8 @@ test "a project file with a name changed by hand is refused" with scenarios {
 test "a project file whose supports go round in a circle is refused" with scenarios {
   with_pours(() => {
     expect load_sheet("supports", ["support,carries", "P1,P2", "P2,P3"]).exit_code == 0
-    saved = read_file("concrete.json") else panic("the project was saved")
     link = "\"carries\": \{\"P3\": [\"{each("P1", "P2", "P3")}\"],"
-    write_file("concrete.json", saved.replace(`"carries": {`, link))
+    edit_project(`"carries": {`, link)
     expect run_command("report") == disagreement()
   })
 }
@@ -609,9 +623,8 @@ test "a result or a limit that's corrected by hand flags and holds at once" with
     expect load_sheet("work", ["work,planned", "DECK,2027-06-02"]).exit_code == 0
     expect load_sheet("supports", ["support,carries", "P1,DECK"]).exit_code == 0
     expect load_sheet("results", [result_columns, "1C,2027-03-29,40"]).exit_code == 0
-    saved = read_file("concrete.json") else panic("the project was saved")
     (typed, corrected) = each(("40.00", "20.00"), ("26.50", "46.50"))
-    write_file("concrete.json", saved.replace(typed, corrected))
+    edit_project(typed, corrected)
 
     expect run_command("report").stdout.contains("DECK  HELD   failed P1")
     expect run_command("show DECK").stdout.contains("Failed pours below: P1")
@@ -724,13 +737,6 @@ test "voiding fails a released pour again, but not for a low result or a 7-day o
 
       """
   })
-}
-
-// Puts entries in an empty part of the project file, as an earlier version would have written them.
-fn write_as_earlier(part: Str, entries: Str) {
-  saved = read_file("concrete.json") else panic("the project was saved")
-  (before, some(after)) = saved.cut_text("\"{part}\": \{}") else panic("that part is empty")
-  write_file("concrete.json", "{before}\"{part}\": \{{entries}}{after}")
 }
 
 const old_signature: Str = `{"by": "Ada", "reason": "cores", "date": "2027-04-01"}`
@@ -859,12 +865,6 @@ fn with_old_average(scene: fn()) {
     edit_project("\"P3\",\n            \"strength\": 29.00", `"P3", "strength": 28.99`)
     scene()
   })
-}
-
-fn edit_project(text: Str, replacement: Str) {
-  saved = read_file("concrete.json") else panic("the project was saved")
-  expect saved.contains(text)
-  write_file("concrete.json", saved.replace(text, replacement))
 }
 
 test "an average that an earlier version rounded is no new failure or warning" with scenarios {
@@ -1046,13 +1046,13 @@ test "a figure replaces a link's need, a blank leaves it, and unlinking removes 
 
 test "two different needs for one link refuse the sheet" with scenarios {
   with_pours(() => {
-    before = read_file("concrete.json")
+    before = saved_project()
     expect load_supports(["P1,P2,0", "P1,P3,25", "P1,P2,", "P1,P2,0.01", "P2,P3,-1"]) == refusal([
       "line 5: an earlier line says that P2 needs 0.00 from P1",
       "line 6: needs: must be 0 to 100000",
       "nothing was loaded",
     ])
-    expect read_file("concrete.json") == before
+    expect saved_project() == before
   })
 }
 
@@ -1155,7 +1155,7 @@ test "any other permit is refused, with the work's reasons" with scenarios {
     expect permit_by_inspector("STRIKE-1").exit_code == 0
     expect permit_by_engineer("CORE-2").exit_code == 0
     expect load_sheet("work", ["work,planned,done", "WALL-1,2027-01-08,yes"]).exit_code == 0
-    before = read_file("concrete.json")
+    before = saved_project()
     for (work, problem) in [
       ("BEAM-1", "BEAM-1 is HELD: COL-G has failed"),
       ("STRIKE-1", "STRIKE-1 is already PERMITTED"),
@@ -1175,7 +1175,7 @@ test "any other permit is refused, with the work's reasons" with scenarios {
       "COL-1 is at WAIT, so it needs an engineer: SLAB-1 isn't accepted",
       "nothing was recorded",
     ])
-    expect read_file("concrete.json") == before
+    expect saved_project() == before
   })
 }
 
@@ -1205,13 +1205,6 @@ fn with_permits(scene: fn()) {
   })
 }
 
-fn state_on(date: Str, work: Str) -> Text {
-  listing = run_command("ready --days 99 --today {date}").stdout
-  heading = listing.lines().first_where(line => line.starts_with("{work} ("))
-    else panic("the work is listed")
-  heading.cut_text("): ").1 else panic("a heading ends with the state")
-}
-
 test "a low result withdraws a permit, and voiding it doesn't bring that back" with scenarios {
   with_permits(() => {
     rows = [result_columns, "5X,2027-01-09,19.5", "5Y,2027-01-09,23"]
@@ -1229,10 +1222,10 @@ test "a low result withdraws a permit, and voiding it doesn't bring that back" w
       """
 
     expect run_command("void 5X --by Bo --reason chipped").stdout == "Voided 5X.\n"
-    expect state_on("2027-01-09", "STRIKE-1") == "WAIT"
+    expect listed_on("2027-01-09")["STRIKE-1"].state == "WAIT"
     write_file("later.csv", "{result_columns}\n5Z,2027-01-10,23")
     expect run_command("load results later.csv --today 2027-01-10").stdout == "Loaded 1 row.\n"
-    expect state_on("2027-01-10", "STRIKE-1") == "READY"
+    expect listed_on("2027-01-10")["STRIKE-1"].state == "READY"
     expect run_command("permit STRIKE-1 --by Cy --today 2027-01-10").stdout
       == "Permitted STRIKE-1.\n"
     expect run_command("show STRIKE-1").stdout.ends_with("""
@@ -1254,10 +1247,10 @@ test "a hold withdraws permits, by name and after the other output" with scenari
 
     expect run_command(command).stdout
       == "{output}\nPermit withdrawn: COL-1.\nPermit withdrawn: STRIKE-1.\n"
-    expect state_on("2027-01-09", "STRIKE-1") == "HELD"
+    expect listed_on("2027-01-09")["STRIKE-1"].state == "HELD"
     expect not run_command("decide repaired RAFT --engineer Ada --reason grout").stdout
       .contains("withdrawn")
-    expect state_on("2027-01-09", "STRIKE-1") == "READY"
+    expect listed_on("2027-01-09")["STRIKE-1"].state == "READY"
   })
 }
 
@@ -1271,8 +1264,8 @@ test "a permit covers its reasons word for word" with scenarios {
 
 test "a permit that time has ended is withdrawn even by the command that cures it" with scenarios {
   with_permits(() => {
-    expect state_on("2027-01-29", "STRIKE-1") == "PERMITTED"
-    expect state_on("2027-01-30", "STRIKE-1") == "WAIT"
+    expect listed_on("2027-01-29")["STRIKE-1"].state == "PERMITTED"
+    expect listed_on("2027-01-30")["STRIKE-1"].state == "WAIT"
     write_file("results.csv", "{result_columns}\n5A,2027-01-27,35")
     write_file("work.csv", "work,planned,done\nSTRIKE-1,2027-01-11,yes")
     (command, output) = each(
@@ -1284,7 +1277,7 @@ test "a permit that time has ended is withdrawn even by the command that cures i
 
     expect run_command("{command} --today 2027-01-30").stdout
       == "{output}\nPermit withdrawn: CORE-2.\nPermit withdrawn: STRIKE-1.\n"
-    expect state_on("2027-01-09", "CORE-2") == "WAIT"
+    expect listed_on("2027-01-09")["CORE-2"].state == "WAIT"
     expect run_command("show STRIKE-1").stdout
       .ends_with("Permit withdrawn on 2027-01-30: SLAB-1 is overdue for its 28-day results\n")
   })
@@ -1300,7 +1293,7 @@ test "signing again for a permit that time has ended records its withdrawal too"
         Permit withdrawn: CORE-2.
 
         """
-    expect state_on("2027-01-30", "STRIKE-1") == "PERMITTED"
+    expect listed_on("2027-01-30")["STRIKE-1"].state == "PERMITTED"
     expect run_command("show STRIKE-1").stdout.count("Permit withdrawn on 2027-01-30") == 1
   })
 }
@@ -1336,7 +1329,7 @@ test "a permit and a low result, or two permits, act as if they took turns" with
 // What `ready` says of one piece of work.
 data Listed { state: Text, reasons: List<Text> }
 
-fn listed_on(date: time.Date) -> Map<Text, Listed> {
+fn listed_on(date: Str) -> Map<Text, Listed> {
   var listed = Map<Text, Listed>(), work = ""
   for line in run_command("ready --days 99 --today {date}").stdout.lines() {
     if line.cut_text("): ") is (heading, some(state)) {
@@ -1395,7 +1388,7 @@ test "permits stand, and are withdrawn, as a model says through any commands" (s
     var date = time.Date.of(2027, 1, 20) else panic("that's a date")
     for _ in 0..20 {
       date = date.plus_days(rng.below(3)) else panic("the day is in the calendar")
-      before = listed_on(date)
+      before = listed_on("{date}")
       var now = copy covers
       lapsed = drop_lapsed(edit now, before)
 
@@ -1411,7 +1404,7 @@ test "permits stand, and are withdrawn, as a model says through any commands" (s
 
       if answer.exit_code == 1 { continue }
       expect answer.exit_code == 0
-      ended = lapsed + drop_lapsed(edit now, listed_on(date))
+      ended = lapsed + drop_lapsed(edit now, listed_on("{date}"))
       lines =
         ended.filter(each => not now.has(each)).sorted().map(each => "Permit withdrawn: {each}.\n")
       expect answer.stdout.ends_with(lines.join(""))
@@ -1479,7 +1472,7 @@ test "only upcoming work can be cancelled, and it can't be permitted afterwards"
     expect cancel_work("PLINTH").exit_code == 0
     expect load_sheet("work", ["work,planned,done", "PUMP,2027-01-08,yes"]).exit_code == 0
     expect load_sheet("pours", [pour_columns, "TANK,C30,2027-01-09,,3A"]).exit_code == 0
-    before = read_file("concrete.json")
+    before = saved_project()
     for (work, problem) in [
       ("SLAB-1", "SLAB-1 isn't upcoming work"),
       ("TANK", "TANK isn't upcoming work"),
@@ -1492,7 +1485,7 @@ test "only upcoming work can be cancelled, and it can't be permitted afterwards"
 
     expect permit_by_inspector("PLINTH") == refusal([was_cancelled, "nothing was recorded"])
     expect permit_by_engineer("PLINTH") == refusal([was_cancelled, "nothing was recorded"])
-    expect read_file("concrete.json") == before
+    expect saved_project() == before
   })
 }
 
@@ -1502,7 +1495,7 @@ test "cancelling takes a name and a reason" with scenarios {
       expect run_command("cancel PLINTH {options}").exit_code == 2
     }
 
-    expect read_file("concrete.json") == plant_room
+    expect saved_project() == plant_room
   })
 }
 
@@ -1536,7 +1529,7 @@ test "whatever fails, work is cancelled and loses its links together" with scena
 test "no sheet can name cancelled work" with scenarios {
   with_plant_room(() => {
     expect cancel_work("PLINTH").exit_code == 0
-    before = read_file("concrete.json")
+    before = saved_project()
     work = "work,planned,description,done\nPUMP,2027-01-15,Pump set,"
     pours = "{pour_columns}\nP3,C30,2027-01-09,,3A"
     supports = "{support_columns}\nRAFT,TANK,"
@@ -1557,7 +1550,7 @@ test "no sheet can name cancelled work" with scenarios {
 
     expect load_sheet("work", [work, "PLINTH\u{ad},2027-01-12,,"]).stderr
       .contains("looks like PLINTH")
-    expect read_file("concrete.json") == before
+    expect saved_project() == before
   })
 }
 
@@ -1587,12 +1580,12 @@ test "cancelling is no way around a flag" with scenarios {
       expect run_command("decide rejected RAFT --engineer Ada --reason cracks").exit_code == 0
     }
 
-    before = read_file("concrete.json")
+    before = saved_project()
     expect cancel_work("PLINTH") == refusal([
       "SLAB-1 is flagged, and holds PUMP only through PLINTH, so PLINTH stays until an engineer decides",
       "nothing was recorded",
     ])
-    expect read_file("concrete.json") == before
+    expect saved_project() == before
 
     expect run_command("decide repaired SLAB-1 --engineer Ada --reason grout").exit_code == 0
     expect cancel_work("PLINTH") == CommandResult { stdout: plinth_cancelled }
@@ -1605,7 +1598,7 @@ test "held work can be cancelled if that frees nothing else" with scenarios {
     expect cancel_work("PUMP") == CommandResult { stdout: "Cancelled PUMP.\n" }
     expect cancel_work("PLINTH").stdout
       == "Cancelled PLINTH.\nTANK no longer rests directly on PLINTH.\n"
-    expect state_on("2027-01-09", "TANK") == "HELD"
+    expect listed_on("2027-01-09")["TANK"].state == "HELD"
   })
 }
 
@@ -1651,10 +1644,10 @@ fn lines_of(columns: [Column]) -> List<Text> {
 }
 
 // Returns how the load ends and what it saves, and then puts the project back.
-fn try_sheet(kind: sheets.Kind, lines: [Text]) -> (CommandResult, Text?) {
-  before = read_file("concrete.json") else panic("the project was saved")
+fn try_sheet(kind: sheets.Kind, lines: [Text]) -> (CommandResult, Text) {
+  before = saved_project()
   answer = load_sheet(kind.name, lines.map(line => line[..]))
-  saved = read_file("concrete.json")
+  saved = saved_project()
   write_file("concrete.json", before)
   (answer, saved)
 }
@@ -1736,7 +1729,7 @@ test "a void 28-day result doesn't count against a need" with scenarios {
     expect load_sheet("results", rows).exit_code == 0
     expect void_sample("1A") == "Voided 1A.\n{p1_failed}"
     expect decide_on("P1", "accepted").starts_with("Recorded")
-    expect state_on("2027-06-01", "W1") == "READY"
+    expect listed_on("2027-06-01")["W1"].state == "READY"
   })
 }
 
@@ -1812,10 +1805,8 @@ test "a sheet that fails a pour names what's built on it, in its place among the
 }
 
 fn reported_as_built() -> List<Text> {
-  (_, some(rest)) = run_command("report").stdout.cut_text("Already built on a failed pour:")
-    else panic("the report has that section")
-  lines = rest.cut_text("\n\n").0.lines()
-  lines[min(2, lines.size)..].map(line => copy line.trim().cut(' ').0)
+  rows = report.section_rows(run_command("report").stdout, "Already built on a failed pour:")
+  rows.map(row => copy row.cut(' ').0)
 }
 
 // Pours some work, or links any two names, though it may be refused.
@@ -1969,6 +1960,6 @@ test "short hours and blank rows change nothing about any sheet" (
     (answer, saved) = try_sheet(kind, short_lines)
     expect (answer, saved) == try_sheet(kind, plain_lines)
     expect answer.stdout == if is_good { "Loaded 1 row.\n" } else { "" }
-    expect saved?.contains("08:00 to") == false
+    expect not saved.contains("08:00 to")
   })
 }

@@ -3,8 +3,7 @@ import ./records { Mix, Work }
 import ./site { c30, crush, day, signed, site_with, today }
 
 // The rows of one of the report's tables, with one space between words.
-fn rows(site: Project, title: Str) -> List<Text> {
-  report = daily(site, today, 0)
+pub fn section_rows(report: Str, title: Str) -> List<Text> {
   (_, some(rest)) = report.cut_text("\n{title}") else panic("the report has that section")
   lines = rest.cut_text("\n\n").0.lines()
   lines[min(2, lines.size)..].map(line => line.words().list().join(" "))
@@ -25,8 +24,9 @@ test "up to three of the failed pours below something are named" {
     site.add_support(Name("P{number}"), "WALL")
   }
 
-  expect rows(site, "Already built") == ["WALL {named} done"]
-  expect rows(site, "Upcoming work") == ["2027-02-21 ROOF HELD failed {named}"]
+  report = daily(site, today, 0)
+  expect section_rows(report, "Already built") == ["WALL {named} done"]
+  expect section_rows(report, "Upcoming work") == ["2027-02-21 ROOF HELD failed {named}"]
 }
 
 const pour_count = 8
@@ -97,6 +97,7 @@ test "the report lists what rests on failed and weak pours, as a plain search do
     }
   }
 
-  expect rows(site, "Already built").sorted() == built.sorted()
-  expect rows(site, "Upcoming work") == upcoming
+  report = daily(site, today, 0)
+  expect section_rows(report, "Already built").sorted() == built.sorted()
+  expect section_rows(report, "Upcoming work") == upcoming
 }
