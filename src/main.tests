@@ -1,68 +1,29 @@
-// These tests run the real main on a simulated machine.
+// A scene runs the real main on a simulated machine. These are about the command line itself, and
+// scenes/ has a file for each other subject.
 import random
 import server/scenarios {
   CommandResult, check_all_or_nothing, check_concurrent, checkpoint, move_clock, read_file,
   run_command, start_command, write_file,
 }
-
-const january_9: time.Date = time.Date.of(2027, 1, 9) else panic("that's a date")
-const june_1: time.Date = time.Date.of(2027, 6, 1) else panic("that's a date")
-
-const mix_columns: Str = "mix,min_result,min_average,average_of,starting_gain"
-const pour_columns: Str = "pour,mix,date,samples_7,samples_28"
-const result_columns: Str = "sample,tested,strength"
-
-fn load_sheet(kind: Str, lines: [Str]) -> CommandResult {
-  write_file("sheet.csv", lines.join("\n"))
-  run_command("load {kind} sheet.csv")
+import ./scenes/helpers {
+  Listed, decide_on, edit_project, extra_columns, listed_on, load_sheet, load_supports, mix_columns,
+  old_signature, p1_failed, permit_by_engineer, permit_by_inspector, pick, pour_columns, refusal,
+  result_columns, saved_project, support_columns, void_sample, write_as_earlier,
+}
+import ./scenes/sites {
+  load_strengths, w_is_ready, w_waits, with_columns_planned, with_failed_column, with_mix,
+  with_need_of_20, with_pours, with_rising_building, with_three_samples_each, with_trouble,
 }
 
+pub const january_9: time.Date = time.Date.of(2027, 1, 9) else panic("that's a date")
+pub const june_1: time.Date = time.Date.of(2027, 6, 1) else panic("that's a date")
+
 // Sets the machine's clock, so a command needs `--today` only to act on another day.
-fn with_empty_folder(today: time.Date = june_1, scene: fn()) {
+pub fn with_empty_folder(today: time.Date = june_1, scene: fn()) {
   scenarios.run(main, autostart: false, () => {
     move_clock(today.start_of_day() - Moment.from_ms(checkpoint().at) + 12h)
     scene()
   })
-}
-
-fn with_mix(today: time.Date = june_1, scene: fn()) {
-  with_empty_folder(today, () => {
-    expect load_sheet("mixes", [mix_columns, "C30,26.5,30,3,1.4"])
-      == CommandResult { stdout: "Loaded 1 row.\n" }
-    scene()
-  })
-}
-
-// P1, P2 and P3 were poured on March 1, 2 and 3, and have one sample for each test.
-fn with_pours(scene: fn()) {
-  with_mix(() => {
-    expect load_sheet("pours", [
-      pour_columns,
-      "P1,C30,2027-03-01,1A,1C",
-      "P2,C30,2027-03-02,2A,2C",
-      "P3,C30,2027-03-03,3A,3C",
-    ]).exit_code == 0
-    scene()
-  })
-}
-
-fn saved_project() -> Text {
-  read_file("concrete.json") else panic("the project was saved")
-}
-
-// Changes the project file by hand, wherever it has this text.
-fn edit_project(text: Str, replacement: Str) {
-  expect saved_project().contains(text)
-  write_file("concrete.json", saved_project().replace(text, replacement))
-}
-
-// Puts entries in an empty part of the project file, as an earlier version would have written them.
-fn write_as_earlier(part: Str, entries: Str) {
-  edit_project("\"{part}\": \{}", "\"{part}\": \{{entries}}")
-}
-
-fn refusal(messages: [Str]) -> CommandResult {
-  CommandResult { exit_code: 1, stderr: messages.map(text => "concrete: {text}\n").join("") }
 }
 
 test "mixes are kept between runs" with scenarios {
@@ -392,36 +353,6 @@ test "a pour that's likely to fall short is reported with the reasons" with scen
   })
 }
 
-// P1 has failed and P4 looks weak. P1 carries P2 and so the deck, and the roof rests on both.
-fn with_trouble(scene: fn()) {
-  with_mix(() => {
-    expect load_sheet("pours", [
-      "pour,mix,date,time,location,samples_7,samples_28",
-      "P1,C30,2027-03-01,08:30,Footing,,1C",
-      "P2,C30,2027-03-02,,Column,,2C",
-      "P3,C30,2027-03-03,,,,3C",
-      "P4,C30,2027-03-20,,Core\u{1b}wall,4A,4C",
-    ]).exit_code == 0
-    expect load_sheet("work", [
-      "work,planned,description,done",
-      "ROOF,2027-05-01,Roof steel,",
-      "DECK,2027-03-25,Level 1 slab,no",
-      "FILL,2027-03-10,Backfill,yes",
-      "LIFT,2027-04-10,,",
-      "PATH,2027-04-10,,",
-    ]).exit_code == 0
-    supports: List<Str> = [
-      "P1,P2", "P1,FILL", "P2,DECK", "DECK,ROOF", "P4,LIFT", "LIFT,ROOF", "P3,PATH",
-    ]
-    expect load_sheet("supports", ["support,carries"] + supports).exit_code == 0
-    results: List<Str> = [
-      "1C,2027-03-29,25", "2C,2027-03-30,40", "3C,2027-03-31,40", "4A,2027-03-27,15",
-    ]
-    expect load_sheet("results", [result_columns] + results).exit_code == 0
-    scene()
-  })
-}
-
 test "the whole report" with scenarios {
   with_trouble(() => {
     expect run_command("report --today 2027-04-12").stdout == """
@@ -669,24 +600,6 @@ test "a forecast doesn't pass off a sample from another day as a 7-day strength"
   })
 }
 
-// P1 was poured on March 1, has the 28-day samples 1A and 1B, and carries W1.
-fn with_columns_planned(scene: fn()) {
-  with_mix(() => {
-    expect load_sheet("pours", [pour_columns, "P1,C30,2027-03-01,1E,1A 1B"]).exit_code == 0
-    expect load_sheet("work", ["work,planned", "W1,2027-06-02"]).exit_code == 0
-    expect load_sheet("supports", ["support,carries", "P1,W1"]).exit_code == 0
-    scene()
-  })
-}
-
-const p1_failed: Str = "Newly FAILED: P1. See the report.\n"
-
-fn void_sample(sample: Str) -> Text { run_command("void {sample} --by Bo --reason odd").stdout }
-
-fn decide_on(pour: Str, verdict: Str) -> Text {
-  run_command("decide {verdict} {pour} --engineer Ada --reason cores").stdout
-}
-
 test "a voided result fails its pour, whichever came first and whenever it was crushed"
     with scenarios {
   with_columns_planned(() => {
@@ -738,8 +651,6 @@ test "voiding fails a released pour again, but not for a low result or a 7-day o
       """
   })
 }
-
-const old_signature: Str = `{"by": "Ada", "reason": "cores", "date": "2027-04-01"}`
 
 // An earlier version voided 1A's result, and recorded no failure.
 fn with_old_void(scene: fn()) {
@@ -800,29 +711,6 @@ test "a late 7-day sample doesn't hide a weak pour" with scenarios {
 
       """)
   })
-}
-
-// P1, P2 and P3 were poured on March 1, 2 and 3, and each has the 28-day samples A, B and C.
-fn with_three_samples_each(scene: fn()) {
-  with_mix(() => {
-    expect load_sheet("pours", [
-      pour_columns,
-      "P1,C30,2027-03-01,,1A 1B 1C",
-      "P2,C30,2027-03-02,,2A 2B 2C",
-      "P3,C30,2027-03-03,3E,3A 3B 3C",
-    ]).exit_code == 0
-    scene()
-  })
-}
-
-// Loads those samples' results, in order from 1A.
-fn load_strengths(strengths: Str) -> Text {
-  var rows: List<Text> = [result_columns]
-  for at, strength in strengths.words().list() {
-    rows.push("{1 + at / 3}{["A", "B", "C"][at % 3]},2027-03-30,{strength}")
-  }
-
-  load_sheet("results", rows.map(row => row[..])).stdout
 }
 
 test "an average that's exactly on the limit passes" with scenarios {
@@ -967,8 +855,6 @@ test "each decision lists the failures since the last release, in any history" (
   })
 }
 
-const extra_columns: Str = "pour,mix,date,samples_7,samples_28,samples_extra"
-
 // As `with_pours`, and P1 has the extra samples 1X, 1Y and 1Z.
 fn with_extra_samples(scene: fn()) {
   with_pours(() => {
@@ -1020,10 +906,6 @@ test "extra samples are named and amended as 7-day samples are" with scenarios {
   })
 }
 
-const support_columns: Str = "support,carries,needs"
-
-fn load_supports(rows: [Str]) -> CommandResult { load_sheet("supports", [support_columns] + rows) }
-
 test "a figure replaces a link's need, a blank leaves it, and unlinking removes it" with scenarios {
   with_columns_planned(() => {
     expect load_supports(["P1,W1,25"]).exit_code == 0
@@ -1056,31 +938,6 @@ test "two different needs for one link refuse the sheet" with scenarios {
   })
 }
 
-// This was saved before there were extra samples, needs or permits.
-const earlier_project: Str = embed "fixtures/before_permits.json"
-
-// On January 9, RAFT is accepted, COL-G has failed and PAD is overdue. CORE-1 and SLAB-1 have had
-// their 7-day tests, and CORE-1 looks weak.
-fn with_rising_building(scene: fn()) {
-  with_empty_folder(january_9, () => {
-    write_file("concrete.json", earlier_project)
-    expect load_sheet("pours --amend", [
-      "pour,mix,date,location,samples_7,samples_28,samples_extra",
-      "SLAB-1,C30,2026-12-30,Level 1 slab,5E,5A,5X 5Y 5Z",
-    ]) == CommandResult { stdout: "Loaded 1 row.\n" }
-    expect load_sheet("supports", [
-      support_columns,
-      "SLAB-1,STRIKE-1,20",
-      "SLAB-1,COL-1,",
-      "CORE-1,CORE-2,25",
-      "PAD,CRANE,25",
-      "COL-G,BEAM-1,30",
-      "COL-1,SLAB-2,15",
-    ]) == CommandResult { stdout: "Loaded 6 rows.\n" }
-    scene()
-  })
-}
-
 test "ready gives each piece of work its state and its reasons" with scenarios {
   with_rising_building(() => {
     expect run_command("ready").stdout == """
@@ -1107,12 +964,6 @@ test "ready gives each piece of work its state and its reasons" with scenarios {
     expect run_command("ready --today 2026-12-31").stdout == "Upcoming work: none\n"
     expect not run_command("ready --today 2027-01-08").stdout.contains("overdue")
   })
-}
-
-fn permit_by_inspector(work: Str) -> CommandResult { run_command("permit {work} --by Bo") }
-
-fn permit_by_engineer(work: Str) -> CommandResult {
-  run_command("permit {work} --engineer Ada --reason 'Light load'")
 }
 
 test "anyone may permit ready work, and an engineer work that waits" with scenarios {
@@ -1326,23 +1177,6 @@ test "a permit and a low result, or two permits, act as if they took turns" with
   })
 }
 
-// What `ready` says of one piece of work.
-data Listed { state: Text, reasons: List<Text> }
-
-fn listed_on(date: Str) -> Map<Text, Listed> {
-  var listed = Map<Text, Listed>(), work = ""
-  for line in run_command("ready --days 99 --today {date}").stdout.lines() {
-    if line.cut_text("): ") is (heading, some(state)) {
-      work = heading.cut(' ').0
-      listed[work] = Listed { state, reasons: [] }
-    } else {
-      listed[work].reasons.push(line.trim())
-    }
-  }
-
-  listed
-}
-
 // The model of permits is just the words that each one covers. Returns the work that loses its own.
 fn drop_lapsed(edit covers: Map<Text, List<Text>>, listed: Map<Text, Listed>) -> List<Text> {
   lapsed = covers.keys().filter(work => {
@@ -1353,11 +1187,6 @@ fn drop_lapsed(edit covers: Map<Text, List<Text>>, listed: Map<Text, Listed>) ->
   covers.retain((work, _) => not lapsed.has(work))
   for work, found in listed { expect (found.state == "PERMITTED") == covers.has(work) }
   lapsed
-}
-
-fn pick(edit rng: random.Rng, words: Str) -> Text {
-  choices = words.words().list()
-  choices[rng.below(choices.size)]
 }
 
 // Any command that saves, though it may be refused.
@@ -1620,7 +1449,7 @@ test "an ignored heading can't pass for a line of output, and a refusal names no
   })
 }
 
-data Column { heading: Text, cell: Text }
+pub data Column { heading: Text, cell: Text }
 
 // A sheet of one row that `with_columns_planned` can load, with every column that README.md lists.
 fn full_sheet(kind: sheets.Kind) -> List<Column> {
@@ -1686,23 +1515,6 @@ test "each column of any sheet is read, or named as ignored, or has no heading" 
   })
 }
 
-// W needs 20 from P, which has the extra samples X, Y and Z.
-fn with_need_of_20(results: [Str], scene: fn()) {
-  with_mix(january_9, () => {
-    expect load_sheet("pours", [extra_columns, "P,C30,2026-12-24,E,A,X Y Z"]).exit_code == 0
-    expect load_sheet("work", ["work,planned", "W,2027-01-10"]).exit_code == 0
-    expect load_supports(["P,W,20"]).exit_code == 0
-    expect load_sheet("results", [result_columns] + results).exit_code == 0
-    scene()
-  })
-}
-
-const w_is_ready: Str = "W (planned for 2027-01-10): READY\n"
-
-fn w_waits(shown: Str) -> Text {
-  "W (planned for 2027-01-10): WAIT\n  P has shown {shown}, and needs 20.00\n"
-}
-
 test "a void result counts against a need until there's a later test" with scenarios {
   cases: List<(List<Str>, Text)> = [
     (["X,2027-01-05,14", "Y,2027-01-05,21"], w_waits("14.00")),
@@ -1748,18 +1560,6 @@ test "a permit that an earlier version gave past a void result doesn't stand" wi
       expect permit_by_engineer("W").stdout
         == "Permitted W.\n  This covers: P has shown 14.00, and needs 20.00\n"
     }
-  })
-}
-
-// COL has failed, and holds SLAB, WALL, BEAM and ROOF, but not FENCE.
-fn with_failed_column(scene: fn()) {
-  with_mix(january_9, () => {
-    expect load_sheet("pours", [pour_columns, "COL,C30,2026-12-01,,1A"]).exit_code == 0
-    work = "SLAB WALL BEAM ROOF FENCE".words().map(name => "{name},2027-01-09")
-    expect load_sheet("work", ["work,planned", work.join("\n")]).exit_code == 0
-    expect load_supports(["COL,SLAB,", "COL,WALL,", "WALL,BEAM,", "BEAM,ROOF,"]).exit_code == 0
-    expect load_sheet("results", [result_columns, "1A,2026-12-29,20"]).exit_code == 0
-    scene()
   })
 }
 
