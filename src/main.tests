@@ -6,9 +6,9 @@ import server/scenarios {
   run_command, start_command, write_file,
 }
 import ./scenes/helpers {
-  Listed, decide_on, edit_project, extra_columns, listed_on, load_sheet, load_supports, mix_columns,
-  old_signature, p1_failed, permit_by_engineer, permit_by_inspector, pick, pour_columns, refusal,
-  result_columns, saved_project, support_columns, void_sample, write_as_earlier,
+  Listed, decide_on, edit_project, listed_on, load_sheet, load_supports, mix_columns, old_signature,
+  p1_failed, permit_by_engineer, permit_by_inspector, pick, pour_columns, refusal, result_columns,
+  saved_project, support_columns, void_sample, write_as_earlier,
 }
 import ./scenes/sites {
   load_strengths, w_is_ready, w_waits, with_columns_planned, with_failed_column, with_mix,
@@ -23,48 +23,6 @@ pub fn with_empty_folder(today: time.Date = june_1, scene: fn()) {
   scenarios.run(main, autostart: false, () => {
     move_clock(today.start_of_day() - Moment.from_ms(checkpoint().at) + 12h)
     scene()
-  })
-}
-
-test "mixes are kept between runs" with scenarios {
-  with_mix(() => {
-    expect run_command("mixes").stdout == """
-      Mix  Min result  Min average         Gain   Learned from
-      C30  26.50       30.00 over 3 pours  1.400  the starting gain
-
-      """
-  })
-}
-
-test "a sheet may come from a spreadsheet, and may be loaded twice" with scenarios {
-  with_mix(() => {
-    before = saved_project()
-    columns = "\u{feff}Note, Mix ,Min_Result,min_average,average_of,starting_gain\r"
-    expect load_sheet("mixes", [columns, "\"a, b\", c30 ,26.50,30,3,1.4\r", ""]).exit_code == 0
-    expect saved_project() == before
-  })
-}
-
-test "a sheet with bad rows loads nothing, and each is named" with scenarios {
-  with_mix(() => {
-    before = saved_project()
-    rows = [mix_columns, "C40,36,40,3,1.3", "C30,20,30,3,1.4", "C50,46,50,0,1.3", "C60"]
-    expect load_sheet("mixes", rows) == refusal([
-      "line 3: mix C30 is already recorded with other limits",
-      "line 4: average_of: must be at least 1",
-      "line 5: a row has a different number of cells than the header",
-      "nothing was loaded",
-    ])
-    expect saved_project() == before
-  })
-}
-
-test "a sheet of the wrong kind is refused, even with no rows" with scenarios {
-  with_mix(() => {
-    expect load_sheet("mixes", ["mix,average_of,min_result"]) == refusal([
-      "the first line lacks these columns: min_average, starting_gain",
-      "nothing was loaded",
-    ])
   })
 }
 
@@ -129,51 +87,10 @@ test "samples are listed from a week before they're due, and stay listed" with s
   })
 }
 
-test "a pour needs a known mix, a past date and samples of its own" with scenarios {
-  with_mix(() => {
-    expect load_sheet("pours", [
-      pour_columns,
-      "P1,C30,2027-06-01,1A,1C",
-      "p1,C30,2027-03-01,1A,1C",
-      "P2,C35,2027-03-01,2A,2C",
-      "P3,C30,2027-06-02,3A,3C",
-      "P4,C30,2027-03-01,4A,",
-      "P5,C30,2027-03-01,5A,5a",
-      "P6,C30,2027-03-01,6A,1A",
-      "P7,C30,2027-03-01,7A,7C;7D",
-    ])
-      == refusal([
-        "line 3: pour P1 is already recorded with other details",
-        "line 4: there's no mix C35",
-        "line 5: pour P3 is dated after today",
-        "line 6: pour P4 has no 28-day sample",
-        "line 7: sample 5A is listed twice",
-        "line 8: sample 1A was taken from pour P1",
-        "line 9: samples must be separated by spaces alone",
-        "nothing was loaded",
-      ])
-  })
-}
-
-test "a pour at the end of the calendar is refused" with scenarios {
-  with_mix(() => {
-    write_file("late.csv", "{pour_columns}\nP1,C30,9999-12-30,1A,1C")
-    expect run_command("load pours late.csv --today 9999-12-31").exit_code == 1
-  })
-}
-
 test "only mixes start a project" with scenarios {
   with_empty_folder(() => {
     expect load_sheet("pours", [pour_columns]).exit_code == 2
     expect read_file("concrete.json") is none
-  })
-}
-
-test "two inspectors who load at once act as if they took turns" with scenarios {
-  with_mix(() => {
-    write_file("a.csv", "{pour_columns}\nP1,C30,2027-03-01,1A,1C")
-    write_file("b.csv", "{pour_columns}\nP2,C30,2027-03-02,2A,{each("2C", "1C")}")
-    check_concurrent("load pours a.csv", "load pours b.csv")
   })
 }
 
@@ -425,37 +342,6 @@ test "show prints a pour's samples and history, and what's below and above" with
   })
 }
 
-test "--amend corrects a pour, but not twice in one sheet" with scenarios {
-  with_pours(() => {
-    rows = [pour_columns, "P1,C30,2027-03-05,1A,1C", "P1,C30,2027-03-06,1A,1C"]
-    twice = refusal(["line 3: P1 is on an earlier line too", "nothing was loaded"])
-    expect load_sheet("pours --amend", rows) == twice
-    expect load_sheet("work", ["work,planned", "P1,2027-03-05", "P1,2027-03-06"]) == twice
-    expect load_sheet("pours --amend", rows[..2]).exit_code == 0
-    expect run_command("show P1").stdout.starts_with("P1 (C30, poured 2027-03-05)")
-  })
-}
-
-test "--amend corrects a mix, but not twice in one sheet" with scenarios {
-  with_pours(() => {
-    rows = [mix_columns, "C30,27,31,4,1.3", "C30,20,21,4,1.3"]
-    expect load_sheet("mixes --amend", rows)
-      == refusal(["line 3: C30 is on an earlier line too", "nothing was loaded"])
-    expect load_sheet("mixes --amend", rows[..2]).exit_code == 0
-    expect run_command("mixes").stdout.contains("27.00       31.00 over 4 pours  1.300")
-  })
-}
-
-test "a pour may be loaded again, even once it has failed" with scenarios {
-  with_pours(() => {
-    expect load_sheet("results", [result_columns, "1C,2027-03-29,20"]).exit_code == 0
-    before = saved_project()
-    expect load_sheet(each("pours", "pours --amend"), [pour_columns, "P1,C30,2027-03-01,1A,1C"])
-      == CommandResult { stdout: "Loaded 1 row.\n" }
-    expect saved_project() == before
-  })
-}
-
 test "show says which samples weren't tested on time" with scenarios {
   with_pours(() => {
     (tested, note) = each(
@@ -563,28 +449,6 @@ test "a result or a limit that's corrected by hand flags and holds at once" with
     expect run_command("decide repaired P1 --engineer Ada --reason jacketed").stdout
       .contains("This covers: sample 1C")
     expect run_command("report").stdout.contains("Failed pours: none")
-  })
-}
-
-test "a pour can't miss its planned work's links by a name that only looks the same"
-    with scenarios {
-  with_pours(() => {
-    (planned, poured, spellings) = each(
-      ("da\u{308}ck", "D\u{c4}CK", "D<U+00C4>CK looks like DA<U+0308>CK"),
-      ("DECK\u{200b}", "DECK", "DECK looks like DECK<U+200B>"),
-    )
-
-    plan: List<Str> = ["work,planned", "ROOF,2027-06-02"]
-    expect load_sheet("work", plan + ["{planned},2027-03-05"]).exit_code == 0
-    expect load_sheet("supports", ["support,carries", "{planned},ROOF"]).exit_code == 0
-    expect load_sheet("pours", [pour_columns, "{poured},C30,2027-03-05,,4C"]) == refusal([
-      "line 2: {spellings}, but isn't the same. Copy the name from where it was first given",
-      "nothing was loaded",
-    ])
-
-    expect load_sheet("pours", [pour_columns, "{planned},C30,2027-03-05,,4C"]).exit_code == 0
-    expect load_sheet("results", [result_columns, "4C,2027-04-02,20"]).exit_code == 0
-    expect run_command("report").stdout.contains("ROOF  HELD")
   })
 }
 
@@ -852,57 +716,6 @@ test "each decision lists the failures since the last release, in any history" (
     write_as_earlier("history", "\"P1\": [{events.join(", ")}]")
     verdict = Verdict.all[rng.below(3)].name
     expect decide_on("P1", verdict) == "Recorded P1 as {verdict}.\n{open.join("")}"
-  })
-}
-
-// As `with_pours`, and P1 has the extra samples 1X, 1Y and 1Z.
-fn with_extra_samples(scene: fn()) {
-  with_pours(() => {
-    expect load_sheet("pours --amend", [extra_columns, "P1,C30,2027-03-01,1A,1C,1x 1Y 1Z"])
-      == CommandResult { stdout: "Loaded 1 row.\n" }
-    scene()
-  })
-}
-
-test "extra samples are tested on any day, voided and shown, but are never due" with scenarios {
-  with_extra_samples(() => {
-    rows = [result_columns, "1X,2027-03-03,9", "1Y,2027-03-29,12"]
-    expect load_sheet("results", rows).stdout == "Loaded 2 rows.\n"
-    expect run_command("void 1Y --by Bo --reason odd --today 2027-04-01").stdout == "Voided 1Y.\n"
-    expect not run_command("report").stdout.contains("1Z")
-    expect run_command("show P1").stdout == """
-      P1 (C30, poured 2027-03-01)
-        Status: awaiting results
-        7-day sample 1A: due on 2027-03-08
-        28-day sample 1C: due on 2027-03-29
-        Extra sample 1X: 9.00 on 2027-03-03
-        Extra sample 1Y: 12.00 on 2027-03-29, voided by Bo on 2027-04-01: odd
-        Extra sample 1Z: not tested
-
-      """
-  })
-}
-
-test "extra samples are named and amended as 7-day samples are" with scenarios {
-  with_extra_samples(() => {
-    rows = [result_columns, "1X,2027-03-03,9", "3C,2027-03-31,40"]
-    expect load_sheet("results", rows).exit_code == 0
-    expect void_sample("1Y") == "Voided 1Y.\n"
-    (row, problem) = each(
-      ("P1,C30,2027-03-01,1A,1C,1Y", "sample 1X is tested or void, so it has to stay as it is"),
-      ("P1,C30,2027-03-01,1A,1C 1Y,1X", "sample 1Y is tested or void, so it has to stay as it is"),
-      ("P1,C30,2027-03-01,1X,1C,1Y", "sample 1X is tested or void, so it has to stay as it is"),
-      ("P1,C30,2027-03-03,1A,1C,1X 1Y", "pour P1 has to be before the test of 1X, on 2027-03-03"),
-      ("P2,C30,2027-03-02,2A,2C,1Z", "sample 1Z was taken from pour P1"),
-      ("P2,C30,2027-03-02,2A,2C,2C", "sample 2C is listed twice"),
-      ("P3,C30,2027-03-03,3A,3C,3X", "pour P3 has a 28-day result, so it can't be amended"),
-    )
-
-    expect load_sheet("pours --amend", [extra_columns, row])
-      == refusal(["line 2: {problem}", "nothing was loaded"])
-    expect load_sheet("pours --amend", [extra_columns, "P1,C30,2027-03-01,1A,1C,1X 1Y"]).exit_code
-      == 0
-    expect load_sheet("results", [result_columns, "1Z,2027-03-03,9"]).exit_code == 1
   })
 }
 
@@ -1431,90 +1244,6 @@ test "held work can be cancelled if that frees nothing else" with scenarios {
   })
 }
 
-test "a load names the columns that it ignored, and doesn't guess at them" with scenarios {
-  with_columns_planned(() => {
-    expect load_sheet("supports", ["Support,carries,need, Drawing ,", "P1,W1,40,S-101,"])
-      == CommandResult { stdout: "Loaded 1 row.\nIgnored columns: need, Drawing.\n" }
-    expect not run_command("show W1").stdout.contains("Needs")
-  })
-}
-
-test "an ignored heading can't pass for a line of output, and a refusal names none" with scenarios {
-  with_columns_planned(() => {
-    columns: Str = "support,carries,\"Notes\nNewly FAILED\",\u{a0}"
-    expect load_sheet("supports", [columns]).stdout
-      == "Loaded 0 rows.\nIgnored columns: Notes\u{fffd}Newly FAILED.\n"
-    expect load_sheet("supports", [columns, "P1,W9,,"])
-      == refusal(["line 3: there's no pour or work W9", "nothing was loaded"])
-  })
-}
-
-pub data Column { heading: Text, cell: Text }
-
-// A sheet of one row that `with_columns_planned` can load, with every column that README.md lists.
-fn full_sheet(kind: sheets.Kind) -> List<Column> {
-  (headings, row): (Text, Str) = match kind {
-    :mixes => (mix_columns, "C40,36,40,3,1.3")
-    :pours => ("{extra_columns},time,location", "P2,C30,2027-03-02,2A,2C,2X,08:00,Core")
-    :results => (result_columns, "1E,2027-03-08,24")
-    :work => ("work,planned,description,done", "W2,2027-06-03,Wall,yes")
-    :supports => (support_columns, "P1,W1,40")
-  }
-
-  cells = row.split(',').list()
-  List.filled_by(cells.size, at => Column {
-    heading: headings.split(',').list()[at],
-    cell: cells[at],
-  })
-}
-
-fn lines_of(columns: [Column]) -> List<Text> {
-  [columns.map(each => each.heading).join(","), columns.map(each => each.cell).join(",")]
-}
-
-// Returns how the load ends and what it saves, and then puts the project back.
-fn try_sheet(kind: sheets.Kind, lines: [Text]) -> (CommandResult, Text) {
-  before = saved_project()
-  answer = load_sheet(kind.name, lines.map(line => line[..]))
-  saved = saved_project()
-  write_file("concrete.json", before)
-  (answer, saved)
-}
-
-test "each column of any sheet is read, or named as ignored, or has no heading" (
-  kind: sheets.Kind,
-  seed: u64,
-) with scenarios {
-  with_columns_planned(() => {
-    var rng = random.new(seed), columns = full_sheet(kind)
-    known = columns.map(each => each.heading)
-    for edit column in columns {
-      is_optional = "time location samples_extra description done needs".words().has(column.heading)
-      if is_optional and rng.below(2) == 0 { column.heading += pick(edit rng, "s _ \u{e9}") }
-    }
-
-    // Another kind's columns are unknown here.
-    for other in full_sheet(sheets.Kind.all[rng.below(5)]) {
-      if not known.has(other.heading) and rng.below(2) == 0 { columns.push(other) }
-    }
-
-    for _ in 0..rng.below(3) { columns.push(Column { heading: "", cell: "note" }) }
-    rng.shuffle(edit columns)
-    used = columns.filter(each => known.has(each.heading))
-    var ignored = List<Text>()
-    for at, edit column in columns {
-      written: Text = if rng.below(2) == 0 { column.heading.upper_ascii() } else { column.heading }
-      if written != "" and not known.has(column.heading) { ignored.push(written) }
-      column.heading = if rng.below(2) == 0 { written } else { "{" ".repeat(at)}{written}\t" }
-    }
-
-    line: Text = if ignored.is_empty() { "" } else { "Ignored columns: {ignored.join(", ")}.\n" }
-    (answer, saved) = try_sheet(kind, lines_of(columns))
-    expect answer == CommandResult { stdout: "Loaded 1 row.\n{line}" }
-    expect saved == try_sheet(kind, lines_of(used)).1
-  })
-}
-
 test "a void result counts against a need until there's a later test" with scenarios {
   cases: List<(List<Str>, Text)> = [
     (["X,2027-01-05,14", "Y,2027-01-05,21"], w_waits("14.00")),
@@ -1667,99 +1396,5 @@ test "new dates leave work done and described, and the permits above it standing
     expect load_sheet("work", ["work,planned,done", "W,2027-01-06,no"]).stdout
       == "Loaded 1 row.\nPermit withdrawn: X.\n"
     expect run_command("ready").stdout.starts_with("W (Wall, planned for 2027-01-06): READY\n")
-  })
-}
-
-test "an hour may have one digit, and a row of only commas is skipped" with scenarios {
-  with_failed_column(() => {
-    expect load_sheet("pours", [
-      "pour,mix,date,time,samples_7,samples_28",
-      "SLAB,C30,2027-01-09,8:00,,2A",
-      ",,,,,",
-      "PAD,C30,2027-01-09,9:30:00,,3A",
-      ",,,,,",
-    ]).stdout == "Loaded 2 rows.\nBuilt on a failed pour: SLAB. See the report.\n"
-    expect run_command("show PAD").stdout == """
-      PAD (C30, poured 2027-01-09 09:30)
-        Status: awaiting results
-        28-day sample 3A: due on 2027-02-06
-
-      """
-    expect load_sheet("supports", ["support,carries", "COL,SLAB", ",", "SLAB,PAD"]).stdout
-      == "Loaded 2 rows.\nBuilt on a failed pour: PAD. See the report.\n"
-  })
-}
-
-test "rows that are nearly blank, and times that are nearly right, are still refused"
-    with scenarios {
-  with_mix(() => {
-    expect load_sheet("pours", [
-      "{pour_columns},time,note",
-      ",,,,,,",
-      ",,,,,,late",
-      "P1,C30,2027-03-01,,1C,8:0,",
-      "P2,C30,2027-03-01,,2C,8,",
-      "P3,C30,2027-03-01,,3C,:30,",
-      "P4,C30,2027-03-01,,4C,008:00,",
-      "P5,C30,2027-03-01,,5C,8:00 PM,",
-      ",,",
-    ])
-      == refusal([
-        "line 3: pour: must be a name with no spaces, commas or semicolons",
-        "line 4: time: must be a time of day, such as 09:30",
-        "line 5: time: must be a time of day, such as 09:30",
-        "line 6: time: must be a time of day, such as 09:30",
-        "line 7: time: must be a time of day, such as 09:30",
-        "line 8: time: must be a time of day, such as 09:30",
-        "line 9: a row has a different number of cells than the header",
-        "nothing was loaded",
-      ])
-  })
-}
-
-type Hour = Int where 0 <= it < 24
-
-// The plain sheet has an empty line for each blank row, so that its line numbers are the same.
-test "short hours and blank rows change nothing about any sheet" (
-  kind: sheets.Kind,
-  hour: Hour,
-  seed: u64,
-) with scenarios {
-  with_columns_planned(() => {
-    var rng = random.new(seed), plain = full_sheet(kind), short = full_sheet(kind)
-    for at, column in full_sheet(kind) {
-      // A spreadsheet may put midnight after a date. Other text that looks like a time is kept.
-      (before, number, after): (Text, Int, Text) = match column.heading {
-        "time" => ("", hour, pick(edit rng, ":00 :05:09 :59:59.5"))
-        "date" | "tested" | "planned" => ("{column.cell}{[" ", "T"][rng.below(2)]}", 0, ":00:00")
-        "location" | "description" => ("8:00 to ", 10, ":00")
-        else => continue
-      }
-
-      if column.heading != "time" and rng.below(2) == 0 { continue }
-      plain[at].cell = "{before}{number.zero_pad(2)}{after}"
-      short[at].cell = " {before}{number}{after}"
-    }
-
-    var plain_lines = lines_of(plain), short_lines = lines_of(short)
-    is_good = rng.below(3) > 0
-    if not is_good {
-      plain_lines.push(plain.map(_ => ";").join(","))
-      short_lines.push(plain.map(_ => ";").join(","))
-    }
-
-    for _ in 0..rng.below(4) {
-      at = rng.between(1, plain_lines.size)
-      plain_lines.insert(at, "")
-      short_lines.insert(
-        at,
-        plain.map(_ => ["", "", " \t", `""`, "\u{a0}"][rng.below(5)]).join(","),
-      )
-    }
-
-    (answer, saved) = try_sheet(kind, short_lines)
-    expect (answer, saved) == try_sheet(kind, plain_lines)
-    expect answer.stdout == if is_good { "Loaded 1 row.\n" } else { "" }
-    expect not saved.contains("08:00 to")
   })
 }

@@ -2,7 +2,7 @@
 // otherwise.
 import time
 import server/scenarios { CommandResult, write_file }
-import ../main { Column, january_9, june_1, with_empty_folder }
+import ../main { january_9, june_1, with_empty_folder }
 import ./helpers {
   extra_columns, load_sheet, load_supports, mix_columns, pour_columns, result_columns,
   support_columns,
