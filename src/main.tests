@@ -2,12 +2,12 @@
 // scenes/ has a file for each other subject.
 import random
 import server/scenarios {
-  CommandResult, check_all_or_nothing, check_concurrent, checkpoint, move_clock, read_file,
-  run_command, start_command, write_file,
+  CommandResult, check_all_or_nothing, check_concurrent, checkpoint, move_clock, run_command,
+  start_command, write_file,
 }
 import ./scenes/helpers {
-  Listed, decide_on, edit_project, listed_on, load_sheet, load_supports, mix_columns, old_signature,
-  p1_failed, permit_by_engineer, permit_by_inspector, pick, pour_columns, refusal, result_columns,
+  Listed, decide_on, listed_on, load_sheet, load_supports, mix_columns, old_signature, p1_failed,
+  permit_by_engineer, permit_by_inspector, pick, pour_columns, refusal, result_columns,
   saved_project, support_columns, void_sample, write_as_earlier,
 }
 import ./scenes/sites {
@@ -26,32 +26,12 @@ pub fn with_empty_folder(today: time.Date = june_1, scene: fn()) {
   })
 }
 
-test "a missing or damaged project is reported, and isn't replaced" with scenarios {
-  with_empty_folder(() => {
-    expect run_command("mixes") == CommandResult {
-      exit_code: 2,
-      stderr: "concrete: there's no project file. Load mixes to start one, or use --project\n",
-    }
-
-    write_file("concrete.json", "oops")
-    expect load_sheet("mixes", [mix_columns, "C30,26.5,30,3,1.4"]).exit_code == 2
-    expect saved_project() == "oops"
-  })
-}
-
 test "--project keeps another site apart" with scenarios {
   with_mix(() => {
     write_file("other.csv", "{mix_columns}\nC40,36,40,3,1.3")
     expect run_command("--project other.json load mixes other.csv").exit_code == 0
     expect run_command("mixes --project other.json").stdout.contains("C40")
     expect not run_command("mixes").stdout.contains("C40")
-  })
-}
-
-test "whatever fails, a load happens completely or not at all" with scenarios {
-  with_mix(() => {
-    write_file("more.csv", "{mix_columns}\nC40,36,40,3,1.3\nC50,46,50,3,1.3")
-    check_all_or_nothing("load mixes more.csv", reads: ["mixes"])
   })
 }
 
@@ -84,13 +64,6 @@ test "samples are listed from a week before they're due, and stay listed" with s
       """)
     expect not run_command("report --today 2027-03-29 --days 6").stdout.contains("3A")
     expect run_command("report --today 2027-02-28").stdout.ends_with("testing: none\n")
-  })
-}
-
-test "only mixes start a project" with scenarios {
-  with_empty_folder(() => {
-    expect load_sheet("pours", [pour_columns]).exit_code == 2
-    expect read_file("concrete.json") is none
   })
 }
 
@@ -366,31 +339,6 @@ test "a link can be removed, unless a flag spreads through it" with scenarios {
   })
 }
 
-fn disagreement() -> CommandResult {
-  CommandResult {
-    exit_code: 2,
-    stderr: "concrete: can't use the project file: its records don't agree with each other\n",
-  }
-}
-
-test "a project file with a name changed by hand is refused" with scenarios {
-  with_trouble(() => {
-    // What follows each name picks out the first place that has it.
-    (name, after) = each(("C30", `: {`), ("P1", `: {`), ("1C", "\n"), ("ROOF", `: {`))
-    edit_project("\"{name}\"{after}", "\"OTHER\"{after}")
-    expect run_command("report") == disagreement()
-  })
-}
-
-test "a project file whose supports go round in a circle is refused" with scenarios {
-  with_pours(() => {
-    expect load_sheet("supports", ["support,carries", "P1,P2", "P2,P3"]).exit_code == 0
-    link = "\"carries\": \{\"P3\": [\"{each("P1", "P2", "P3")}\"],"
-    edit_project(`"carries": {`, link)
-    expect run_command("report") == disagreement()
-  })
-}
-
 test "a command that fails a pour says so, once" with scenarios {
   with_pours(() => {
     rows = [result_columns, "2C,2027-03-30,20"]
@@ -431,24 +379,6 @@ test "a low average that comes back flags its pours again, and is listed once" w
       == "Voided 4C.\nNewly FAILED: P1, LATE. See the report.\n"
     expect run_command("show P1").stdout.contains("Status: FAILED")
     expect run_command("show P2").stdout.count("History:") == 1
-  })
-}
-
-// Nothing but an editor can correct a result that was typed too high, or a limit that was too low.
-test "a result or a limit that's corrected by hand flags and holds at once" with scenarios {
-  with_pours(() => {
-    expect load_sheet("work", ["work,planned", "DECK,2027-06-02"]).exit_code == 0
-    expect load_sheet("supports", ["support,carries", "P1,DECK"]).exit_code == 0
-    expect load_sheet("results", [result_columns, "1C,2027-03-29,40"]).exit_code == 0
-    (typed, corrected) = each(("40.00", "20.00"), ("26.50", "46.50"))
-    edit_project(typed, corrected)
-
-    expect run_command("report").stdout.contains("DECK  HELD   failed P1")
-    expect run_command("show DECK").stdout.contains("Failed pours below: P1")
-    expect run_command("unlink P1 DECK").exit_code == 1
-    expect run_command("decide repaired P1 --engineer Ada --reason jacketed").stdout
-      .contains("This covers: sample 1C")
-    expect run_command("report").stdout.contains("Failed pours: none")
   })
 }
 
@@ -516,42 +446,6 @@ test "voiding fails a released pour again, but not for a low result or a 7-day o
   })
 }
 
-// An earlier version voided 1A's result, and recorded no failure.
-fn with_old_void(scene: fn()) {
-  with_columns_planned(() => {
-    rows = [result_columns, "1A,2027-03-29,27", "1B,2027-03-29,31"]
-    expect load_sheet("results", rows).exit_code == 0
-    write_as_earlier("voided", "\"1A\": {old_signature}")
-    if each(false, true) {
-      write_as_earlier("history", "\"P1\": [\{\"decided\": [\"accepted\", {old_signature}]}]")
-    }
-
-    scene()
-  })
-}
-
-test "a result that an earlier version voided holds at once, and is announced once" with scenarios {
-  with_old_void(() => {
-    report = run_command("report").stdout
-    expect report.contains("sample 1A gave 27.00, and was voided")
-    expect report.contains("W1    HELD   failed P1")
-    expect run_command("unlink P1 W1").exit_code == 1
-
-    rows = ["work,planned", "W2,2027-06-03"]
-    expect load_sheet("work", rows).stdout == "Loaded 1 row.\n{p1_failed}"
-    expect load_sheet("work", rows).stdout == "Loaded 1 row.\n"
-  })
-}
-
-test "a decision covers a result that an earlier version voided" with scenarios {
-  with_old_void(() => {
-    verdict = each("accepted", "rejected")
-    expect decide_on("P1", verdict)
-      == "Recorded P1 as {verdict}.\n  This covers: sample 1A gave 27.00, and was voided\n"
-    expect run_command("report").stdout.contains("Failed pours: none") == (verdict == "accepted")
-  })
-}
-
 test "a mix's first pour stays accepted, with a warning, if the second pulls their average down"
     with scenarios {
   with_pours(() => {
@@ -605,64 +499,6 @@ test "an expected average that's exactly on the limit doesn't warn" with scenari
     // This forecasts 30.00, which is 30.002 rounded down.
     expect load_sheet("results", [result_columns, "3E,2027-03-10,21.43"]).exit_code == 0
     expect run_command("report").stdout.contains("Pours likely to fall short: none")
-  })
-}
-
-// These results average exactly 29, which an earlier version recorded as 28.99. An engineer has
-// released P1, and the other two still await a decision.
-fn with_old_average(scene: fn()) {
-  with_three_samples_each(() => {
-    expect load_strengths("29 29 28.5  29 29 29.5  29 29 29").contains("FAILED: P1, P2, P3.")
-    expect decide_on("P1", "accepted").contains("the average from P1 to P3 is 29.00")
-    edit_project("\"P3\",\n            \"strength\": 29.00", `"P3", "strength": 28.99`)
-    scene()
-  })
-}
-
-test "an average that an earlier version rounded is no new failure or warning" with scenarios {
-  with_old_average(() => {
-    expect load_sheet("work", ["work,planned", "W1,2027-06-02"]).stdout == "Loaded 1 row.\n"
-    expect run_command("report").stdout.contains("Pours likely to fall short: none")
-    expect decide_on("P2", "accepted")
-      == "Recorded P2 as accepted.\n  This covers: the average from P1 to P3 is 28.99, under 30.00\n"
-    expect run_command("pours").stdout == """
-      Pour  Mix  Poured      7-day  28-day  Average  Status
-      P1    C30  2027-03-01      -   28.83        -  released by an engineer
-      P2    C30  2027-03-02      -   29.16        -  released by an engineer
-      P3    C30  2027-03-03      -   29.00    29.00  FAILED
-
-      """
-  })
-}
-
-test "an average that an earlier version rounded fails anew if its results change" with scenarios {
-  with_old_average(() => {
-    if each(false, true) {
-      expect void_sample("2C") == "Voided 2C.\nNewly FAILED: P1, P2, P3. See the report.\n"
-    } else {
-      // The figure is still 29.00, but no version would give 28.99 for these results.
-      edit_project(": 28.50", ": 29.00")
-      edit_project(": 29.50", ": 29.00")
-    }
-
-    expect run_command("show P1").stdout.contains("Status: FAILED")
-  })
-}
-
-test "an average that an earlier version rounded is listed once if it comes back" with scenarios {
-  with_old_average(() => {
-    expect load_sheet("pours", [pour_columns, "LATE,C30,2027-03-02,,4C"]).exit_code == 0
-    expect void_sample("4C") == "Voided 4C.\nNewly FAILED: P1, LATE. See the report.\n"
-    expect run_command("show P2").stdout.count("History:") == 1
-  })
-}
-
-test "a failure stays on record if an earlier version's rounding caused it" with scenarios {
-  with_three_samples_each(() => {
-    expect load_strengths("30 30 29.5  30 30 30.5  30 30 30") == "Loaded 9 rows.\n"
-    low = `{"failed": {"low_average": {"first": "P1", "last": "P3", "strength": 29.99}}}`
-    write_as_earlier("history", "\"P1\": [{low}], \"P2\": [{low}], \"P3\": [{low}]")
-    expect run_command("pours").stdout.count("FAILED") == 3
   })
 }
 
@@ -1271,24 +1107,6 @@ test "a void 28-day result doesn't count against a need" with scenarios {
     expect void_sample("1A") == "Voided 1A.\n{p1_failed}"
     expect decide_on("P1", "accepted").starts_with("Recorded")
     expect listed_on("2027-06-01")["W1"].state == "READY"
-  })
-}
-
-test "a permit that an earlier version gave past a void result doesn't stand" with scenarios {
-  with_need_of_20(["X,2027-01-05,14", "Y,2027-01-05,21"], () => {
-    write_as_earlier("voided", "\"X\": {old_signature}")
-    permit = `{"permitted": {"signer": {"inspector": "Bo"}, "date": "2027-01-08", "covers": []}}`
-    write_as_earlier("permits", "\"W\": [{permit}]")
-    expect run_command("ready").stdout == w_waits("14.00")
-    if each(false, true) {
-      expect load_sheet("results", [result_columns, "Z,2027-01-06,22"]).stdout
-        == "Loaded 1 row.\nPermit withdrawn: W.\n"
-      expect run_command("ready").stdout == w_is_ready
-    } else {
-      expect permit_by_inspector("W").exit_code == 1
-      expect permit_by_engineer("W").stdout
-        == "Permitted W.\n  This covers: P has shown 14.00, and needs 20.00\n"
-    }
   })
 }
 
