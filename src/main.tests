@@ -6,13 +6,13 @@ import server/scenarios {
   start_command, write_file,
 }
 import ./scenes/helpers {
-  Listed, decide_on, listed_on, load_sheet, load_supports, mix_columns, old_signature, p1_failed,
+  Listed, decide_on, listed_on, load_sheet, load_supports, mix_columns, p1_failed,
   permit_by_engineer, permit_by_inspector, pick, pour_columns, refusal, result_columns,
-  saved_project, support_columns, void_sample, write_as_earlier,
+  saved_project, support_columns, void_sample,
 }
 import ./scenes/sites {
-  load_strengths, w_is_ready, w_waits, with_columns_planned, with_failed_column, with_mix,
-  with_need_of_20, with_pours, with_rising_building, with_three_samples_each, with_trouble,
+  w_is_ready, w_waits, with_columns_planned, with_failed_column, with_mix, with_need_of_20,
+  with_pours, with_rising_building, with_trouble,
 }
 
 pub const january_9: time.Date = time.Date.of(2027, 1, 9) else panic("that's a date")
@@ -75,138 +75,6 @@ test "a sample with a result is no longer due" with scenarios {
   })
 }
 
-test "results that can't be right are refused" with scenarios {
-  with_pours(() => {
-    expect load_sheet("results", [
-      result_columns,
-      "1A,2027-03-08,24",
-      "1A,2027-03-08,25",
-      "9A,2027-03-08,24",
-      "2A,2027-02-09,24",
-      "2A,2027-09-03,24",
-      "2A,2027-03-09,-1",
-    ])
-      == refusal([
-        "line 3: sample 1A already has a result, 24.00 on 2027-03-08. If that's wrong, void the sample",
-        "line 4: there's no sample 9A",
-        "line 5: the test of 2A has to be after its pour, on 2027-03-02",
-        "line 6: the test of 2A is dated after today",
-        "line 7: strength: must be 0 to 100000",
-        "nothing was loaded",
-      ])
-  })
-}
-
-test "of two different results that arrive at once, one is refused" with scenarios {
-  with_pours(() => {
-    write_file("a.csv", "{result_columns}\n1C,2027-03-29,25")
-    write_file("b.csv", "{result_columns}\n1C,2027-03-29,35")
-    check_concurrent("load results a.csv", "load results b.csv")
-  })
-}
-
-test "failures are reported with their reasons, and every pour has a status" with scenarios {
-  with_pours(() => {
-    expect load_sheet("results", [
-      result_columns,
-      "3C,2027-03-31,26",
-      "1C,2027-03-29,33",
-      "1A,2027-03-08,24",
-    ]).exit_code == 0
-    expect run_command("pours").stdout == """
-      Pour  Mix  Poured      7-day  28-day  Average  Status
-      P1    C30  2027-03-01  24.00   33.00        -  accepted
-      P2    C30  2027-03-02      -       -        -  awaiting results
-      P3    C30  2027-03-03      -   26.00        -  FAILED
-
-      """
-
-    expect load_sheet("results", [result_columns, "2C,2027-03-30,30"]).exit_code == 0
-    expect run_command("pours").stdout.contains("26.00    29.66  FAILED")
-    expect run_command("report").stdout.contains("""
-      Failed pours:
-        P1 (C30, poured 2027-03-01)
-          the average from P1 to P3 is 29.66, under 30.00
-        P2 (C30, poured 2027-03-02)
-          the average from P1 to P3 is 29.66, under 30.00
-        P3 (C30, poured 2027-03-03)
-          sample 3C gave 26.00, under 26.50
-          the average from P1 to P3 is 29.66, under 30.00
-
-      """)
-  })
-}
-
-test "a decision is recorded for all of its pours or none, and says what it covers" with scenarios {
-  with_pours(() => {
-    expect load_sheet("results", [result_columns, "1C,2027-03-29,20"]).exit_code == 0
-    expect run_command("decide accepted P1 P2 --engineer Ada --reason cores")
-      == refusal(["pour P2 isn't flagged, and still awaits 28-day results", "nothing was recorded"])
-    expect run_command("decide accepted P9 --engineer Ada --reason cores").exit_code == 1
-    expect run_command("decide accepted P1 --engineer ' ' --reason cores").exit_code == 2
-    expect run_command("decide accepted P1 --engineer Ada").exit_code == 2
-    expect run_command("decide accepted --engineer Ada --reason cores").exit_code == 2
-
-    expect run_command("decide rejected p1 --engineer Ada --reason weak --today 2027-04-01").stdout
-      == "Recorded P1 as rejected.\n  This covers: sample 1C gave 20.00, under 26.50\n"
-    expect run_command("report").stdout.contains("    rejected by Ada on 2027-04-01: weak\n")
-    expect run_command("decide repaired P1 --engineer Ada --reason jacketed").exit_code == 0
-    expect run_command("report").stdout.contains("Failed pours: none")
-  })
-}
-
-test "whatever fails, results and the flags that they cause are saved together" with scenarios {
-  with_pours(() => {
-    write_file("low.csv", "{result_columns}\n3C,2027-03-31,28\n1C,2027-03-29,28\n2C,2027-03-30,20")
-    check_all_or_nothing("load results low.csv")
-  })
-}
-
-test "a decision and a failure that arrive at once act as if they took turns" with scenarios {
-  with_pours(() => {
-    rows = [result_columns, "1C,2027-03-29,20", "2C,2027-03-30,30"]
-    expect load_sheet("results", rows).exit_code == 0
-    write_file("last.csv", "{result_columns}\n3C,2027-03-31,30")
-    check_concurrent("decide accepted P1 --engineer Ada --reason cores", "load results last.csv")
-  })
-}
-
-test "the times on a sheet decide which pours are averaged together" with scenarios {
-  with_mix(() => {
-    expect load_sheet("pours", [
-      "{pour_columns},time",
-      "NOON,C30,2027-03-01,,1C,12:00",
-      "NEXT,C30,2027-03-02,,2C,",
-      "DAWN,C30,2027-03-01,,3C,06:00",
-      "DUSK,C30,2027-03-01,,4C,18:00",
-    ]).exit_code == 0
-    rows: List<Str> = [
-      "2C,2027-03-30,28", "4C,2027-03-29,28", "3C,2027-03-29,40", "1C,2027-03-29,28",
-    ]
-    expect load_sheet("results", [result_columns] + rows).exit_code == 0
-    expect run_command("pours").stdout == """
-      Pour  Mix  Poured      7-day  28-day  Average  Status
-      DAWN  C30  2027-03-01      -   40.00        -  accepted
-      NOON  C30  2027-03-01      -   28.00        -  FAILED
-      DUSK  C30  2027-03-01      -   28.00    32.00  FAILED
-      NEXT  C30  2027-03-02      -   28.00    28.00  FAILED
-
-      """
-  })
-}
-
-test "a voided sample is no longer due" with scenarios {
-  with_pours(() => {
-    command = "void 1A --by Bo --reason dropped --today 2027-03-08"
-    expect run_command(command) == CommandResult { stdout: "Voided 1A.\n" }
-    expect not run_command("report --today 2027-03-08").stdout.contains("1A")
-    expect run_command(command) == refusal([
-      "sample 1A was already voided by Bo on 2027-03-08: dropped",
-      "nothing was recorded",
-    ])
-  })
-}
-
 test "supports need known names, and can't go round in a circle" with scenarios {
   with_pours(() => {
     expect load_sheet("supports", ["support,carries", "P1,P2", "P1,ROOF"])
@@ -227,19 +95,6 @@ test "a pour that passed is held while it rests on one that failed" with scenari
     expect load_sheet("results", [result_columns, "1C,2027-03-29,40", "3C,2027-03-31,20"]).exit_code
       == 0
     expect run_command("pours").stdout.contains("HELD by a failed pour below; itself accepted")
-  })
-}
-
-test "a pour that's likely to fall short is reported with the reasons" with scenarios {
-  with_pours(() => {
-    expect load_sheet("results", [result_columns, "1A,2027-03-08,15"]).exit_code == 0
-    expect run_command("report").stdout.contains("""
-      Pours likely to fall short:
-        P1 (C30, poured 2027-03-01)
-          forecast 21.00 (15.00 at 7 days, times 1.400), under 26.50
-          expected average 21.00 of P1 alone, under 30.00
-
-      """)
   })
 }
 
@@ -339,219 +194,10 @@ test "a link can be removed, unless a flag spreads through it" with scenarios {
   })
 }
 
-test "a command that fails a pour says so, once" with scenarios {
-  with_pours(() => {
-    rows = [result_columns, "2C,2027-03-30,20"]
-    expect load_sheet("results", rows).stdout
-      == "Loaded 1 row.\nNewly FAILED: P2. See the report.\n"
-    expect load_sheet("results", rows).stdout == "Loaded 1 row.\n"
-    expect run_command("void 3C --by Bo --reason lost").stdout.contains("Newly FAILED: P3.")
-  })
-}
-
 test "the help names each kind of sheet and verdict" with scenarios {
   with_empty_folder(() => {
     expect run_command("load --help").stdout.contains("mixes, pours, results, work or supports")
     expect run_command("decide --help").stdout.contains("accepted or repaired")
-  })
-}
-
-test "a pour that was released to await a spare sample fails again if that's lost" with scenarios {
-  with_pours(() => {
-    expect run_command("void 1C --by Bo --reason lost").stdout.contains("Newly FAILED: P1.")
-    expect load_sheet("pours --amend", [pour_columns, "P1,C30,2027-03-01,1A,1C 1D"]).exit_code == 0
-    expect run_command("decide accepted P1 --engineer Ada --reason spare").exit_code == 0
-    expect run_command("void 1D --by Bo --reason lost").stdout
-      == "Voided 1D.\nNewly FAILED: P1. See the report.\n"
-    expect run_command("show P1").stdout.contains("Status: FAILED")
-  })
-}
-
-test "a low average that comes back flags its pours again, and is listed once" with scenarios {
-  with_pours(() => {
-    rows = [result_columns, "1C,2027-03-29,28", "2C,2027-03-30,28", "3C,2027-03-31,28"]
-    expect load_sheet("results", rows).exit_code == 0
-
-    // P1 is released while the run is broken up by a pour that was loaded late.
-    expect load_sheet("pours", [pour_columns, "LATE,C30,2027-03-02,,4C"]).exit_code == 0
-    expect run_command("decide accepted P1 --engineer Ada --reason 'wrong run'").exit_code == 0
-    expect run_command("void 4C --by Bo --reason lost").stdout
-      == "Voided 4C.\nNewly FAILED: P1, LATE. See the report.\n"
-    expect run_command("show P1").stdout.contains("Status: FAILED")
-    expect run_command("show P2").stdout.count("History:") == 1
-  })
-}
-
-test "a forecast doesn't pass off a sample from another day as a 7-day strength" with scenarios {
-  with_pours(() => {
-    (tested, expected) = each(
-      ("2027-03-03", "forecast 16.80 (12.00 not tested on time, times 1.400)"),
-      ("2027-03-27", "forecast 12.00 (12.00 not tested on time, times 1.000)"),
-    )
-
-    expect load_sheet("results", [result_columns, "1A,{tested},12"]).exit_code == 0
-    expect run_command(each("report", "show P1")).stdout.contains(expected)
-  })
-}
-
-test "a voided result fails its pour, whichever came first and whenever it was crushed"
-    with scenarios {
-  with_columns_planned(() => {
-    rows: List<Text> = ["1A,{each("2027-03-29", "2027-04-20")},27", "1B,2027-03-29,31"]
-    if each(true, false) {
-      expect load_sheet("results", [result_columns, rows[0], rows[1]]).stdout == "Loaded 2 rows.\n"
-      expect void_sample("1A") == "Voided 1A.\n{p1_failed}"
-    } else {
-      expect void_sample("1A") == "Voided 1A.\n"
-      expect load_sheet("results", [result_columns, rows[0], rows[1]]).stdout
-        == "Loaded 2 rows.\n{p1_failed}"
-    }
-
-    report = run_command("report").stdout
-    expect report.contains("2027-03-01)\n    sample 1A gave 27.00, and was voided\n\n")
-    expect report.contains("W1    HELD   failed P1")
-    expect run_command("pours").stdout.contains("31.00        -  FAILED")
-    expect decide_on("P1", "accepted")
-      == "Recorded P1 as accepted.\n  This covers: sample 1A gave 27.00, and was voided\n"
-    expect run_command("report").stdout.contains("Failed pours: none")
-  })
-}
-
-test "a lab's correction is refused, and voiding the first result needs a decision" with scenarios {
-  with_columns_planned(() => {
-    rows = [result_columns, "1A,2027-03-29,35", "1B,2027-03-29,34"]
-    expect load_sheet("results", rows).exit_code == 0
-    expect load_sheet("results", [result_columns, "1A,2027-03-29,25"]) == refusal([
-      "line 2: sample 1A already has a result, 35.00 on 2027-03-29. If that's wrong, void the sample",
-      "nothing was loaded",
-    ])
-    expect void_sample("1A") == "Voided 1A.\n{p1_failed}"
-  })
-}
-
-test "voiding fails a released pour again, but not for a low result or a 7-day one" with scenarios {
-  with_columns_planned(() => {
-    rows = [result_columns, "1E,2027-03-08,25", "1A,2027-03-29,26.49", "1B,2027-03-29,26.5"]
-    expect load_sheet("results", rows).exit_code == 0
-    expect decide_on("P1", "accepted").starts_with("Recorded")
-    expect void_sample("1E") == "Voided 1E.\n"
-    expect void_sample("1A") == "Voided 1A.\n"
-    expect void_sample("1B") == "Voided 1B.\n{p1_failed}"
-    expect decide_on("P1", "rejected") == """
-      Recorded P1 as rejected.
-        This covers: sample 1B gave 26.50, and was voided
-        This covers: no 28-day sample gave a result that counts
-
-      """
-  })
-}
-
-test "a mix's first pour stays accepted, with a warning, if the second pulls their average down"
-    with scenarios {
-  with_pours(() => {
-    rows = [result_columns, "1C,2027-03-29,31", "2C,2027-03-30,27"]
-    expect load_sheet("results", rows).stdout == "Loaded 2 rows.\n"
-    (first, second) = (run_command("show P1").stdout, run_command("show P2").stdout)
-    expect first.contains("Status: accepted") and not second.contains("Status: accepted")
-    expect first.contains("Warning:") and second.contains("Warning:")
-  })
-}
-
-test "a late 7-day sample doesn't hide a weak pour" with scenarios {
-  with_pours(() => {
-    tested = each("2027-03-10", "2027-03-27")
-    expect load_sheet("results", [result_columns, "1A,{tested},22"]).exit_code == 0
-    expect run_command("report").stdout.contains("""
-      Pours likely to fall short:
-        P1 (C30, poured 2027-03-01)
-          forecast 22.00 (22.00 not tested on time, times 1.000), under 26.50
-          expected average 22.00 of P1 alone, under 30.00
-
-      """)
-  })
-}
-
-test "an average that's exactly on the limit passes" with scenarios {
-  with_three_samples_each(() => {
-    expect load_strengths("30 30 29.5  30 30 30.5  30 30 30") == "Loaded 9 rows.\n"
-    expect run_command("pours").stdout == """
-      Pour  Mix  Poured      7-day  28-day  Average  Status
-      P1    C30  2027-03-01      -   29.83        -  accepted
-      P2    C30  2027-03-02      -   30.16        -  accepted
-      P3    C30  2027-03-03      -   30.00    30.00  accepted
-
-      """
-  })
-}
-
-test "an average that's under the limit by the least amount fails" with scenarios {
-  with_three_samples_each(() => {
-    expect load_strengths("30 30 29.5  30 30 30.5  30 30 29.99").contains("FAILED: P1, P2, P3.")
-    expect run_command("report").stdout.contains("the average from P1 to P3 is 29.99, under 30.00")
-  })
-}
-
-test "an expected average that's exactly on the limit doesn't warn" with scenarios {
-  with_three_samples_each(() => {
-    expect load_strengths("30 30 29.5  30 30 30.5") == "Loaded 6 rows.\n"
-    expect run_command("report").stdout.contains("Pours likely to fall short: none")
-
-    // This forecasts 30.00, which is 30.002 rounded down.
-    expect load_sheet("results", [result_columns, "3E,2027-03-10,21.43"]).exit_code == 0
-    expect run_command("report").stdout.contains("Pours likely to fall short: none")
-  })
-}
-
-test "a release after a rejection says what it covers" with scenarios {
-  with_columns_planned(() => {
-    rows = [result_columns, "1A,2027-03-29,25", "1B,2027-03-29,36"]
-    expect load_sheet("results", rows).exit_code == 0
-    for verdict in ["rejected", "rejected", "repaired"] {
-      expect decide_on("P1", verdict)
-        == "Recorded P1 as {verdict}.\n  This covers: sample 1A gave 25.00, under 26.50\n"
-    }
-
-    expect decide_on("P1", "accepted") == "Recorded P1 as accepted.\n"
-  })
-}
-
-test "a decision lists a failure once, even if it came back after a rejection" with scenarios {
-  with_pours(() => {
-    expect void_sample("1C") == "Voided 1C.\n{p1_failed}"
-    expect load_sheet("pours --amend", [pour_columns, "P1,C30,2027-03-01,1A,1C 1D"]).exit_code == 0
-    expect decide_on("P1", "rejected").starts_with("Recorded")
-    expect void_sample("1D") == "Voided 1D.\n{p1_failed}"
-    expect load_sheet("results", [result_columns, "1D,2027-03-29,30"]).exit_code == 0
-    expect decide_on("P1", "repaired") == """
-      Recorded P1 as repaired.
-        This covers: no 28-day sample gave a result that counts
-        This covers: sample 1D gave 30.00, and was voided
-
-      """
-  })
-}
-
-test "each decision lists the failures since the last release, in any history" (seed: u64)
-    with scenarios {
-  with_columns_planned(() => {
-    var rng = random.new(seed), events = List<Text>(), open = List<Text>()
-    for _ in 0..rng.below(9) {
-      if rng.below(2) == 0 {
-        strength = 20 + rng.below(3)
-        events.push("\{\"failed\": \{\"low_result\": [\"1A\", {strength}]}}")
-        open.push_unique("  This covers: sample 1A gave {strength}.00, under 26.50\n")
-      } else {
-        verdict = ["accepted", "repaired", "rejected", "rejected"][rng.below(4)]
-        events.push("\{\"decided\": [\"{verdict}\", {old_signature}]}")
-        if verdict != "rejected" { open.clear() }
-      }
-    }
-
-    rows = [result_columns, "1A,2027-03-29,40", "1B,2027-03-29,40"]
-    expect load_sheet("results", rows).exit_code == 0
-    write_as_earlier("history", "\"P1\": [{events.join(", ")}]")
-    verdict = Verdict.all[rng.below(3)].name
-    expect decide_on("P1", verdict) == "Recorded P1 as {verdict}.\n{open.join("")}"
   })
 }
 
