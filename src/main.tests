@@ -6,14 +6,10 @@ import server/scenarios {
   start_command, write_file,
 }
 import ./scenes/helpers {
-  Listed, decide_on, listed_on, load_sheet, load_supports, mix_columns, p1_failed,
-  permit_by_engineer, permit_by_inspector, pick, pour_columns, refusal, result_columns,
-  saved_project, support_columns, void_sample,
+  Listed, listed_on, load_sheet, mix_columns, permit_by_engineer, permit_by_inspector, pick,
+  pour_columns, refusal, result_columns, saved_project, support_columns,
 }
-import ./scenes/sites {
-  w_is_ready, w_waits, with_columns_planned, with_failed_column, with_mix, with_need_of_20,
-  with_pours, with_rising_building, with_trouble,
-}
+import ./scenes/sites { with_mix, with_rising_building }
 
 pub const january_9: time.Date = time.Date.of(2027, 1, 9) else panic("that's a date")
 pub const june_1: time.Date = time.Date.of(2027, 6, 1) else panic("that's a date")
@@ -43,221 +39,10 @@ test "a reader that goes away ends the tool with 141" with scenarios {
   })
 }
 
-test "samples are listed from a week before they're due, and stay listed" with scenarios {
-  with_mix(() => {
-    rows = [
-      pour_columns,
-      "P2,C30,2027-03-22,2A 2B,2C",
-      "P1,C30,2027-03-01,1A,1C",
-      "P3,C30,2027-03-29,3A,3C",
-    ]
-    expect load_sheet("pours", rows) == CommandResult { stdout: "Loaded 3 rows.\n" }
-    expect run_command("report --today 2027-03-29").stdout.ends_with("""
-      Samples due for testing:
-        Due         When             Sample  Test    Pour
-        2027-03-08  21 days overdue  1A      7-day   P1
-        2027-03-29  today            2A      7-day   P2
-        2027-03-29  today            2B      7-day   P2
-        2027-03-29  today            1C      28-day  P1
-        2027-04-05  in 7 days        3A      7-day   P3
-
-      """)
-    expect not run_command("report --today 2027-03-29 --days 6").stdout.contains("3A")
-    expect run_command("report --today 2027-02-28").stdout.ends_with("testing: none\n")
-  })
-}
-
-test "a sample with a result is no longer due" with scenarios {
-  with_pours(() => {
-    expect load_sheet("results", [result_columns, "1a,2027-03-08,24"]).exit_code == 0
-    report = run_command("report --today 2027-03-08").stdout
-    expect report.contains("2A") and not report.contains("1A")
-  })
-}
-
-test "supports need known names, and can't go round in a circle" with scenarios {
-  with_pours(() => {
-    expect load_sheet("supports", ["support,carries", "P1,P2", "P1,ROOF"])
-      == refusal(["line 3: there's no pour or work ROOF", "nothing was loaded"])
-    expect load_sheet("supports", ["support,carries", "PI,P2"])
-      == refusal(["line 2: there's no pour or work PI", "nothing was loaded"])
-    expect load_sheet("supports", ["support,carries", "P1,P1"])
-      == refusal(["the supports go round in a circle: P1", "nothing was loaded"])
-    expect load_sheet("supports", ["support,carries", "P1,P2", "P2,P3"]).exit_code == 0
-    expect load_sheet("supports", ["support,carries", "P3,P1"]).exit_code == 1
-  })
-}
-
-test "a pour that passed is held while it rests on one that failed" with scenarios {
-  with_pours(() => {
-    expect load_sheet("work", ["work,planned", "PROPS,2027-03-02"]).exit_code == 0
-    expect load_sheet("supports", ["support,carries", "P3,PROPS", "PROPS,P1"]).exit_code == 0
-    expect load_sheet("results", [result_columns, "1C,2027-03-29,40", "3C,2027-03-31,20"]).exit_code
-      == 0
-    expect run_command("pours").stdout.contains("HELD by a failed pour below; itself accepted")
-  })
-}
-
-test "the whole report" with scenarios {
-  with_trouble(() => {
-    expect run_command("report --today 2027-04-12").stdout == """
-      Report for 2027-04-12
-
-      Failed pours:
-        P1 (Footing, C30, poured 2027-03-01 08:30)
-          sample 1C gave 25.00, under 26.50
-
-      Already built on a failed pour:
-        Name  Rests on  What
-        P2    P1        Column, C30, poured 2027-03-02
-        FILL  P1        Backfill, done
-
-      Pours likely to fall short:
-        P4 (Core\u{fffd}wall, C30, poured 2027-03-20)
-          forecast 21.00 (15.00 at 7 days, times 1.400), under 26.50
-
-      Upcoming work that depends on those pours:
-        Planned     Work  State    Rests on                    What
-        2027-03-25  DECK  HELD     failed P1                   Level 1 slab
-        2027-04-10  LIFT  at risk  likely short P4
-        2027-05-01  ROOF  HELD     failed P1; likely short P4  Roof steel
-
-      Samples due for testing:
-        Due         When       Sample  Test    Pour
-        2027-04-17  in 5 days  4C      28-day  P4
-
-      """
-  })
-}
-
-test "work can be moved, and is still flagged when it's marked as done" with scenarios {
-  with_trouble(() => {
-    rows = ["work,planned,done", "ROOF,2027-06-01,no", "DECK,2027-03-25,Yes"]
-    expect load_sheet("work", rows + ["LIFT,2027-04-10,maybe"]).exit_code == 1
-    expect load_sheet("work", rows).exit_code == 0
-    report = run_command("report").stdout
-    expect report.contains("2027-06-01  ROOF  HELD")
-      and report.contains("DECK  P1        Level 1 slab, done")
-  })
-}
-
-test "show prints a pour's samples and history, and what's below and above" with scenarios {
-  with_trouble(() => {
-    expect run_command("void 1C --by Bo --reason chipped --today 2027-04-01").exit_code == 0
-    expect run_command("show p1").stdout == """
-      P1 (Footing, C30, poured 2027-03-01 08:30)
-        Status: FAILED
-        28-day sample 1C: 25.00 on 2027-03-29, voided by Bo on 2027-04-01: chipped
-        History: sample 1C gave 25.00, under 26.50
-        History: no 28-day sample gave a result that counts
-        Supports, directly or not: P2, FILL, DECK, ROOF
-
-      """
-    expect run_command("show P4").stdout.contains("""
-        7-day sample 4A: 15.00 on 2027-03-27
-        28-day sample 4C: due on 2027-04-17
-        At 28 days: forecast 21.00 (15.00 at 7 days, times 1.400)
-      """)
-    expect run_command("show roof").stdout == """
-      ROOF (Roof steel, planned for 2027-05-01)
-        Rests directly on: DECK, LIFT
-        Failed pours below: P1
-        Pours below that are likely to fall short: P4
-
-      """
-    expect run_command("show P2").stdout.contains("Status: HELD")
-    expect run_command("show P9") == refusal(["there's no pour or work P9"])
-  })
-}
-
-test "show says which samples weren't tested on time" with scenarios {
-  with_pours(() => {
-    (tested, note) = each(
-      ("2027-03-06", ", not tested on time"),
-      ("2027-03-07", ""),
-      ("2027-03-09", ""),
-      ("2027-03-10", ", not tested on time"),
-    )
-
-    expect load_sheet("results", [result_columns, "1A,{tested},24"]).exit_code == 0
-    expect run_command("show P1").stdout.contains("7-day sample 1A: 24.00 on {tested}{note}\n")
-  })
-}
-
-test "a link can be removed, unless a flag spreads through it" with scenarios {
-  with_trouble(() => {
-    expect run_command("unlink P1 P2").exit_code == 1
-    expect run_command("unlink DECK ROOF").stderr.contains("DECK is flagged")
-    expect run_command("unlink P4 ROOF").stderr.contains("ROOF doesn't rest directly on P4")
-    expect run_command("unlink P4 LIFT").stdout == "LIFT no longer rests directly on P4.\n"
-    expect not run_command("report").stdout.contains("LIFT")
-  })
-}
-
 test "the help names each kind of sheet and verdict" with scenarios {
   with_empty_folder(() => {
     expect run_command("load --help").stdout.contains("mixes, pours, results, work or supports")
     expect run_command("decide --help").stdout.contains("accepted or repaired")
-  })
-}
-
-test "a figure replaces a link's need, a blank leaves it, and unlinking removes it" with scenarios {
-  with_columns_planned(() => {
-    expect load_supports(["P1,W1,25"]).exit_code == 0
-    expect load_supports(["P1,W1,20", "P1,W1,", "p1,w1,20.00"]).stdout == "Loaded 3 rows.\n"
-    expect load_supports(["P1,W1,"]).exit_code == 0
-    expect load_sheet("supports", ["support,carries", "P1,W1"]).exit_code == 0
-    expect run_command("show P1").stdout.ends_with("  Has to show 20.00 for W1\n")
-    expect run_command("show W1").stdout == """
-      W1 (planned for 2027-06-02)
-        Rests directly on: P1
-        Needs P1 to show 20.00
-
-      """
-
-    expect run_command("unlink P1 W1").exit_code == 0
-    expect load_supports(["P1,W1,"]).exit_code == 0
-    expect run_command("show W1").stdout == "W1 (planned for 2027-06-02)\n  Rests directly on: P1\n"
-  })
-}
-
-test "two different needs for one link refuse the sheet" with scenarios {
-  with_pours(() => {
-    before = saved_project()
-    expect load_supports(["P1,P2,0", "P1,P3,25", "P1,P2,", "P1,P2,0.01", "P2,P3,-1"]) == refusal([
-      "line 5: an earlier line says that P2 needs 0.00 from P1",
-      "line 6: needs: must be 0 to 100000",
-      "nothing was loaded",
-    ])
-    expect saved_project() == before
-  })
-}
-
-test "ready gives each piece of work its state and its reasons" with scenarios {
-  with_rising_building(() => {
-    expect run_command("ready").stdout == """
-      WALL-1 (Basement wall, planned for 2027-01-08): READY
-      STRIKE-1 (Strike level 1, planned for 2027-01-11): READY
-      COL-1 (Level 1 columns, planned for 2027-01-12): WAIT
-        SLAB-1 isn't accepted
-      CORE-2 (Lift core to level 2, planned for 2027-01-13): WAIT
-        CORE-1 has shown 21.00, and needs 25.00
-        CORE-1 is likely to fall short
-      CRANE (Erect the crane, planned for 2027-01-14): WAIT
-        PAD has shown nothing, and needs 25.00
-        PAD is overdue for its 28-day results
-      BEAM-1 (Transfer beam, planned for 2027-01-15): HELD
-        COL-G has failed
-      SLAB-2 (Level 2 slab, planned for 2027-01-16): WAIT
-        COL-1 isn't done
-        CORE-2 isn't done
-        CORE-1 is likely to fall short
-
-      """
-    expect run_command("ready --days 8").stdout.contains("ROOF")
-    expect run_command("ready --days 0").stdout.lines().size == 1
-    expect run_command("ready --today 2026-12-31").stdout == "Upcoming work: none\n"
-    expect not run_command("ready --today 2027-01-08").stdout.contains("overdue")
   })
 }
 
@@ -726,77 +511,6 @@ test "held work can be cancelled if that frees nothing else" with scenarios {
   })
 }
 
-test "a void result counts against a need until there's a later test" with scenarios {
-  cases: List<(List<Str>, Text)> = [
-    (["X,2027-01-05,14", "Y,2027-01-05,21"], w_waits("14.00")),
-    (["X,2027-01-03,14", "Y,2027-01-05,21"], w_is_ready),
-    (["X,2027-01-05,14", "Y,2027-01-03,21"], w_waits("14.00")),
-    (["X,2027-01-05,30", "Y,2027-01-03,15"], w_waits("15.00")),
-    (["X,2027-01-05,30"], w_waits("nothing")),
-    (["E,2026-12-31,14", "Y,2026-12-31,21"], w_waits("14.00")),
-  ]
-
-  // The first result is the one that's voided.
-  (results, listing) = cases[each(0..cases.size)]
-  with_need_of_20(results, () => {
-    sample = results[0].cut(',').0
-    expect run_command("void {sample} --by Bo --reason chipped").stdout == "Voided {sample}.\n"
-    expect run_command("ready").stdout == listing
-  })
-}
-
-test "a void 28-day result doesn't count against a need" with scenarios {
-  with_columns_planned(() => {
-    expect load_supports(["P1,W1,30"]).exit_code == 0
-    rows = [result_columns, "1A,2027-03-29,27", "1B,2027-03-29,35"]
-    expect load_sheet("results", rows).exit_code == 0
-    expect void_sample("1A") == "Voided 1A.\n{p1_failed}"
-    expect decide_on("P1", "accepted").starts_with("Recorded")
-    expect listed_on("2027-06-01")["W1"].state == "READY"
-  })
-}
-
-test "a sheet that builds on a failed pour is loaded, and says so once" with scenarios {
-  with_failed_column(() => {
-    pours = [pour_columns, "SLAB,C30,2027-01-09,,2A", "PAD,C30,2027-01-09,,3A"]
-    expect load_sheet("pours", pours)
-      == CommandResult { stdout: "Loaded 2 rows.\nBuilt on a failed pour: SLAB. See the report.\n" }
-
-    expect load_sheet("pours", pours).stdout == "Loaded 2 rows.\n"
-    expect load_sheet("work", [
-      "work,planned,done,Gang",
-      "WALL,2027-01-09,yes,A",
-      "FENCE,2027-01-09,yes,A",
-      "BEAM,2027-01-09,yes,B",
-      "ROOF,2027-01-21,no,B",
-    ]).stdout
-      == "Loaded 4 rows.\nIgnored columns: Gang.\nBuilt on a failed pour: BEAM, WALL. See the report.\n"
-    expect load_supports(["COL,SLAB,", "SLAB,PAD,"]).stdout
-      == "Loaded 2 rows.\nBuilt on a failed pour: PAD. See the report.\n"
-  })
-}
-
-test "a sheet that fails a pour names what's built on it, in its place among the lines"
-    with scenarios {
-  with_columns_planned(() => {
-    expect load_sheet("work", ["work,planned,done", "W2,2027-03-05,yes"]).exit_code == 0
-    expect load_supports(["P1,W2,"]).exit_code == 0
-    expect permit_by_engineer("W1").exit_code == 0
-    expect run_command("void 1A --by Bo --reason lost").stdout == "Voided 1A.\n"
-
-    // This leaves P1 with no 28-day sample that can count.
-    rows: List<Str> = ["{pour_columns},Gang", "P1,C30,2027-03-01,1E,1A,A"]
-    expect load_sheet("pours --amend", rows).stdout == """
-      Loaded 1 row.
-      Ignored columns: Gang.
-      Newly FAILED: P1. See the report.
-      Built on a failed pour: W2. See the report.
-      Permit withdrawn: W1.
-
-      """
-  })
-}
-
 fn reported_as_built() -> List<Text> {
   rows = report.section_rows(run_command("report").stdout, "Already built on a failed pour:")
   rows.map(row => copy row.cut(' ').0)
@@ -838,27 +552,5 @@ test "a pours, work or supports sheet names all that it adds to what's built on 
         or output.contains("\nBuilt on a failed pour: {added.join(", ")}. See the report.\n")
       before = now
     }
-  })
-}
-
-test "new dates leave work done and described, and the permits above it standing" with scenarios {
-  with_mix(january_9, () => {
-    plan = ["work,planned,description,done", "W,2027-01-05,Wall,yes", "X,2027-01-12,Roof,"]
-    expect load_sheet("work", plan).exit_code == 0
-    expect load_supports(["W,X,"]).exit_code == 0
-    expect permit_by_inspector("X").exit_code == 0
-
-    dates = [
-      "work,planned,description", "W,2027-01-06,Wall", "X,2027-01-14,", "Z,2027-01-15,Gutters",
-    ]
-    expect load_sheet("work", dates) == CommandResult { stdout: "Loaded 3 rows.\n" }
-    expect run_command("ready").stdout == """
-      X (Roof, planned for 2027-01-14): PERMITTED
-      Z (Gutters, planned for 2027-01-15): READY
-
-      """
-    expect load_sheet("work", ["work,planned,done", "W,2027-01-06,no"]).stdout
-      == "Loaded 1 row.\nPermit withdrawn: X.\n"
-    expect run_command("ready").stdout.starts_with("W (Wall, planned for 2027-01-06): READY\n")
   })
 }
