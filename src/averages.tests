@@ -1,24 +1,19 @@
 import random
 import ./acceptance
-import ./failures
 import ./forecast
 import ./records { LabResult }
-import ./site { c30, day, pour_on, site_with, today }
+import ./site { c30, day, judge_change, pour_on, site_with, today }
 
 // Adds a pour that has a 28-day sample for each of these results, which are in hundredths.
 fn add_tested(edit site: Project, name: Str, levels: [Int]) {
   final_samples = List.filled_by(levels.size, at => Name("{name}-{at}"))
   site.add_pour(Name(name), Pour { ..pour_on(name, 1), final_samples }, today)
-  was = copy site
-  for at, level in levels {
-    site.add_result(
-      final_samples[at],
-      LabResult { tested: day(29), strength: Strength.units(level) },
-      today,
-    )
-  }
-
-  failures.record(edit site, was)
+  judge_change(edit site, (edit draft) => {
+    for at, level in levels {
+      lab = LabResult { tested: day(29), strength: Strength.units(level) }
+      draft.add_result(final_samples[at], lab, today)
+    }
+  })
 }
 
 // The mean of up to seven results is a whole number of these parts of a hundredth.

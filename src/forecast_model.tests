@@ -1,12 +1,11 @@
 // Compares gains and warnings with a slow, plain model of the rules in README.md and NOTES.md.
 // Strengths are in hundredths, and gains in thousandths.
 import random
-import ./failures
 import ./forecast
 import ./gain
 import ./name { Name }
 import ./project { Project }
-import ./site { crush, signed, site_with }
+import ./site { crush, judge_change, signed, site_with }
 import ./strength { Gain, Strength }
 
 // With a gain near 1.4, these give forecasts on and around the limits of 26.50 and 30.00.
@@ -121,9 +120,7 @@ fn try_sample(
   }
 
   if rng.below(8) == 0 {
-    was = copy site
-    site.void(sample, signed)
-    failures.record(edit site, was)
+    judge_change(edit site, (edit draft) => draft.void(sample, signed))
     model.is_void = true
   }
 

@@ -1,14 +1,13 @@
 // Compares the program with a slow, plain model of the rules in SPEC.md and NOTES.md.
 import random
 import ./acceptance
-import ./failures
 import ./forecast
 import ./listings
 import ./name { Name }
 import ./project { Project, Refusal }
 import ./records { LabResult, Pour, Verdict }
 import ./report
-import ./site { c30, crush, day, pour_on, signed, site_with, today }
+import ./site { c30, crush, day, judge_change, pour_on, signed, site_with, today }
 import ./strength { Reading, Strength }
 import ./structure
 
@@ -153,9 +152,7 @@ test "flags, holds and acceptance match the model after every step" (seed: u64) 
   var site = site_with(0), model = Model {}, rng = random.new(seed)
   site.add_mix("OTHER", c30)
   for _ in 0..70 {
-    was = copy site
-    step(edit site, edit model, edit rng)
-    failures.record(edit site, was)
+    judge_change(edit site, (edit draft) => step(edit draft, edit model, edit rng))
     model.judge()
 
     statuses = acceptance.statuses(site)
@@ -237,8 +234,8 @@ test "extra samples change no status, flag, forecast, average or gain" (seed: u6
 }
 
 fn deal_with(edit site: Project, sample: Name, lab: LabResult?, is_void: Bool) {
-  was = copy site
-  if lab is some(found) { site.add_result(sample, found, today) }
-  if is_void { site.void(sample, signed) }
-  failures.record(edit site, was)
+  judge_change(edit site, (edit draft) => {
+    if lab is some(found) { draft.add_result(sample, found, today) }
+    if is_void { draft.void(sample, signed) }
+  })
 }

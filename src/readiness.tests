@@ -3,8 +3,8 @@ import random
 import ./failures
 import ./listings
 import ./project { Refusal }
-import ./records { LabResult, Verdict, Work }
-import ./site { day, pour_on, signed, site_with, today }
+import ./records { LabResult, Verdict }
+import ./site { day, plan, pour_on, signed, site_with, today }
 import ./strength { Reading }
 
 // Links go from earlier names in this list to later ones, which isn't their alphabetical order.
@@ -118,8 +118,7 @@ fn add_random_pour(edit site: Project, edit rng: random.Rng, name: Name) {
 fn random_site(edit rng: random.Rng) -> Project {
   var site = site_with(0)
   for at, name in names {
-    planned = day(36 + rng.below(4))
-    site.set_work(name, Work { planned, description: "", is_done: rng.below(5) == 0 })
+    plan(edit site, name, 36 + rng.below(4), is_done: rng.below(5) == 0)
     if name.text().starts_with("P") and rng.below(5) > 0 {
       add_random_pour(edit site, edit rng, name)
     }
@@ -202,7 +201,7 @@ test "cancelling matches the model on any site" (seed: u64) {
 
 test "a strong forecast doesn't meet a need" {
   var site = site_with(1)
-  site.set_work("DECK", Work { planned: day(9), description: "", is_done: false })
+  plan(edit site, "DECK", 9)
   site.add_support("P1", "DECK", need: 30)
   site.add_result("P1A", LabResult { tested: day(8), strength: 29.99 }, today)
   expect listings.ready(site, day(9), 0)

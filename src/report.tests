@@ -1,6 +1,6 @@
 import random
-import ./records { Mix, Work }
-import ./site { c30, crush, day, signed, site_with, today }
+import ./records { Mix }
+import ./site { c30, crush, day, plan, signed, site_with, today }
 
 // The rows of one of the report's tables, with one space between words.
 pub fn section_rows(report: Str, title: Str) -> List<Text> {
@@ -9,15 +9,11 @@ pub fn section_rows(report: Str, title: Str) -> List<Text> {
   lines[min(2, lines.size)..].map(line => line.words().list().join(" "))
 }
 
-fn plan(edit site: Project, name: Name, planned: Int, is_done: Bool) {
-  site.set_work(name, Work { planned: day(planned), description: "", is_done })
-}
-
 test "up to three of the failed pours below something are named" {
   (count, named) = each((1, "P1"), (2, "P1, P2"), (3, "P1, P2, P3"), (4, "P1, P2, P3 and more"))
   var site = site_with(count)
   plan(edit site, "WALL", 50, is_done: true)
-  plan(edit site, "ROOF", 51, is_done: false)
+  plan(edit site, "ROOF", 51)
   site.add_support("WALL", "ROOF")
   for number in 1..=count {
     crush(edit site, Name("P{number}C"), 20)

@@ -1,5 +1,5 @@
 import unicode
-import ./site { day, site_with, today }
+import ./site { day, plan, site_with, today }
 
 // Letters whose case or accents can be written in several ways, and an accent on its own.
 const letters: [Str] = [
@@ -69,10 +69,7 @@ test "two names that look the same can't come in on one sheet" {
 test "names that look the same can still be used if both are on record" {
   var site = site_with(0)
   names: List<Name> = ["DECK", "DECK\u{ad}"]
-  for name in names {
-    site.set_work(name, Work { planned: today, description: "", is_done: true })
-  }
-
+  for name in names { plan(edit site, name, 365, is_done: true) }
   for name in names { expect is_loaded(edit site, :work, name.text(), "") }
 }
 

@@ -3,7 +3,7 @@ import time
 import ./failures
 import ./name { Name }
 import ./project { Project }
-import ./records { LabResult, Mix, Pour, Signature }
+import ./records { LabResult, Mix, Pour, Signature, Work }
 import ./strength { Reading }
 
 pub fn day(number: Int) -> time.Date {
@@ -37,14 +37,26 @@ pub fn site_with(pours: Int) -> Project {
   site
 }
 
+pub fn plan(edit site: Project, work: Name, planned: Int, is_done: Bool = false) {
+  site.set_work(work, Work { planned: day(planned), description: "", is_done })
+}
+
+// Makes a change and then applies the limits, as a command does.
+pub fn judge_change<E>(edit site: Project, apply: fn(edit Project) fails E) {
+  was = copy site
+  apply(edit site)
+  failures.record(edit site, was)
+}
+
 // Records a result from the day that the sample was due, or `days_late` after it.
 pub fn crush(edit site: Project, sample: Name, strength: Reading, days_late: Int = 0) {
   pour = site.pours[site.sampled_from[sample]]
   due = pour.test_date(if pour.early_samples.has(sample) { :early } else { :final })
   tested = due.plus_days(days_late) else panic("the day is in the calendar")
-  was = copy site
-  site.add_result(sample, LabResult { tested, strength }, today)
-  failures.record(edit site, was)
+  judge_change(
+    edit site,
+    (edit draft) => draft.add_result(sample, LabResult { tested, strength }, today),
+  )
 }
 
 // Gives both 28-day samples of each pour the same result.

@@ -1,22 +1,23 @@
 import ./project { Refusal }
-import ./records { LabResult, Permit, Reason, Verdict, Withdrawal, Work }
-import ./site { crush, day, finish, pour_on, signed, site_with, today }
+import ./records { LabResult, Permit, Reason, Verdict, Withdrawal }
+import ./site { crush, day, finish, judge_change, plan, pour_on, signed, site_with, today }
 
 // A project file with a name in every kind of record.
 fn saved_site() -> Text {
   var site = site_with(3)
   finish(edit site, [("P1", 26), ("P2", 28), ("P3", 28)])
   crush(edit site, "P1A", 20)
-  was = copy site
-  for sample in ["P2A", "P2C"] { site.void(Name(sample), signed) }
-  failures.record(edit site, was)
-  site.set_work("DECK", Work { planned: day(50), description: "", is_done: false })
+  for sample in ["P2A", "P2C"] {
+    judge_change(edit site, (edit draft) => draft.void(Name(sample), signed))
+  }
+
+  plan(edit site, "DECK", 50)
   site.add_support("P3", "DECK", need: 20)
   site.add_support("P3", "P1")
   covers = Set.of([Reason.under_need("P3", none, 20), :likely_short("P3")])
   site.add_permit("DECK", Permit { signer: :engineer("Ada", "props"), date: today, covers })
   site.withdraw_permit("DECK", Withdrawal { date: today, cause: :failed("P3") })
-  site.set_work("SHED", Work { planned: day(50), description: "", is_done: false })
+  plan(edit site, "SHED", 50)
   _ = site.cancel("SHED", signed)
   expect decode(encode(site)) == site
   encode(site).utf8_lossy()
@@ -91,9 +92,10 @@ fn take_step(edit site: Project, step: Step) {
 test "whatever is saved can be read back" (steps: List<Step>) {
   var site = site_with(0)
   for step in steps {
-    was = copy site
-    take_step(edit site, step) catch Refusal(_) { continue }
-    failures.record(edit site, was)
+    judge_change(edit site, (edit draft) => take_step(edit draft, step)) catch Refusal(_) {
+      continue
+    }
+
     expect decode(encode(site)) == site
   }
 }

@@ -1,13 +1,9 @@
-import ./records { Work }
-import ./site { crush, day, finish, pour_on, signed, site_with, today }
+import ./site { crush, finish, plan, pour_on, signed, site_with, today }
 
 // P1 and P2 carry P3, which carries the planned DECK, which carries the planned ROOF.
 fn tower() -> Project {
   var site = site_with(4)
-  for name in ["DECK", "ROOF"] {
-    site.set_work(Name(name), Work { planned: day(50), description: "", is_done: false })
-  }
-
+  for name in ["DECK", "ROOF"] { plan(edit site, Name(name), 50) }
   for (support, above) in [("P1", "P3"), ("P2", "P3"), ("P3", "DECK"), ("DECK", "ROOF")] {
     site.add_support(Name(support), Name(above))
   }

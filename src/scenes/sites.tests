@@ -1,5 +1,4 @@
-// The sites that the scenes of several subjects start from. Today is June 1 unless one says
-// otherwise.
+// The sites that the scenes of several subjects start from.
 import time
 import server/scenarios { CommandResult, write_file }
 import ../main { january_9, june_1, with_empty_folder }
