@@ -472,6 +472,14 @@ pub fn Project.remove_support(edit self, support: Name, above: Name) {
     }
   }
 
+  // The link's need goes with it, and every other link keeps its own.
+  claim if succeeds {
+    every link: Link {
+      @needs.get(link)
+        == if link == Link { support, above } { none } else { (old @needs).get(link) }
+    }
+  }
+
   if not @carried_by(support).has(above) {
     fail Refusal { reason: "{above} doesn't rest directly on {support}" }
   }

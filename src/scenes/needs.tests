@@ -1,10 +1,11 @@
 // The strengths that links need, and the results that meet them.
 import server/scenarios { run_command }
+import ../main { january_9 }
 import ./helpers {
-  decide_on, listed_on, load_sheet, load_supports, p1_failed, refusal, result_columns,
-  saved_project, void_sample,
+  decide_on, extra_columns, listed_on, load_sheet, load_supports, p1_failed, refusal,
+  result_columns, saved_project, void_sample,
 }
-import ./sites { w_is_ready, w_waits, with_columns_planned, with_need_of_20, with_pours }
+import ./sites { w_is_ready, w_waits, with_columns_planned, with_mix, with_need_of_20, with_pours }
 
 test "a figure replaces a link's need, a blank leaves it, and unlinking removes it" with scenarios {
   with_columns_planned(() => {
@@ -23,6 +24,25 @@ test "a figure replaces a link's need, a blank leaves it, and unlinking removes 
     expect run_command("unlink P1 W1").exit_code == 0
     expect load_supports(["P1,W1,"]).exit_code == 0
     expect run_command("show W1").stdout == "W1 (planned for 2027-06-02)\n  Rests directly on: P1\n"
+  })
+}
+
+test "unlinking leaves the other needs on the same support, and on the same work" with scenarios {
+  with_mix(january_9, () => {
+    pours = [extra_columns, "P,C30,2026-12-24,,1A,1X", "Q,C30,2026-12-28,,2A,"]
+    expect load_sheet("pours", pours).exit_code == 0
+    expect load_sheet("work", ["work,planned", "W1,2027-01-10", "W2,2027-01-11"]).exit_code == 0
+    expect load_supports(["P,W1,20", "P,W2,25", "Q,W1,15"]).exit_code == 0
+    expect load_sheet("results", [result_columns, "1X,2027-01-05,18"]).exit_code == 0
+
+    expect run_command("unlink P W1").stdout == "W1 no longer rests directly on P.\n"
+    expect run_command("ready").stdout == """
+      W1 (planned for 2027-01-10): WAIT
+        Q has shown nothing, and needs 15.00
+      W2 (planned for 2027-01-11): WAIT
+        P has shown 18.00, and needs 25.00
+
+      """
   })
 }
 
