@@ -1,5 +1,6 @@
 // Loading and amending mixes and pours, with their samples.
 import server/scenarios { CommandResult, check_concurrent, run_command, write_file }
+import ../main { january_9 }
 import ./helpers {
   extra_columns, load_sheet, mix_columns, pour_columns, refusal, result_columns, saved_project,
   void_sample,
@@ -107,6 +108,25 @@ test "--amend corrects a pour, but not twice in one sheet" with scenarios {
     expect load_sheet("work", ["work,planned", "P1,2027-03-05", "P1,2027-03-06"]) == twice
     expect load_sheet("pours --amend", rows[..2]).exit_code == 0
     expect run_command("show P1").stdout.starts_with("P1 (C30, poured 2027-03-05)")
+  })
+}
+
+test "--amend replaces a pour whole, so a missing time or location clears it" with scenarios {
+  with_mix(january_9, () => {
+    expect load_sheet("pours", [
+      "{pour_columns},time,location",
+      "P1,C30,2027-01-05,,1A,06:00,Pad",
+      "P2,C30,2027-01-05,,2A,14:00,Core",
+    ]).exit_code == 0
+    expect load_sheet("pours --amend", [pour_columns, "P2,C30,2027-01-05,,2A 2B"])
+      == CommandResult { stdout: "Loaded 1 row.\n" }
+    expect run_command("show P2").stdout == """
+      P2 (C30, poured 2027-01-05)
+        Status: awaiting results
+        28-day sample 2A: due on 2027-02-02
+        28-day sample 2B: due on 2027-02-02
+
+      """
   })
 }
 

@@ -1,6 +1,6 @@
-// What `report`, `ready` and `show` print.
+// What `report`, `ready`, `show` and `mixes` print.
 import server/scenarios { CommandResult, run_command }
-import ./helpers { load_sheet, pour_columns, refusal, result_columns }
+import ./helpers { load_sheet, mix_columns, pour_columns, refusal, result_columns }
 import ./sites { with_mix, with_pours, with_rising_building, with_trouble }
 
 test "the whole report" with scenarios {
@@ -135,5 +135,28 @@ test "show says which samples weren't tested on time" with scenarios {
 
     expect load_sheet("results", [result_columns, "1A,{tested},24"]).exit_code == 0
     expect run_command("show P1").stdout.contains("7-day sample 1A: 24.00 on {tested}{note}\n")
+  })
+}
+
+test "mixes lists each mix's limits, and what its gain was learned from" with scenarios {
+  with_pours(() => {
+    expect load_sheet("mixes --amend", [
+      mix_columns,
+      "C30,26.5,30,3,1.35",
+      "C40,36,40,1,1.3",
+    ]).exit_code == 0
+    expect load_sheet("results", [
+      result_columns,
+      "1A,2027-03-08,20",
+      "1C,2027-03-29,32",
+      "2A,2027-03-09,20",
+      "2C,2027-03-30,30",
+    ]).exit_code == 0
+    expect run_command("mixes").stdout == """
+      Mix  Min result  Min average         Gain   Learned from
+      C30  26.50       30.00 over 3 pours  1.500  2 pours and the starting gain
+      C40  36.00       40.00 over 1 pour   1.300  the starting gain
+
+      """
   })
 }

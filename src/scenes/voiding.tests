@@ -3,7 +3,10 @@ import server/scenarios { CommandResult, run_command }
 import ./helpers {
   decide_on, load_sheet, p1_failed, pour_columns, refusal, result_columns, void_sample,
 }
-import ./sites { with_columns_planned, with_pours }
+import ./sites {
+  load_strengths, w_is_ready, with_columns_planned, with_need_of_20, with_pours,
+  with_three_samples_each,
+}
 
 test "a voided sample is no longer due" with scenarios {
   with_pours(() => {
@@ -77,5 +80,22 @@ test "a pour that was released to await a spare sample fails again if that's los
     expect run_command("void 1D --by Bo --reason lost").stdout
       == "Voided 1D.\nNewly FAILED: P1. See the report.\n"
     expect run_command("show P1").stdout.contains("Status: FAILED")
+  })
+}
+
+test "voiding a low 7-day result clears its warning, which can make work ready" with scenarios {
+  with_need_of_20(["E,2026-12-31,15", "X,2027-01-05,21"], () => {
+    expect run_command("ready").stdout.ends_with("WAIT\n  P is likely to fall short\n")
+    expect void_sample("E") == "Voided E.\n"
+    expect run_command("ready").stdout == w_is_ready
+  })
+}
+
+test "a low average is a new failure when a void changes its figure, even upward" with scenarios {
+  with_three_samples_each(() => {
+    expect load_strengths("28 28 28  20 33 33  28 28 28").contains("FAILED: P1, P2, P3.")
+    expect decide_on("P1 P2 P3", "accepted").contains("the average from P1 to P3 is 28.22")
+    expect void_sample("2A") == "Voided 2A.\nNewly FAILED: P1, P2, P3. See the report.\n"
+    expect run_command("report").stdout.contains("the average from P1 to P3 is 29.66")
   })
 }
