@@ -105,6 +105,37 @@ test "rows that are nearly blank, and times that are nearly right, are still ref
   })
 }
 
+test "a date may have midnight or a time zone after it, but no other time" with scenarios {
+  with_mix(() => {
+    for after in [" 00:00:00", "T0:00:00.000", "Z", "+01:00"] {
+      expect load_sheet("work", ["work,planned", "W,2027-06-02{after}"]).exit_code == 0
+      expect run_command("show W").stdout == "W (planned for 2027-06-02)\n"
+    }
+
+    for cell in ["", "2027-02-30", "2027-06-02 1:00:00", "2027-06-02 0:00"] {
+      expect load_sheet("work", ["work,planned", "W,{cell}"])
+        == refusal(["line 2: planned: must be a date, such as 2026-01-02", "nothing was loaded"])
+    }
+  })
+}
+
+test "the bad cell that's named doesn't depend on the order of the columns" with scenarios {
+  with_mix(() => {
+    expect load_sheet("pours", [
+      "time,date,samples_7,samples_28,mix,pour",
+      "noon,soon,,1C,C30,P 1",
+      "noon,soon,,2C,C30,P2",
+      "noon,9999-01-01,,3C,C30,P3",
+    ])
+      == refusal([
+        "line 2: pour: must be a name with no spaces, commas or semicolons",
+        "line 3: date: must be a date, such as 2026-01-02",
+        "line 4: date: isn't valid",
+        "nothing was loaded",
+      ])
+  })
+}
+
 data Column { heading: Text, cell: Text }
 
 // A sheet of one row that `with_columns_planned` can load, with every column that README.md lists.
