@@ -2,9 +2,10 @@
 import csv
 import time
 import unicode
+import ./cells { DateCell, PourDateCell, TimeCell }
 import ./name { Name, list_of }
 import ./project { Project, Refusal }
-import ./records { LabResult, Link, Mix, Pour, PourCount, PourDate, StartingGain, Work }
+import ./records { LabResult, Link, Mix, Pour, PourCount, StartingGain, Work }
 import ./rules
 import ./spellings
 import ./strength { Reading }
@@ -31,25 +32,22 @@ data MixRow is csv.Csv {
 data PourRow is csv.Csv {
   pour: Name,
   mix: Name,
-  date: PourDate,
-  time: time.TimeOfDay?,
+  date: PourDateCell,
+  time: TimeCell?,
   location: Text?,
   samples_7: Text,
   samples_28: Text,
   samples_extra: Text?,
 }
 
-data ResultRow is csv.Csv { sample: Name, tested: time.Date, strength: Reading }
+data ResultRow is csv.Csv { sample: Name, tested: DateCell, strength: Reading }
 
-data WorkRow is csv.Csv { work: Name, planned: time.Date, description: Text?, done: Text? }
+data WorkRow is csv.Csv { work: Name, planned: DateCell, description: Text?, done: Text? }
 data SupportRow is csv.Csv { support: Name, carries: Name, needs: Reading? }
 
 const optional_columns: [Str] = [
   "time", "location", "samples_extra", "description", "done", "needs",
 ]
-
-// The columns that take a time. A date may be followed by midnight.
-const timed_columns: [Str] = ["time", "date", "tested", "planned"]
 
 // After a failure the project holds the good rows, and mustn't be saved.
 pub fn load(
@@ -84,7 +82,7 @@ pub fn load(
       invariant rules.keeps_records(old project, project)
 
       ResultRow { sample, tested, strength } = row
-      project.add_result(sample, LabResult { tested, strength }, today)
+      project.add_result(sample, LabResult { tested: tested.date, strength }, today)
     })
     :work => each_row<WorkRow>(text, row => {
       invariant rules.keeps_records(old project, project)
@@ -140,7 +138,7 @@ fn load_work(edit project: Project, row: WorkRow) {
     none => known?.is_done else false
   }
 
-  project.set_work(row.work, Work { planned: row.planned, description, is_done })
+  project.set_work(row.work, Work { planned: row.planned.date, description, is_done })
 }
 
 fn filled(cell: Text?) -> Text? {
@@ -150,8 +148,8 @@ fn filled(cell: Text?) -> Text? {
 fn PourRow.details(self) -> Pour {
   Pour {
     mix: @mix,
-    date: @date,
-    time: @time,
+    date: @date.date,
+    time: @time?.time,
     location: @location else "",
     early_samples: sample_names(@samples_7),
     final_samples: sample_names(@samples_28),
@@ -167,16 +165,22 @@ fn sample_names(cell: Str) -> List<Name> {
 
 // Carries on past a bad row, so that the user can mend them all at once.
 fn each_row<Row: csv.Csv + Owned>(text: Str, add: fn(Row) fails Refusal) -> Loaded {
+  columns = csv.column_names<Row>()
+  names = columns.map(name => name[..])
+  options = csv.RecordOptions { trim_cells: true, allow_missing: names }
   var problems = List<Text>(), loaded = Loaded {}
   {
     var reader = csv.named_reader(text, ',')
-    loaded.ignored_columns = match_columns(edit reader, csv.column_names<Row>())
+    loaded.ignored_columns = match_columns(edit reader, columns)
     while reader.next() {
       if reader.row.all(cell => cell.is_blank()) { continue }
       loaded.rows += 1
-      add(decode<Row>(reader)) catch e {
+      add(reader.decode<Row>(options)) catch e {
         problems.push(match e {
-          csv.RecordError(error) => "line {reader.line}: {error.column}: {error.message}"
+          csv.RecordError(error) => {
+            first = first_bad_cell<Row>(copy reader, options, error)
+            "line {reader.line}: {first.column}: {first.message}"
+          }
           Refusal(refusal) => "line {reader.line}: {refusal.reason}"
         })
       }
@@ -189,35 +193,24 @@ fn each_row<Row: csv.Csv + Owned>(text: Str, add: fn(Row) fails Refusal) -> Load
   loaded
 }
 
-// The library takes only an hour with two digits, so a row that it refuses gets a second try.
-fn decode<Row: csv.Csv + Owned>(reader: csv.Reader) -> Row {
-  options = csv.RecordOptions { trim_cells: true, allow_missing: optional_columns }
-  reader.decode<Row>(options) catch _ {
-    text = with_padded_hours(reader, csv.column_names<Row>())
-    var padded = csv.named_reader(text, ',') catch _ { panic("the library wrote these headings") }
-    _ = padded.next() catch _ { panic("the library wrote this row") }
-    padded.decode<Row>(options)
+// The library stops at the leftmost bad cell. This looks among the fields before that one, so that
+// a row gets the same message however the sheet's columns are ordered.
+fn first_bad_cell<Row: csv.Csv + Owned>(
+  take reader: csv.Reader,
+  options: csv.RecordOptions,
+  found: csv.RecordError,
+) -> csv.RecordError {
+  columns = csv.column_names<Row>()
+  earlier = columns[..columns.find(found.column) else panic("a bad cell is in one of the columns")]
+  reader.rename_columns(name => if earlier.has(name) { name } else { "" }) catch _ {
+    panic("no name is new")
   }
-}
 
-// Returns the current row as a sheet of its own, since a reader's cells can't be changed.
-fn with_padded_hours(reader: csv.Reader, columns: [Text]) -> Text {
-  names = columns.filter(column => reader.names.has(column))
-  cells = names.map(column => {
-    cell = reader.get(column) else panic("the sheet has that column")
-    if timed_columns.has(column) { pad_hour(cell) } else { copy cell }
-  })
+  _ = reader.decode<Row>(options) catch error {
+    if earlier.has(error.column) { return first_bad_cell<Row>(reader, options, error) }
+  }
 
-  var text = ""
-  for row in [names, cells] { csv.add_exact_row(edit text, row, ',') }
-  text
-}
-
-fn pad_hour(cell: Str) -> Text {
-  (head, some(rest)) = cell.cut(':') else return cell
-  before = head.trim_end_chars(ascii_set("0123456789"))
-  hour = head[before.size..]
-  if hour.size == 1 { "{before}0{hour}:{rest}" } else { cell }
+  found
 }
 
 // Gives the reader's columns their usual names, and returns the headings that match none.
