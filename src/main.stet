@@ -13,6 +13,7 @@ import ./permits
 import ./project { Project, Refusal }
 import ./records { Filled, Signature, Signer, Verdict }
 import ./report
+import ./rows
 import ./rules
 import ./sheets
 import ./store
@@ -147,7 +148,7 @@ fn run(options: Options) -> Text {
 
 fn load(path: Path, request: Load, today: time.Date) -> Text {
   text = io.read_text(request.sheet.path())
-  var loaded = sheets.Loaded {}
+  var loaded = rows.Loaded {}
   watches_building = request.kind is :pours | :work | :supports
 
   // A project begins with its mixes. For any other sheet, a missing file means a wrong folder.
@@ -245,7 +246,7 @@ fn main() -> u8 {
   options = cli.read<Options>("concrete") catch e { return cli.report(e) }
   output = run(options) catch e {
     return match e {
-      sheets.BadSheet(sheet) => complain(refused, sheet.problems + ["nothing was loaded"])
+      rows.BadSheet(sheet) => complain(refused, sheet.problems + ["nothing was loaded"])
       Refusal(refusal) => complain(refused, [refusal.reason] + aftermath(options.command))
       store.Unusable(:missing) =>
         complain(cannot_run, ["there's no project file. Load mixes to start one, or use --project"])

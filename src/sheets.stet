@@ -1,25 +1,17 @@
 // Loads CSV sheets into a project.
 import csv
 import time
-import unicode
 import ./cells { DateCell, PourDateCell, TimeCell }
 import ./name { Name, list_of }
 import ./project { Project, Refusal }
 import ./records { LabResult, Link, Mix, Pour, PourCount, StartingGain, Work }
+import ./rows { BadSheet, Loaded, each_row }
 import ./rules
 import ./spellings
 import ./strength { Reading }
 import ./structure
 
 pub type Kind = mixes | pours | results | work | supports
-
-// What's wrong with a sheet, with one problem for each bad row.
-pub data BadSheet { problems: List<Text> }
-
-pub data Loaded {
-  rows: Int = 0,
-  ignored_columns: List<Text> = [],  // as they were written, in the sheet's order
-}
 
 data MixRow is csv.Csv {
   mix: Name,
@@ -44,10 +36,6 @@ data ResultRow is csv.Csv { sample: Name, tested: DateCell, strength: Reading }
 
 data WorkRow is csv.Csv { work: Name, planned: DateCell, description: Text?, done: Text? }
 data SupportRow is csv.Csv { support: Name, carries: Name, needs: Reading? }
-
-const optional_columns: [Str] = [
-  "time", "location", "samples_extra", "description", "done", "needs",
-]
 
 // After a failure the project holds the good rows, and mustn't be saved.
 pub fn load(
@@ -162,69 +150,3 @@ fn sample_names(cell: Str) -> List<Name> {
     Name.read(word) else fail Refusal { reason: "samples must be separated by spaces alone" }
   })
 }
-
-// Carries on past a bad row, so that the user can mend them all at once.
-fn each_row<Row: csv.Csv + Owned>(text: Str, add: fn(Row) fails Refusal) -> Loaded {
-  columns = csv.column_names<Row>()
-  names = columns.map(name => name[..])
-  options = csv.RecordOptions { trim_cells: true, allow_missing: names }
-  var problems = List<Text>(), loaded = Loaded {}
-  {
-    var reader = csv.named_reader(text, ',')
-    loaded.ignored_columns = match_columns(edit reader, columns)
-    while reader.next() {
-      if reader.row.all(cell => cell.is_blank()) { continue }
-      loaded.rows += 1
-      add(reader.decode<Row>(options)) catch e {
-        problems.push(match e {
-          csv.RecordError(error) => {
-            first = first_bad_cell<Row>(copy reader, options, error)
-            "line {reader.line}: {first.column}: {first.message}"
-          }
-          Refusal(refusal) => "line {reader.line}: {refusal.reason}"
-        })
-      }
-    }
-  } catch csv.ParseError(error) {
-    problems.push("line {error.line}: {error.kind.message()}")
-  }
-
-  if not problems.is_empty() { fail BadSheet { problems } }
-  loaded
-}
-
-// The library stops at the leftmost bad cell. This looks among the fields before that one, so that
-// a row gets the same message however the sheet's columns are ordered.
-fn first_bad_cell<Row: csv.Csv + Owned>(
-  take reader: csv.Reader,
-  options: csv.RecordOptions,
-  found: csv.RecordError,
-) -> csv.RecordError {
-  columns = csv.column_names<Row>()
-  earlier = columns[..columns.find(found.column) else panic("a bad cell is in one of the columns")]
-  reader.rename_columns(name => if earlier.has(name) { name } else { "" }) catch _ {
-    panic("no name is new")
-  }
-
-  _ = reader.decode<Row>(options) catch error {
-    if earlier.has(error.column) { return first_bad_cell<Row>(reader, options, error) }
-  }
-
-  found
-}
-
-// Gives the reader's columns their usual names, and returns the headings that match none.
-fn match_columns(edit reader: csv.Reader, columns: [Text]) -> List<Text> {
-  unknown =
-    reader.names.filter(heading => not heading.is_blank() and not columns.has(column_of(heading)))
-  reader.rename_columns(heading => column_of(heading))
-  missing =
-    columns.filter(column => not reader.names.has(column) and not optional_columns.has(column))
-  if not missing.is_empty() {
-    fail BadSheet { problems: ["the first line lacks these columns: {missing.join(", ")}"] }
-  }
-
-  unknown.map(heading => copy unicode.trim(heading))
-}
-
-fn column_of(heading: Str) -> Text { heading.trim().lower_ascii() }
