@@ -24,7 +24,7 @@ claim never uses files except [files.read, store.change]
 // Only the `decide` command records a decision, and only a sheet records a result. So no other
 // command can lift a flag, or pass off a forecast as a result.
 claim never uses Project.decide except [decide]
-claim never uses Project.add_result except [sheets.load]
+claim never uses Project.add_result except [sheets.load_result]
 
 // Only applying the limits records a failure, and that leaves alone a pour that has no new one.
 claim never uses Project.add_failure except [failures.record]

@@ -1,4 +1,4 @@
-// Loads CSV sheets into a project.
+// Loads CSV sheets into a project. Each kind has a type for a row, and a function that loads one.
 import csv
 import time
 import ./cells { DateCell, PourDateCell, TimeCell }
@@ -7,11 +7,67 @@ import ./project { Project, Refusal }
 import ./records { LabResult, Link, Mix, Pour, PourCount, StartingGain, Work }
 import ./rows { BadSheet, Loaded, each_row }
 import ./rules
-import ./spellings
+import ./spellings { Spellings }
 import ./strength { Reading }
 import ./structure
 
 pub type Kind = mixes | pours | results | work | supports
+
+// How a sheet is being loaded, and what its earlier rows have said.
+type Sheet {
+  today: time.Date,
+  may_amend: Bool,
+  spellings: Spellings,
+  replaced: Set<Name> = Set(),
+  needs: Map<Link, Reading> = Map(),
+}
+
+// After a failure the project holds the good rows, and mustn't be saved.
+pub fn load(
+  edit project: Project,
+  kind: Kind,
+  text: Str,
+  today: time.Date,
+  may_amend: Bool,
+) -> Loaded {
+  claim rules.keeps_records(old project, project)
+
+  var sheet = Sheet { today, may_amend, spellings: spellings.of(project) }
+  loaded = match kind {
+    :mixes => load_rows<MixRow>(edit project, edit sheet, text, load_mix)
+    :pours => load_rows<PourRow>(edit project, edit sheet, text, load_pour)
+    :results => load_rows<ResultRow>(edit project, edit sheet, text, load_result)
+    :work => load_rows<WorkRow>(edit project, edit sheet, text, load_work)
+    :supports => load_rows<SupportRow>(edit project, edit sheet, text, load_support)
+  }
+
+  // A circle is no one row's fault, and only new links can make one.
+  if kind is :supports and structure.find_circle(project) is some(circle) {
+    fail BadSheet { problems: ["the supports go round in a circle: {list_of(circle)}"] }
+  }
+
+  loaded
+}
+
+fn load_rows<Row: csv.Csv + Owned>(
+  edit project: Project,
+  edit sheet: Sheet,
+  text: Str,
+  load_row: fn(edit Project, edit Sheet, Row) fails Refusal,
+) -> Loaded {
+  claim rules.keeps_records(old project, project)
+
+  each_row<Row>(text, row => {
+    invariant rules.keeps_records(old project, project)
+
+    load_row(edit project, edit sheet, row)
+  })
+}
+
+// Where a row replaces what's recorded, a name that's used twice would lose a row unnoticed.
+fn Sheet.check_once(edit self, name: Name) {
+  if not @replaced.add(name) { fail Refusal { reason: "{name} is on an earlier line too" } }
+}
 
 data MixRow is csv.Csv {
   mix: Name,
@@ -19,6 +75,13 @@ data MixRow is csv.Csv {
   min_average: Reading,
   average_of: PourCount,
   starting_gain: StartingGain,
+}
+
+fn load_mix(edit project: Project, edit sheet: Sheet, row: MixRow) {
+  MixRow { mix, min_result, min_average, average_of, starting_gain } = row
+  if sheet.may_amend { sheet.check_once(mix) }
+  sheet.spellings.add(mix)
+  project.add_mix(mix, Mix { min_result, min_average, average_of, starting_gain }, sheet.may_amend)
 }
 
 data PourRow is csv.Csv {
@@ -32,105 +95,12 @@ data PourRow is csv.Csv {
   samples_extra: Text?,
 }
 
-data ResultRow is csv.Csv { sample: Name, tested: DateCell, strength: Reading }
-
-data WorkRow is csv.Csv { work: Name, planned: DateCell, description: Text?, done: Text? }
-data SupportRow is csv.Csv { support: Name, carries: Name, needs: Reading? }
-
-// After a failure the project holds the good rows, and mustn't be saved.
-pub fn load(
-  edit project: Project,
-  kind: Kind,
-  text: Str,
-  today: time.Date,
-  may_amend: Bool,
-) -> Loaded {
-  claim rules.keeps_records(old project, project)
-
-  var seen = Set<Name>(), names = spellings.of(project)
-  match kind {
-    :mixes => each_row<MixRow>(text, row => {
-      invariant rules.keeps_records(old project, project)
-
-      MixRow { mix, min_result, min_average, average_of, starting_gain } = row
-      if may_amend { check_once(edit seen, mix) }
-      names.add(mix)
-      project.add_mix(mix, Mix { min_result, min_average, average_of, starting_gain }, may_amend)
-    })
-    :pours => each_row<PourRow>(text, row => {
-      invariant rules.keeps_records(old project, project)
-
-      if may_amend { check_once(edit seen, row.pour) }
-      pour = row.details()
-      names.add(row.pour)
-      for sample in pour.all_samples() { names.add(sample) }
-      project.add_pour(row.pour, pour, today, may_amend)
-    })
-    :results => each_row<ResultRow>(text, row => {
-      invariant rules.keeps_records(old project, project)
-
-      ResultRow { sample, tested, strength } = row
-      project.add_result(sample, LabResult { tested: tested.date, strength }, today)
-    })
-    :work => each_row<WorkRow>(text, row => {
-      invariant rules.keeps_records(old project, project)
-
-      check_once(edit seen, row.work)
-      names.add(row.work)
-      load_work(edit project, row)
-    })
-    :supports => load_supports(edit project, text)
-  }
-}
-
-// Where a row replaces what's recorded, a name that's used twice would lose a row unnoticed.
-fn check_once(edit seen: Set<Name>, name: Name) {
-  if not seen.add(name) { fail Refusal { reason: "{name} is on an earlier line too" } }
-}
-
-fn load_supports(edit project: Project, text: Str) -> Loaded {
-  var needs = Map<Link, Reading>()
-  loaded = each_row<SupportRow>(text, row => {
-    link = Link { support: row.support, above: row.carries }
-    if row.needs is some(need) and needs.get_or_insert(link, need) != need {
-      fail Refusal {
-        reason: "an earlier line says that {link.above} needs {needs[link]} from {link.support}",
-      }
-    }
-
-    project.add_support(row.support, row.carries, row.needs)
-  })
-
-  if structure.find_circle(project) is some(circle) {
-    fail BadSheet { problems: ["the supports go round in a circle: {list_of(circle)}"] }
-  }
-
-  loaded
-}
-
-// A missing column or a blank cell leaves what's recorded alone.
-fn load_work(edit project: Project, row: WorkRow) {
-  // **Work that's done stays done until a row says `no`.**
-  claim every name, was in old project.work {
-    if was.is_done and not (name == row.work and row.done?.lower_ascii() == "no") {
-      project.work.get(name)?.is_done == true
-    }
-  }
-
-  known = project.work.get(row.work)
-  description = filled(row.description) else known?.description else ""
-  is_done = match filled(row.done)?.lower_ascii() {
-    some("yes") => true
-    some("no") => false
-    some(_) => fail Refusal { reason: "done: must be yes or no" }
-    none => known?.is_done else false
-  }
-
-  project.set_work(row.work, Work { planned: row.planned.date, description, is_done })
-}
-
-fn filled(cell: Text?) -> Text? {
-  if cell is some(text) and not text.is_blank() { text } else { none }
+fn load_pour(edit project: Project, edit sheet: Sheet, row: PourRow) {
+  if sheet.may_amend { sheet.check_once(row.pour) }
+  pour = row.details()
+  sheet.spellings.add(row.pour)
+  for sample in pour.all_samples() { sheet.spellings.add(sample) }
+  project.add_pour(row.pour, pour, sheet.today, sheet.may_amend)
 }
 
 fn PourRow.details(self) -> Pour {
@@ -149,4 +119,54 @@ fn sample_names(cell: Str) -> List<Name> {
   cell.words().map(word => {
     Name.read(word) else fail Refusal { reason: "samples must be separated by spaces alone" }
   })
+}
+
+data ResultRow is csv.Csv { sample: Name, tested: DateCell, strength: Reading }
+
+fn load_result(edit project: Project, edit sheet: Sheet, row: ResultRow) {
+  lab = LabResult { tested: row.tested.date, strength: row.strength }
+  project.add_result(row.sample, lab, sheet.today)
+}
+
+data WorkRow is csv.Csv { work: Name, planned: DateCell, description: Text?, done: Text? }
+
+// A missing column or a blank cell leaves what's recorded alone.
+fn load_work(edit project: Project, edit sheet: Sheet, row: WorkRow) {
+  // **Work that's done stays done until a row says `no`.**
+  claim every name, was in old project.work {
+    if was.is_done and not (name == row.work and row.done?.lower_ascii() == "no") {
+      project.work.get(name)?.is_done == true
+    }
+  }
+
+  sheet.check_once(row.work)
+  sheet.spellings.add(row.work)
+  known = project.work.get(row.work)
+  description = filled(row.description) else known?.description else ""
+  is_done = match filled(row.done)?.lower_ascii() {
+    some("yes") => true
+    some("no") => false
+    some(_) => fail Refusal { reason: "done: must be yes or no" }
+    none => known?.is_done else false
+  }
+
+  project.set_work(row.work, Work { planned: row.planned.date, description, is_done })
+}
+
+fn filled(cell: Text?) -> Text? {
+  if cell is some(text) and not text.is_blank() { text } else { none }
+}
+
+data SupportRow is csv.Csv { support: Name, carries: Name, needs: Reading? }
+
+fn load_support(edit project: Project, edit sheet: Sheet, row: SupportRow) {
+  link = Link { support: row.support, above: row.carries }
+  if row.needs is some(need) and sheet.needs.get_or_insert(link, need) != need {
+    earlier = sheet.needs[link]
+    fail Refusal {
+      reason: "an earlier line says that {link.above} needs {earlier} from {link.support}",
+    }
+  }
+
+  project.add_support(row.support, row.carries, row.needs)
 }
