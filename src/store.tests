@@ -1,9 +1,9 @@
 import ./project { Refusal }
-import ./records { LabResult, Permit, Reason, Verdict, Withdrawal }
+import ./records { LabResult, Permit, Pour, Reason, Verdict, Withdrawal }
 import ./site { crush, day, finish, judge_change, plan, pour_on, signed, site_with, today }
 
 // A project file with a name in every kind of record.
-fn saved_site() -> Text {
+pub fn saved_site() -> Text {
   var site = site_with(3)
   finish(edit site, [("P1", 26), ("P2", 28), ("P3", 28)])
   crush(edit site, "P1A", 20)
@@ -23,42 +23,9 @@ fn saved_site() -> Text {
   encode(site).utf8_lossy()
 }
 
-fn is_refused(saved: Str) -> Bool {
+pub fn is_refused(saved: Str) -> Bool {
   _ = decode(saved) catch :damaged(_) { return true }
   false
-}
-
-test "a name that's changed in any one place is noticed" {
-  name = each("C30", "P1", "P2", "P3", "P1A", "P1B", "P1C", "P2A", "P2C", "DECK", "SHED")
-  parts = saved_site().split_text("\"{name}\"").map(part => copy part)
-  expect parts.size > 2
-  for at in 1..parts.size {
-    (before, after) = (parts[..at].join("\"{name}\""), parts[at..].join("\"{name}\""))
-    expect is_refused("{before}\"OTHER\"{after}")
-  }
-}
-
-test "a sample can't be given a second result, a second test or no place in its pour" {
-  (place, added) = each(
-    (`"results": {`, `"P1C": {"tested": "2027-01-30", "strength": 40},`),
-    (`"final_samples": [`, `"P1A",`),
-    (`"sampled_from": {`, `"P1E": "P1",`),
-  )
-
-  (before, some(after)) = saved_site().cut_text(place) else panic("the file has that field")
-  expect not is_refused("{before}{place}{after}")
-  expect is_refused("{before}{place}{added}{after}")
-}
-
-test "cancelled work can't have a link, or be done or poured" {
-  (text, replacement) = each(
-    (`"carries": {`, `"carries": {"SHED": ["DECK"],`),
-    (`"carries": {`, `"carries": {"DECK": ["SHED"],`),
-    (`"is_done": false`, `"is_done": true`),
-    (`"SHED"`, `"P2"`),
-  )
-
-  expect is_refused(saved_site().replace(text, replacement))
 }
 
 type Few = Int where 0 <= it < 4
