@@ -60,6 +60,16 @@ pub fn record(edit project: Project, was: Project) {
   }
 }
 
+// Returns the project with any failures that its file lacks, as one that was edited by hand or
+// saved by an earlier version may.
+pub fn judged(on_file: Project) -> Project {
+  claim rules.are_limits_applied(result) and rules.keeps_records(on_file, result)
+
+  var project = copy on_file
+  record(edit project, on_file)
+  project
+}
+
 spec fn has_new_failure(was: Project, project: Project, name: Name) -> Bool {
   any failure: Failure { is_new(was, project, name, failure) }
 }

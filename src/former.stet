@@ -1,5 +1,6 @@
-// Recognizes the low averages that earlier versions recorded. They rounded each pour's strength
-// down before averaging it, so a history may have the same failure with a figure that's 0.01 lower.
+// Allows for what earlier versions recorded differently. They rounded each pour's strength down
+// before averaging it, so a history may have the same low average with a figure that's 0.01 lower.
+// And they recorded no failure for a voided result.
 import ./averages { Entry }
 import ./fractions
 import ./name { Name }
@@ -85,4 +86,12 @@ pub fn is_listed(figures: Figures, events: [Event], failure: Failure) -> Bool {
 
   :low_average(now) = failure else return false
   events.any(event => event is :failed(:low_average(was)) and figures.has((now, was)))
+}
+
+// Whether the pour awaits a decision on a voided result that its file had no failure for. Reading
+// the file flags it without a word, so the first command that saves has to announce it.
+pub fn has_unannounced_void(on_file: Project, project: Project, name: Name) -> Bool {
+  project.undecided(name).any(event => {
+    event is :failed(:voided_result(_, _)) and not on_file.events(name).has(event)
+  })
 }

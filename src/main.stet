@@ -5,6 +5,7 @@ import printf
 import system
 import time
 import zone
+import ./changes { Outcome }
 import ./details
 import ./failures
 import ./listings
@@ -17,6 +18,7 @@ import ./rows
 import ./rules
 import ./sheets
 import ./store
+import ./structure
 
 // The project file is changed in one place, and nothing else is written.
 claim never uses files except [files.read, store.change]
@@ -132,13 +134,13 @@ fn run(options: Options) -> Text {
     :decide(request) => decide(path, request, today)
     :void(sample, request) => {
       signature = Signature { by: request.by, reason: request.reason, date: today }
-      consequences = store.change(path, today, (edit project) => project.void(sample, signature))
-      "Voided {sample}.\n{announce(consequences)}"
+      outcome = store.change(path, today, (edit project) => project.void(sample, signature))
+      "Voided {sample}.\n{announce(outcome)}"
     }
     :unlink(support, carried) => {
-      consequences =
+      outcome =
         store.change(path, today, (edit project) => project.remove_support(support, carried))
-      "{carried} no longer rests directly on {support}.\n{announce(consequences)}"
+      "{carried} no longer rests directly on {support}.\n{announce(outcome)}"
     }
     :show(name) => details.show(store.read(path), name)
     :pours => listings.pours(store.read(path))
@@ -148,34 +150,34 @@ fn run(options: Options) -> Text {
 
 fn load(path: Path, request: Load, today: time.Date) -> Text {
   text = io.read_text(request.sheet.path())
-  var loaded = rows.Loaded {}
-  watches_building = request.kind is :pours | :work | :supports
-
-  // A project begins with its mixes. For any other sheet, a missing file means a wrong folder.
-  may_create = request.kind is :mixes
-  consequences = store.change(path, today, may_create, watches_building, (edit project) => {
-    loaded = sheets.load(edit project, request.kind, text, today, request.amend)
+  kind = request.kind
+  outcome = store.change(path, today, kind.starts_project, (edit project) => {
+    built_before = if kind.builds { structure.built_on_failures(project) } else { [] }
+    (sheets.load(edit project, kind, text, today, request.amend), Set.of(built_before))
   })
 
+  (loaded, built_before) = outcome.answer
+  built = if kind.builds { structure.built_on_failures(outcome.project) } else { [] }
   var output = "Loaded {loaded.rows.with_noun("row", "rows")}.\n"
   if not loaded.ignored_columns.is_empty() {
     output += "Ignored columns: {printf.replace_control_chars(loaded.ignored_columns.join(", "))}.\n"
   }
 
-  output + announce(consequences)
+  output + announce(outcome, newly_built: built.filter(name => not built_before.has(name)).sorted())
 }
 
-fn announce(consequences: store.Consequences) -> Text {
+// Says what a change brought about, besides what was asked for.
+fn announce<T>(outcome: Outcome<T>, newly_built: [Name] = []) -> Text {
   var text = ""
-  if not consequences.newly_failed.is_empty() {
-    text += "Newly FAILED: {list_of(consequences.newly_failed)}. See the report.\n"
+  if not outcome.newly_failed.is_empty() {
+    text += "Newly FAILED: {list_of(outcome.newly_failed)}. See the report.\n"
   }
 
-  if not consequences.newly_built.is_empty() {
-    text += "Built on a failed pour: {list_of(consequences.newly_built)}. See the report.\n"
+  if not newly_built.is_empty() {
+    text += "Built on a failed pour: {list_of(newly_built)}. See the report.\n"
   }
 
-  for work in consequences.unpermitted { text += "Permit withdrawn: {work}.\n" }
+  for work in outcome.unpermitted { text += "Permit withdrawn: {work}.\n" }
   text
 }
 
@@ -188,9 +190,8 @@ fn decide(path: Path, request: Decide, today: time.Date) -> Text {
   }
 
   signature = Signature { by: request.engineer, reason: request.reason, date: today }
-  var output = ""
-  consequences = store.change(path, today, (edit project) => {
-    output = ""
+  outcome = store.change(path, today, (edit project) => {
+    var output = ""
     spec was = project
     for name in Set.of(request.pours) {
       invariant rules.keeps_records(was, project)
@@ -201,29 +202,26 @@ fn decide(path: Path, request: Decide, today: time.Date) -> Text {
       output += "Recorded {name} as {request.verdict.name}.\n"
       for failure in covered { output += "  This covers: {failure.describe(mix)}\n" }
     }
+
+    output
   })
 
-  output + announce(consequences)
+  outcome.answer + announce(outcome)
 }
 
 fn permit(path: Path, work: Name, request: Sign, today: time.Date) -> Text {
   signer = signer_of(request.by, request.engineer, request.reason) else panic("a Sign has a signer")
-  var covered = List<Text>()
-  consequences = store.change(path, today, (edit project) => {
-    covered = permits.grant(edit project, work, signer, today).covered_lines()
-  })
-
-  "Permitted {work}.\n{covered.map(line => "{line}\n").join("")}{announce(consequences)}"
+  outcome =
+    store.change(path, today, (edit project) => permits.grant(edit project, work, signer, today))
+  lines = outcome.answer.covered_lines().map(line => "{line}\n")
+  "Permitted {work}.\n{lines.join("")}{announce(outcome)}"
 }
 
 fn cancel(path: Path, work: Name, request: Cancel, today: time.Date) -> Text {
   signature = Signature { by: request.by, reason: request.reason, date: today }
-  var carried = List<Name>()
-  consequences =
-    store.change(path, today, (edit project) => { carried = project.cancel(work, signature) })
-
-  lines = carried.map(above => "{above} no longer rests directly on {work}.\n")
-  "Cancelled {work}.\n{lines.join("")}{announce(consequences)}"
+  outcome = store.change(path, today, (edit project) => project.cancel(work, signature))
+  lines = outcome.answer.map(above => "{above} no longer rests directly on {work}.\n")
+  "Cancelled {work}.\n{lines.join("")}{announce(outcome)}"
 }
 
 const refused: u8 = 1

@@ -11,7 +11,15 @@ import ./spellings { Spellings }
 import ./strength { Reading }
 import ./structure
 
-pub type Kind = mixes | pours | results | work | supports
+// A project begins with its mixes. For any other sheet, a missing file means a wrong folder. A
+// sheet that `builds` can put something on top of a pour that has failed.
+pub table Kind | starts_project: Bool | builds: Bool {
+  mixes        | true                 | false
+  pours        | false                | true
+  results      | false                | false
+  work         | false                | true
+  supports     | false                | true
+}
 
 // How a sheet is being loaded, and what its earlier rows have said.
 type Sheet {

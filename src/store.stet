@@ -2,13 +2,11 @@
 import io
 import json
 import time
+import ./changes { Outcome }
 import ./consistency
 import ./failures
-import ./name { Name }
-import ./permits
 import ./project { Project }
 import ./rules
-import ./structure
 
 pub type Unusable = missing | damaged(Text)
 
@@ -16,27 +14,20 @@ pub fn read(path: Path) -> Project {
   decode(io.read(path) catch io.Error { reason: :missing, .. } { fail Unusable.missing })
 }
 
-// What a change brought about, besides what was asked for.
-pub data Consequences {
-  newly_failed: List<Name> = [],  // the pours that have a new failure
-  newly_built: List<Name> = [],   // what has joined all that's built on a failed pour, by name
-  unpermitted: List<Name> = [],   // the work that's left without its permit, by name
-}
-
 // Every command that saves goes through here. Other runs wait their turn, and nothing is saved if
-// `apply` fails. `newly_built` is looked for only with `watches_building`.
-pub fn change<E>(
+// `apply` fails. If the file is edited meanwhile, `apply` is called again, so it should return what
+// it has to say, and change nothing but the project.
+pub fn change<T: Owned, E>(
   path: Path,
   today: time.Date,
   may_create: Bool = false,
-  watches_building: Bool = false,
-  apply: fn(edit Project) fails E,
-) -> Consequences {
+  apply: fn(edit Project) -> T fails E,
+) -> Outcome<T> {
   // This saves nothing but what `encode` has returned.
   claim never uses files except [io.update]
   claim io.update.calls.size <= 1
 
-  var consequences = Consequences {}
+  var outcome: Outcome<T>? = none
   io.update(path, contents => {
     claim if succeeds { last encode returned result }
 
@@ -55,40 +46,14 @@ pub fn change<E>(
     }
 
     if contents is none and not may_create { fail Unusable.missing }
-    written = if contents is some(saved) { parse(saved) } else { Project.new() }
-    var project = judged(written)
-
-    // Time alone may have ended a permit, and `apply` mustn't bring it back by curing the reason.
-    lapsed = permits.withdraw_lapsed(edit project, today)
-    built = watched(project, watches_building)
-    apply(edit project)
-    prove rules.keeps_history(written, project)
-    earlier = copy project.history
-    failures.record(edit project, written)
-    prove rules.keeps_history(written, project)
-    consequences.newly_failed = project.pours.keys().filter(name => {
-      project.history.get(name) != earlier.get(name) or has_unannounced_void(written, project, name)
-    })
-
-    consequences.newly_built = watched(project, watches_building).difference(built).keys().sorted()
-    withdrawn = Set.of(lapsed + permits.withdraw_lapsed(edit project, today))
-    consequences.unpermitted =
-      withdrawn.keys().filter(work => project.last_permit(work) is none).sorted()
-    encode(project)
+    on_file = if contents is some(saved) { parse(saved) } else { Project.new() }
+    made = changes.make(on_file, today, apply)
+    encoded = encode(made.project)
+    outcome = made
+    encoded
   })
 
-  consequences
-}
-
-fn watched(project: Project, watches_building: Bool) -> Set<Name> {
-  if watches_building { Set.of(structure.built_on_failures(project)) } else { Set() }
-}
-
-// Earlier versions recorded no failure for a voided result, so the first save announces it.
-fn has_unannounced_void(written: Project, project: Project, name: Name) -> Bool {
-  project.undecided(name).any(event => {
-    event is :failed(:voided_result(_, _)) and not written.events(name).has(event)
-  })
+  outcome else panic("an update that succeeds has made the change")
 }
 
 fn encode(project: Project) -> List<u8> {
@@ -104,24 +69,16 @@ fn decode(saved: [u8]) -> Project {
   claim if succeeds { rules.are_limits_applied(result) }
   claim if succeeds { rules.is_clear_of_cancelled(result) }
 
-  judged(parse(saved))
-}
-
-fn judged(written: Project) -> Project {
-  claim rules.are_limits_applied(result) and rules.keeps_records(written, result)
-
-  var project = copy written
-  failures.record(edit project, written)
-  project
+  failures.judged(parse(saved))
 }
 
 fn parse(saved: [u8]) -> Project {
   claim if succeeds { rules.is_clear_of_cancelled(result) }
 
-  written = json.decode_saved<Project>(saved) catch e { fail Unusable.damaged("{e}") }
-  if not consistency.records_agree(written) {
+  project = json.decode_saved<Project>(saved) catch e { fail Unusable.damaged("{e}") }
+  if not consistency.records_agree(project) {
     fail Unusable.damaged("its records don't agree with each other")
   }
 
-  written
+  project
 }

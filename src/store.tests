@@ -1,3 +1,4 @@
+import ./name { Name }
 import ./project { Refusal }
 import ./records { LabResult, Permit, Pour, Reason, Verdict, Withdrawal }
 import ./site { crush, day, finish, judge_change, plan, pour_on, signed, site_with, today }
