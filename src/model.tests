@@ -157,14 +157,15 @@ test "flags, holds and acceptance match the model after every step" (seed: u64) 
 
     statuses = acceptance.statuses(site)
     held = structure.held(site)
-    named = structure.bases_below(site, structure.flagged_pours(site), 2)
+    supports = structure.direct_supports(site)
+    named = structure.first_bases_below(site, structure.flagged_pours(site), 2)
     for at, pour in model.pours {
       name = pour_name(at)
       expect site.is_flagged(name) == pour.is_flagged
       expect (statuses[name] is :failed | :rejected) == pour.is_flagged
       expect (statuses[name] == :accepted) == model.is_accepted(at)
       expect held.has(name) == model.is_held(at)
-      failed_below = structure.all_below(site, name).count(each => site.is_flagged(each))
+      failed_below = structure.all_below(supports, name).count(each => site.is_flagged(each))
       expect (named.get(name)?.size else 0) == min(failed_below, 2)
     }
   }

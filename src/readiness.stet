@@ -6,7 +6,7 @@ import ./name { Name }
 import ./project { Project }
 import ./records { Age, Link, Pour, Reason }
 import ./rules
-import ./structure { Stack }
+import ./structure { SupportGraph }
 
 pub table State | label: Str {
   ready         | "READY"
@@ -71,7 +71,7 @@ pub fn assess(project: Project, today: time.Date, work: [Name]) -> Map<Name, Rea
   held = structure.held(project)
   supports = structure.direct_supports(project)
   statuses = acceptance.statuses(project)
-  stack = Stack(project)
+  links = SupportGraph(project)
   failed = structure.flagged_pours(project).sorted()
   doubtful = forecast.warnings(project).keys().sorted()
   overdue =
@@ -83,7 +83,7 @@ pub fn assess(project: Project, today: time.Date, work: [Name]) -> Map<Name, Rea
 
   Map.of(work, name => {
     if held.has(name) {
-      reasons = stack.under(name, failed).map(pour => Reason.failed(pour))
+      reasons = links.bases_below(name, failed).map(pour => Reason.failed(pour))
       prove leaves_out_cancelled(project, reasons)
       return (name, Readiness { state: :held, reasons })
     }
@@ -93,8 +93,8 @@ pub fn assess(project: Project, today: time.Date, work: [Name]) -> Map<Name, Rea
       statuses,
       name,
       supports: supports.get(name) else [],
-      doubtful: stack.under(name, doubtful),
-      overdue: stack.under(name, overdue),
+      doubtful: links.bases_below(name, doubtful),
+      overdue: links.bases_below(name, overdue),
     )
 
     prove leaves_out_cancelled(project, reasons)

@@ -16,8 +16,9 @@ pub fn daily(project: Project, today: time.Date, days_ahead: Int) -> Text {
   warnings = forecast.warnings(project)
   doubtful = project.pours.keys().filter(name => warnings.has(name))
   held = structure.held(project)
-  failed_below = structure.bases_below(project, structure.flagged_pours(project), max_named + 1)
-  doubtful_below = structure.bases_below(project, doubtful, max_named + 1)
+  failed_below =
+    structure.first_bases_below(project, structure.flagged_pours(project), max_named + 1)
+  doubtful_below = structure.first_bases_below(project, doubtful, max_named + 1)
 
   sections: List<Text> = [
     "Report for {today}\n",

@@ -1,4 +1,10 @@
 // Follows what supports what.
+//
+// To find what's above something, use `resting_on` or `held`. To find what's below it, use
+// `direct_supports` or `all_below`. But in a tall building, calling `all_below` for each of many
+// names would copy most of the site each time, so two searches are kept for their speed:
+// - `SupportGraph.bases_below` gives the whole answer for some names, as `ready` needs.
+// - `first_bases_below` gives the start of the answer for every name, as the report needs.
 part proofs/structure
 
 import graph
@@ -111,24 +117,6 @@ pub fn held_only_through(project: Project, work: Name) -> (Name, Name)? {
   none
 }
 
-// For all that rests on any of `bases`, returns the first `limit` of them that it rests on. The
-// limit keeps the work linear in a tall building with many failures.
-pub fn bases_below(project: Project, bases: [Name], limit: Size) -> Map<Name, List<Name>> {
-  var below = Map<Name, List<Name>>()
-  for base in bases {
-    // Once a name has its fill of bases, so has all that rests on it.
-    reached = graph.reachable([base], name => {
-      project.carried_by(name).filter(above => (below.get(above)?.size else 0) < limit)
-    })
-
-    for name in reached {
-      if name != base { below.get_or_insert(name, []).push(base) }
-    }
-  }
-
-  below
-}
-
 // Returns what each name rests on directly.
 pub fn direct_supports(project: Project) -> Map<Name, List<Name>> {
   claim every support: Name, above: Name {
@@ -157,31 +145,26 @@ pub fn direct_supports(project: Project) -> Map<Name, List<Name>> {
   supports
 }
 
-// Returns all that `top` rests on, nearest first.
-pub fn all_below(project: Project, top: Name) -> List<Name> {
-  supports = direct_supports(project)
-  graph
-    .reachable([top], name => copy (supports.get(name) else []))
-    .keys()
-    .filter(name => name != top)
+// Returns all that `top` rests on, nearest first. `supports` comes from `direct_supports`.
+pub fn all_below(supports: Map<Name, List<Name>>, top: Name) -> List<Name> {
+  graph.reachable(supports.get(top) else [], name => copy (supports.get(name) else [])).keys()
 }
 
-// The links between numbered names, which are quick to search down from each of many pieces of
-// work.
-pub type Stack { names: Set<Name>, down: graph.Graph }
+// The links between numbered names, so that a search down them hashes and copies no name.
+pub type SupportGraph { names: Set<Name>, down: graph.Graph }
 
-pub fn Stack.new(project: Project) -> Stack {
+pub fn SupportGraph.new(project: Project) -> SupportGraph {
   names = Set.of(project.pours.keys() + project.work.keys())
   var supports = List.filled(names.size, List<Int>())
   for support, carried in project.carries {
     for above in carried { supports[number(names, above)].push(number(names, support)) }
   }
 
-  Stack { names, down: graph.Graph.of_lists(supports) }
+  SupportGraph { names, down: graph.Graph.of_lists(supports) }
 }
 
 // Returns those of `bases` that `top` rests on, however far down, in the order given.
-pub fn Stack.under(self, top: Name, bases: [Name]) -> List<Name> {
+pub fn SupportGraph.bases_below(self, top: Name, bases: [Name]) -> List<Name> {
   claim every base in result { bases.has(base) }
 
   if bases.is_empty() { return [] }
@@ -193,6 +176,24 @@ pub fn Stack.under(self, top: Name, bases: [Name]) -> List<Name> {
 
 fn number(names: Set<Name>, name: Name) -> Int {
   names.position(name) else panic("it's the name of a pour or of some work")
+}
+
+// For all that rests on any of `bases`, returns the first `limit` of them that it rests on. This
+// searches up from each base, and the limit keeps that linear however many bases there are.
+pub fn first_bases_below(project: Project, bases: [Name], limit: Size) -> Map<Name, List<Name>> {
+  var below = Map<Name, List<Name>>()
+  for base in bases {
+    // Once a name has its fill of bases, so has all that rests on it.
+    reached = graph.reachable([base], name => {
+      project.carried_by(name).filter(above => (below.get(above)?.size else 0) < limit)
+    })
+
+    for name in reached {
+      if name != base { below.get_or_insert(name, []).push(base) }
+    }
+  }
+
+  below
 }
 
 // Returns some names that each support the next, and the last the first, if there are any.

@@ -1,3 +1,4 @@
+import random
 import ./site { crush, finish, plan, pour_on, signed, site_with, today }
 
 // P1 and P2 carry P3, which carries the planned DECK, which carries the planned ROOF.
@@ -38,7 +39,25 @@ test "planned work keeps its links when it's poured" {
 
 test "the bases below a name are cut off at the limit" {
   bases: List<Name> = ["P1", "P2", "P3"]
-  expect bases_below(tower(), bases, 3)["ROOF"] == bases
-  expect bases_below(tower(), bases, 2)["ROOF"] == bases[..2]
-  expect bases_below(tower(), bases, 3)["P3"] == bases[..2]
+  expect first_bases_below(tower(), bases, 3)["ROOF"] == bases
+  expect first_bases_below(tower(), bases, 2)["ROOF"] == bases[..2]
+  expect first_bases_below(tower(), bases, 3)["P3"] == bases[..2]
+}
+
+test "every way of looking down finds the same bases" (seed: u64) {
+  var rng = random.new(seed), site = site_with(9)
+  names = site.pours.keys()
+  for above in 1..names.size {
+    for _ in 0..rng.below(3) { site.add_support(names[rng.below(above)], names[above]) }
+  }
+
+  bases = names.filter(_ => rng.below(2) == 0)
+  limit = 1 + rng.below(3)
+  (supports, first) = (direct_supports(site), first_bases_below(site, bases, limit))
+  for top in names {
+    expected = bases.filter(base => resting_on(site, [base]).has(top))
+    expect bases.filter(base => all_below(supports, top).has(base)) == expected
+    expect SupportGraph(site).bases_below(top, bases) == expected
+    expect (first.get(top) else []) == expected.first_items(limit)
+  }
 }

@@ -4,7 +4,7 @@ import ../main { with_empty_folder }
 import ./helpers {
   edit_project, load_sheet, mix_columns, pour_columns, result_columns, saved_project,
 }
-import ./sites { with_mix, with_pours, with_trouble }
+import ./sites { with_columns_planned, with_mix, with_pours, with_trouble }
 
 test "only mixes start a project" with scenarios {
   with_empty_folder(() => {
@@ -55,6 +55,13 @@ test "a project file whose supports go round in a circle is refused" with scenar
     link = "\"carries\": \{\"P3\": [\"{each("P1", "P2", "P3")}\"],"
     edit_project(`"carries": {`, link)
     expect run_command("report") == disagreement()
+  })
+}
+
+test "a link that's listed twice by hand is shown once" with scenarios {
+  with_columns_planned(() => {
+    edit_project(`"P1": [`, `"P1": ["W1",`)
+    expect run_command("show W1").stdout.ends_with("  Rests directly on: P1\n")
   })
 }
 
