@@ -101,7 +101,7 @@ fn unrecorded(project: Project, was: Project) -> List<(Name, Failure)> {
   if found.is_empty() { return found }
   figures = former.figures(project)
   prove every name: Name, failure: Failure {
-    if former.is_listed(figures, project.undecided(name), failure) {
+    if former.has_former_figure(figures, project.undecided(name), failure) {
       rules.is_listed(project, project.events(name), failure)
     }
   }
@@ -113,7 +113,7 @@ fn unrecorded(project: Project, was: Project) -> List<(Name, Failure)> {
       project.undecided(pour)
     }
 
-    not former.is_listed(figures, events, failure)
+    not former.has_former_figure(figures, events, failure)
   })
 }
 

@@ -77,7 +77,7 @@ fn figures_of_mix(project: Project, name: Name) -> List<(Average, Average)> {
 }
 
 // Whether the events have this failure under its former figure.
-pub fn is_listed(figures: Figures, events: [Event], failure: Failure) -> Bool {
+pub fn has_former_figure(figures: Figures, events: [Event], failure: Failure) -> Bool {
   claim every project: Project {
     if are_figures_of(project, figures) {
       rules.is_listed(project, events, failure) == (result or events.has(:failed(failure)))

@@ -245,7 +245,7 @@ fn Project.counted_result(self, pour: Pour, age: Age, sample: Name) -> Strength?
 // The lowest result from the latest day that has one that isn't void, or from any later day. Void
 // 7-day and extra results are among them, so voiding one can't raise this. Work that isn't a pour
 // shows nothing.
-pub fn Project.shown(self, name: Name) -> Strength? {
+pub fn Project.strength_reached(self, name: Name) -> Strength? {
   claim every need: Strength {
     (result is some(strength) and strength >= need) == rules.has_shown(self, name, need)
   }

@@ -164,7 +164,7 @@ fn link_reason(project: Project, statuses: Map<Name, Status>, link: Link) -> Rea
   support = link.support
   if project.is_upcoming(support) { return Reason.not_done(support) }
   if project.needs.get(link) is some(need) {
-    shown = project.shown(support)
+    shown = project.strength_reached(support)
     is_met = need == 0 or (shown is some(strength) and strength >= need)
     return if is_met { none } else { Reason.under_need(support, shown, need) }
   }

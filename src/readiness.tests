@@ -14,7 +14,7 @@ fn is_below(site: Project, base: Name, top: Name) -> Bool {
   site.carried_by(base).any(above => above == top or is_below(site, above, top))
 }
 
-fn model_shown(site: Project, name: Name) -> Reading? {
+fn model_strength_reached(site: Project, name: Name) -> Reading? {
   own = site.results.keys().filter(sample => site.sampled_from[sample] == name)
   days = own.filter(sample => not site.voided.has(sample)).map(each => site.results[each].tested)
   latest = try days.max()
@@ -33,24 +33,30 @@ fn is_to_do(site: Project, name: Name) -> Bool {
     and not site.cancelled.has(name)
 }
 
-// The ticket's five kinds of reason, by their numbers there.
-fn model_reason(site: Project, now: Int, work: Name, kind: Int, name: Name) -> Text? {
+// Why work that isn't held may wait, in the order that `ready` gives its reasons.
+type ReasonKind = not_done | under_need | not_accepted | likely_short | overdue
+
+fn model_reason(site: Project, now: Int, work: Name, kind: ReasonKind, name: Name) -> Text? {
   is_direct = site.carried_by(name).has(work)
   need = site.needs.get(Link { support: name, above: work })
   match kind {
-    1 => if is_direct and is_to_do(site, name) { return "{name} isn't done" }
-    2 => if is_direct and not is_to_do(site, name) and need is some(figure) and figure > 0 {
-      shown = model_shown(site, name) else return "{name} has shown nothing, and needs {figure}"
+    :not_done => if is_direct and is_to_do(site, name) { return "{name} isn't done" }
+    :under_need => if is_direct
+        and not is_to_do(site, name)
+        and need is some(figure)
+        and figure > 0 {
+      shown = model_strength_reached(site, name)
+        else return "{name} has shown nothing, and needs {figure}"
       if shown < figure { return "{name} has shown {shown}, and needs {figure}" }
     }
-    3 => if is_direct and site.pours.has(name) and need is none {
+    :not_accepted => if is_direct and site.pours.has(name) and need is none {
       status = acceptance.statuses(site)[name]
       if status != :accepted and status != :released { return "{name} isn't accepted" }
     }
-    4 => if is_below(site, name, work) and forecast.warnings(site).has(name) {
+    :likely_short => if is_below(site, name, work) and forecast.warnings(site).has(name) {
       return "{name} is likely to fall short"
     }
-    else => if is_below(site, name, work) and site.pours.get(name) is some(pour) {
+    :overdue => if is_below(site, name, work) and site.pours.get(name) is some(pour) {
       if pour.date < day(now - 30) and pour.final_samples.any(sample => site.is_awaited(sample)) {
         return "{name} is overdue for its 28-day results"
       }
@@ -63,7 +69,7 @@ fn model_reason(site: Project, now: Int, work: Name, kind: Int, name: Name) -> T
 fn model_entry(site: Project, now: Int, work: Name) -> Text {
   failed = names.sorted().filter(name => site.is_flagged(name) and is_below(site, name, work))
   var reasons = failed.map(name => "{name} has failed")
-  for kind in 1..=5 {
+  for kind in ReasonKind.all {
     if not failed.is_empty() { break }
     reasons.append(names.sorted().filter_map(name => model_reason(site, now, work, kind, name)))
   }

@@ -22,17 +22,17 @@ pub fn daily(project: Project, today: time.Date, days_ahead: Int) -> Text {
 
   sections: List<Text> = [
     "Report for {today}\n",
-    failed_pours(project),
-    built_on_failures(project, failed_below),
-    likely_short(project, warnings),
-    upcoming_work(project, held, failed_below, doubtful_below),
-    due_samples(project, today, days_ahead),
+    failed_section(project),
+    built_section(project, failed_below),
+    likely_short_section(project, warnings),
+    work_section(project, held, failed_below, doubtful_below),
+    due_section(project, today, days_ahead),
   ]
 
   sections.join("\n")
 }
 
-fn failed_pours(project: Project) -> Text {
+fn failed_section(project: Project) -> Text {
   var items = List<Item>()
   for name, pour in project.pours {
     if not project.is_flagged(name) { continue }
@@ -43,7 +43,7 @@ fn failed_pours(project: Project) -> Text {
   layout.item_section("Failed pours", items)
 }
 
-fn built_on_failures(project: Project, failed_below: Below) -> Text {
+fn built_section(project: Project, failed_below: Below) -> Text {
   built = structure.built_on_failures(project)
   layout.section("Already built on a failed pour", ["Name", "Rests on", "What"], built.map(name => [
     "{name}",
@@ -52,7 +52,7 @@ fn built_on_failures(project: Project, failed_below: Below) -> Text {
   ]))
 }
 
-fn likely_short(project: Project, warnings: Map<Name, Warning>) -> Text {
+fn likely_short_section(project: Project, warnings: Map<Name, Warning>) -> Text {
   var items = List<Item>()
   for name, pour in project.pours {
     warning = warnings.get(name) else continue
@@ -63,7 +63,7 @@ fn likely_short(project: Project, warnings: Map<Name, Warning>) -> Text {
   layout.item_section("Pours likely to fall short", items)
 }
 
-fn upcoming_work(
+fn work_section(
   project: Project,
   held: Set<Name>,
   failed_below: Below,
@@ -92,7 +92,7 @@ fn first_few(pours: [Name]) -> Text {
   if pours.size > max_named { "{list_of(pours[..max_named])} and more" } else { list_of(pours) }
 }
 
-fn due_samples(project: Project, today: time.Date, days_ahead: Int) -> Text {
+fn due_section(project: Project, today: time.Date, days_ahead: Int) -> Text {
   layout.section(
     "Samples due for testing",
     ["Due", "When", "Sample", "Test", "Pour"],
