@@ -13,12 +13,16 @@ pub fn show(project: Project, name: Name) -> Text {
   warnings = forecast.warnings(project)
   supports = structure.direct_supports(project)
   below = structure.all_below(supports, name)
+  failed_below = below.filter(each => project.is_flagged(each))
 
   var details = List<Text>()
   if project.pours.get(name) is some(pour) {
     mix = project.mixes[pour.mix]
     status = acceptance.statuses(project)[name]
-    details.push("Status: {status.describe(is_held: structure.held(project).has(name))}")
+
+    // `structure.held` gives the same answer, but it would search the whole site again.
+    is_held = not failed_below.is_empty()
+    details.push("Status: {status.describe(is_held)}")
     details.append(strengths(project, pour))
     for line in warnings.get(name)?.describe(mix) else [] { details.push("Warning: {line}") }
     for event in project.events(name) { details.push("History: {event.describe(mix)}") }
@@ -26,7 +30,7 @@ pub fn show(project: Project, name: Name) -> Text {
 
   // A file that was edited by hand may list a link twice.
   add_names(edit details, "Rests directly on", Set.of(supports.get(name) else []).keys())
-  add_names(edit details, "Failed pours below", below.filter(each => project.is_flagged(each)))
+  add_names(edit details, "Failed pours below", failed_below)
   add_names(
     edit details,
     "Pours below that are likely to fall short",

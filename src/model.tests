@@ -166,6 +166,7 @@ test "flags, holds and acceptance match the model after every step" (seed: u64) 
       expect (statuses[name] == :accepted) == model.is_accepted(at)
       expect held.has(name) == model.is_held(at)
       failed_below = structure.all_below(supports, name).count(each => site.is_flagged(each))
+      expect held.has(name) == (failed_below > 0)
       expect (named.get(name)?.size else 0) == min(failed_below, 2)
     }
   }
