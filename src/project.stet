@@ -93,7 +93,7 @@ fn Project.has_final_result(self, pour: Pour) -> Bool {
 pub fn Project.add_pour(
   edit self,
   name: Name,
-  pour: Pour,
+  take pour: Pour,
   today: time.Date,
   may_amend: Bool = false,
 ) {

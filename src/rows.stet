@@ -16,14 +16,13 @@ pub data Loaded {
 // Carries on past a bad row, so that the user can mend them all at once.
 pub fn each_row<Row: csv.Csv + Owned>(text: Str, add: fn(Row) fails Refusal) -> Loaded {
   columns = csv.column_names<Row>()
-
-  // It's for `match_columns` to say which columns are needed.
-  any_column = columns.map(column => column[..])
-  options = csv.RecordOptions { trim_cells: true, allow_missing: any_column }
+  optional = optional_columns<Row>()
+  allow_missing = optional.map(column => column[..])
+  options = csv.RecordOptions { trim_cells: true, allow_missing }
   var problems = List<Text>(), loaded = Loaded {}
   {
     var reader = csv.named_reader(text, ',')
-    loaded.ignored_columns = match_columns(edit reader, columns, required_columns<Row>())
+    loaded.ignored_columns = match_columns(edit reader, columns, optional)
     while reader.next() {
       if reader.row.all(cell => cell.is_blank()) { continue }
       loaded.rows += 1
@@ -45,17 +44,17 @@ pub fn each_row<Row: csv.Csv + Owned>(text: Str, add: fn(Row) fails Refusal) -> 
   loaded
 }
 
-fn required_columns<Row: csv.Csv>() -> List<Text> {
+fn optional_columns<Row: csv.Csv>() -> List<Text> {
   :record(fields) = format.layout<Row, csv.Format>.shape() else panic("a row is a record")
-  fields.filter(field => not field.may_be_missing).map(field => field.name)
+  fields.filter(field => field.may_be_missing).map(field => field.name)
 }
 
 // Gives the reader's columns their usual names, and returns the headings that match none.
-fn match_columns(edit reader: csv.Reader, columns: [Text], required: [Text]) -> List<Text> {
+fn match_columns(edit reader: csv.Reader, columns: [Text], optional: [Text]) -> List<Text> {
   unknown =
     reader.names.filter(heading => not heading.is_blank() and not columns.has(column_of(heading)))
   reader.rename_columns(heading => column_of(heading))
-  missing = required.filter(column => not reader.names.has(column))
+  missing = columns.filter(column => not reader.names.has(column) and not optional.has(column))
   if not missing.is_empty() {
     fail BadSheet { problems: ["the first line lacks these columns: {missing.join(", ")}"] }
   }
@@ -71,15 +70,17 @@ fn first_bad_cell<Row: csv.Csv + Owned>(
   take reader: csv.Reader,
   options: csv.RecordOptions,
   columns: [Text],
-  found: csv.RecordError,
+  take found: csv.RecordError,
 ) -> csv.RecordError {
   earlier = columns[..columns.find(found.column) else panic("a bad cell is in one of the columns")]
   reader.rename_columns(name => if earlier.has(name) { name } else { "" }) catch _ {
     panic("hiding a column makes no two names the same")
   }
 
-  _ = reader.decode<Row>(options) catch error {
-    if earlier.has(error.column) { return first_bad_cell<Row>(reader, options, earlier, error) }
+  // This fails for a hidden column only if the cells that are left are good.
+  allow_missing = columns.map(column => column[..])
+  _ = reader.decode<Row>(csv.RecordOptions { ..options, allow_missing }) catch error {
+    if earlier.has(error.column) { return first_bad_cell<Row>(reader, options, columns, error) }
   }
 
   found
