@@ -52,7 +52,7 @@
 - Extra samples are among a pour's details, so a row that leaves them out differs from the recorded one, and none can be added once the pour has a 28-day result.
 - Amendments are made a row at a time, so a sample has to leave one pour before it joins another. To swap two samples, first give one a temporary name.
 - A cell is blank if it has only white space, such as a no-break space. That goes for a heading, a `done`, a `description` and the cells of a blank row.
-- A date may be followed by the `00:00:00` or `0:00:00` that a spreadsheet adds.
+- A date may be followed by the `00:00:00` or `0:00:00` that a spreadsheet adds, or by a time zone such as `Z` or `+01:00`, which is ignored.
 
 ### What's printed
 - A load's lines are in the order `Loaded`, `Ignored columns`, `Newly FAILED`, `Built on a failed pour` and `Permit withdrawn`. `Built on` is in order of name, and includes what the sheet added by failing a pour.

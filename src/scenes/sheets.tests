@@ -107,12 +107,13 @@ test "rows that are nearly blank, and times that are nearly right, are still ref
 
 test "a date may have midnight or a time zone after it, but no other time" with scenarios {
   with_mix(() => {
-    for after in [" 00:00:00", "T0:00:00.000", "Z", "+01:00"] {
+    for after in [" 00:00:00", "T0:00:00.000", "Z", "+01:00", "-5:00"] {
       expect load_sheet("work", ["work,planned", "W,2027-06-02{after}"]).exit_code == 0
       expect run_command("show W").stdout == "W (planned for 2027-06-02)\n"
     }
 
-    for cell in ["", "2027-02-30", "2027-06-02 1:00:00", "2027-06-02 0:00"] {
+    wrong = [" 1:00:00", " 0:00", " 0:00:00.1", "T00:00:00Z", "+24:00", "+01:00:00", "0"]
+    for cell in wrong.map(after => "2027-06-02{after}") + ["", "2027-02-30"] {
       expect load_sheet("work", ["work,planned", "W,{cell}"])
         == refusal(["line 2: planned: must be a date, such as 2026-01-02", "nothing was loaded"])
     }
